@@ -1,0 +1,14 @@
+# Notes
+
+## Open questions
+- **Where does a resident reappear?** SPEC.md only says that it does. It comes out in the room that it was heading for, or back in the one that it left if the other is full. The two cubes can rejoin by any edges, but they have to touch each other: being in one group isn't enough.
+- **What if two cubes never rejoin?** The resident stays between them, since neither can tell whether the other has it. A few hundred bytes can't remember such handovers without end, so a cube with too many starts no more, and forgets none.
+- **Who lives in the cubes?** SPEC.md doesn't say how residents are made, so each cube comes with one.
+
+## Rules that must always hold
+1. A resident is never active in two cubes.
+2. Nobody is lost. A resident who's caught in an interrupted handover reappears when those two cubes rejoin.
+3. A group that's left alone settles. Its cubes then name the same leader, who is one of them, and agree on where each of them is and which way is up.
+4. A cube learns about the others only from one byte per touching edge each tick.
+5. A cube's state is a few hundred bytes, however many cubes there are and however long they run.
+6. The same calls always give the same screens.
