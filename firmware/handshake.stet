@@ -1,0 +1,86 @@
+// One cube's half of the handovers between it and one other cube, in both directions.
+//
+//     1. The giver stops showing the resident, and signals an offer.
+//     2. The taker answers that it took the resident, who is active again, or that it's full.
+//     3. The giver forgets the resident, or takes it back, and withdraws the offer.
+//     4. The taker withdraws its answer, and the giver may offer again.
+//
+// A signal says how things stand and not what just happened, so hearing it twice does no harm.
+// After a break, each cube just repeats its signal. proved.stet has the proof.
+
+import ./resident { Resident }
+
+// A cube is `unsure` until it has heard that no answer to an earlier offer is still standing.
+pub type Giving = unsure | ready | offering(Resident)
+pub type Answer = silent | took | full
+pub data Signal { offer: Resident?, answer: Answer }
+
+// The residents that a signal makes active in the cube that hears it.
+pub data Entrants { guest: Resident? = none, turned_back: Resident? = none }
+
+pub type Handshake {
+  pub readonly giving: Giving = :unsure,
+  pub readonly answer: Answer = :silent,
+  pub readonly has_news: Bool = true,
+}
+
+pub fn Handshake.new() -> Handshake { Handshake {} }
+
+// The resident must no longer be active in this cube.
+pub fn Handshake.offer(edit self, resident: Resident) {
+  require @giving is :ready
+
+  @giving = :offering(resident)
+  @has_news = true
+}
+
+pub fn Handshake.offered(self) -> Resident? {
+  if @giving is :offering(resident) { resident } else { none }
+}
+
+// Returns the signal to send, unless the other cube has already been sent it.
+pub fn Handshake.next_signal(edit self) -> Signal? {
+  if not @has_news { return none }
+  @has_news = false
+  Signal { offer: @offered(), answer: @answer }
+}
+
+pub fn Handshake.hear(edit self, signal: Signal, has_room: Bool) -> Entrants {
+  claim if not has_room { result.guest is none }
+
+  Entrants { guest: @hear_offer(signal.offer, has_room), turned_back: @hear_answer(signal.answer) }
+}
+
+fn Handshake.hear_offer(edit self, offer: Resident?, has_room: Bool) -> Resident? {
+  is_answered = @answer is not :silent
+  if is_answered == (offer is not none) { return none }
+  @answer = if is_answered { :silent } else if has_room { :took } else { :full }
+  @has_news = true
+  if @answer is :took { offer } else { none }
+}
+
+fn Handshake.hear_answer(edit self, answer: Answer) -> Resident? {
+  :offering(resident) = @giving else {
+    @giving = if answer is :silent { :ready } else { :unsure }
+    return none
+  }
+
+  if answer is :silent { return none }
+  @giving = :unsure
+  @has_news = true
+  if answer is :full { resident } else { none }
+}
+
+// The contact broke, and any signal on its way was lost. A refusal can be forgotten: either the
+// giver heard it, or it will offer again and get a new answer.
+pub fn Handshake.interrupt(edit self) {
+  claim @is_unfinished() == (old self).is_unfinished()
+  claim if not @is_unfinished() { self == Handshake.new() }
+
+  if @giving is :ready { @giving = :unsure }
+  if @answer is :full { @answer = :silent }
+  @has_news = true
+}
+
+// Whether forgetting this handshake could lose a resident, or make two of one.
+pub fn Handshake.is_unfinished(self) -> Bool { @giving is :offering(_) or @answer is :took }
