@@ -1,0 +1,129 @@
+// The bytes that cross an edge. A message's first byte gives its kind and so its size, and numbers
+// are little-endian.
+//
+//     idle      00000000
+//     hello     01000000  serial:2
+//     ballot    100000hh  term:4 leader:2 x:2 y:2    h is the heading
+//     signal    110000aa                             a is the answer
+//     offer     111lllaa  home:2                     a signal with an offer, where l is the look
+//
+// A contact delivers every byte or breaks, and both ends start afresh after a break. So messages
+// need no checksum or marker.
+
+import ./election { Ballot }
+import ./handshake { Answer, Signal }
+import ./resident { Look, Resident }
+import ./serial { Serial }
+import ./side { Side }
+
+pub type Message = hello(Serial) | ballot(Ballot) | signal(Signal)
+
+pub const idle: u8 = 0
+const hello_tag: u8 = 0x40
+const ballot_tag: u8 = 0x80
+const signal_tag: u8 = 0xc0
+const offer_tag: u8 = 0xe0
+
+const max_size = 11
+
+// A message's bytes, followed by zeros.
+type Frame = [u8; max_size]
+type Count = u8 where it <= max_size
+
+fn size_of(first_byte: u8) -> Count {
+  match first_byte & 0xe0 {
+    wire.hello_tag | wire.offer_tag => 3
+    wire.ballot_tag => max_size
+    else => 1
+  }
+}
+
+fn encode(message: Message) -> Frame {
+  claim decode(result) == message
+  claim every at in size_of(result[0])..max_size { result[at] == 0 }
+
+  var frame: Frame = [0; max_size]
+  match message {
+    :hello(serial) => {
+      frame[0] = hello_tag
+      frame.store_le16(1, serial)
+    }
+    :ballot(ballot) => {
+      frame[0] = ballot_tag | u8(Int(ballot.heading))
+      frame.store_le32(1, ballot.term)
+      frame.store_le16(5, ballot.leader)
+      frame.store_le16(7, u16.wrap(ballot.x))
+      frame.store_le16(9, u16.wrap(ballot.y))
+    }
+    :signal(signal) => {
+      frame[0] = signal_tag | u8(Int(signal.answer))
+      if signal.offer is some(resident) {
+        frame[0] |= offer_tag | (u8(Int(resident.look)) << 2)
+        frame.store_le16(1, resident.home)
+      }
+    }
+  }
+
+  frame
+}
+
+fn decode(frame: Frame) -> Message? {
+  first = frame[0]
+  match first & 0xe0 {
+    wire.hello_tag => :hello(try Serial.of(frame.load_le16(1)))
+    wire.ballot_tag => :ballot(Ballot {
+      term: frame.load_le32(1),
+      leader: try Serial.of(frame.load_le16(5)),
+      x: i16.wrap(frame.load_le16(7)),
+      y: i16.wrap(frame.load_le16(9)),
+      heading: Side.all[first & 3],
+    })
+    wire.signal_tag => :signal(Signal { offer: none, answer: try Answer.all.get(first & 3) })
+    wire.offer_tag => {
+      home = try Serial.of(frame.load_le16(1))
+      offer = Resident { home, look: try Look.all.get((first >> 2) & 7) }
+      :signal(Signal { offer, answer: try Answer.all.get(first & 3) })
+    }
+    else => none
+  }
+}
+
+// Sends one message at a time, a byte each tick.
+pub type Transmitter { frame: Frame, sent: Count, size: Count }
+
+pub fn Transmitter.new(message: Message) -> Transmitter {
+  frame = encode(message)
+  Transmitter { frame, sent: 0, size: size_of(frame[0]) }
+}
+
+pub fn Transmitter.is_busy(self) -> Bool { @sent < @size }
+
+pub fn Transmitter.is_sending_ballot(self) -> Bool { @is_busy() and is_ballot(@frame) }
+
+pub fn Transmitter.next_byte(edit self) -> u8 {
+  if not @is_busy() { return idle }
+  @sent += 1
+  @frame[@sent - 1]
+}
+
+pub type Receiver { frame: Frame = [0; max_size], received: u8 where it < max_size = 0 }
+
+pub fn Receiver.new() -> Receiver { Receiver {} }
+
+pub fn Receiver.is_receiving_ballot(self) -> Bool { is_ballot(@frame) }
+
+// Returns the message that this byte completes, if any.
+pub fn Receiver.push(edit self, byte: u8) -> Message? {
+  if @received == 0 and byte == idle { return none }
+  @frame[@received] = byte
+  if @received + 1 < size_of(@frame[0]) {
+    @received += 1
+    return none
+  }
+
+  message = decode(@frame) else panic("only a Transmitter drives a contact")
+  self = Receiver {}
+  message
+}
+
+fn is_ballot(frame: Frame) -> Bool { (frame[0] & 0xe0) == ballot_tag }

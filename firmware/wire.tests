@@ -1,0 +1,27 @@
+fn bytes_of(message: Message) -> List<u8> {
+  var transmitter = Transmitter.new(message), sent = List<u8>()
+  while transmitter.is_busy() { sent.push(transmitter.next_byte()) }
+  expect transmitter.next_byte() == idle
+  sent
+}
+
+test "messages are laid out as the table says" {
+  ballot = Ballot { term: 0x0403_0201, leader: 5, x: -2, y: 3, heading: :left }
+  offer = Resident { home: 0x7fff, look: :robot }
+  expect bytes_of(:hello(0x1234)) == [0x40, 0x34, 0x12]
+  expect bytes_of(:ballot(ballot)) == [0x83, 1, 2, 3, 4, 5, 0, 0xfe, 0xff, 3, 0]
+  expect bytes_of(:signal(Signal { offer: none, answer: :full })) == [0xc2]
+  expect bytes_of(:signal(Signal { offer, answer: :took })) == [0xe9, 0xff, 0x7f]
+}
+
+test "a stream of messages is received as sent, with or without pauses" (sent: [(Message, Bool)]) {
+  var receiver = Receiver.new()
+  for (message, pauses) in sent {
+    stream = bytes_of(message)
+    for at, byte in stream {
+      expect receiver.push(byte) == if at == stream.size - 1 { some(message) } else { none }
+    }
+
+    if pauses { expect receiver.push(idle) is none }
+  }
+}
