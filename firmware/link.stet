@@ -1,0 +1,37 @@
+// One edge's conversation with the cube that touches it. It lasts as long as the contact does.
+
+import ./election { Election }
+import ./serial { Serial }
+import ./side { Side }
+import ./wire { Message, Receiver, Transmitter }
+
+pub type Link {
+  pub peer: Serial? = none,  // The neighbor, once it has said hello.
+  pub owes_ballot: Bool = true,
+  transmitter: Transmitter,
+  receiver: Receiver = Receiver.new(),
+}
+
+pub fn Link.new(serial: Serial) -> Link { Link { transmitter: Transmitter.new(:hello(serial)) } }
+
+pub fn Link.receive(edit self, byte: u8) -> Message? { @receiver.push(byte) }
+
+// A message is put together just as its turn comes, so there's no queue, and no stale news in one.
+pub fn Link.send(edit self, election: Election, edge: Side) -> u8 {
+  if not @transmitter.is_busy() and @next_message(election, edge) is some(message) {
+    @transmitter = Transmitter.new(message)
+  }
+
+  @transmitter.next_byte()
+}
+
+fn Link.next_message(edit self, election: Election, edge: Side) -> Message? {
+  if @peer is none or not @owes_ballot { return none }
+  @owes_ballot = false
+  :ballot(election.ballot(edge))
+}
+
+// Whether no ballot is still to be sent or heard.
+pub fn Link.is_quiet(self) -> Bool {
+  not (@owes_ballot or @transmitter.is_sending_ballot() or @receiver.is_receiving_ballot())
+}
