@@ -1,0 +1,82 @@
+import ../rooms { Address, Board, Cell, Serial }
+import ./helpers { block, expect_agreement, run, serials, settle }
+
+test "a block elects its first cube, and numbers its rooms from there" {
+  var board = block(3, 2)
+  expect not board.is_settled(0)
+  settle(edit board)
+  expect board.address(5) == Address { leader: 0, x: 2, y: 1, up: :top }
+  expect_agreement(board, 0)
+}
+
+test "news travels no faster than its bytes" {
+  var board = block(3, 1)
+  run(edit board, 3 + 11)  // A hello and a ballot, of which the last byte is still on its way.
+  expect board.address(1).leader == 1
+  run(edit board, 11)
+  expect board.address(1).leader == 0 and board.address(2).leader != 0
+}
+
+test "turning any one cube leaves the block upright" {
+  var board = block(3, 2)
+  settle(edit board)
+  cube = Serial(each(0..6))
+  board.turn(cube, each(1, 2, -1))
+  expect not board.is_settled(cube)
+  settle(edit board)
+  expect_agreement(board, cube)
+  expect board.address(cube).up.turned(Int(board.top(cube))) == :top
+}
+
+test "a ring that loses its leader doesn't go on naming it" {
+  var board = block(3, 3)
+  board.lift(4)
+  settle(edit board)
+  board.lift(0)
+  settle(edit board)
+  expect board.group(8).size == 7
+  expect_agreement(board, 8)
+  expect_agreement(board, 0)
+}
+
+test "a block that's cut in two elects a leader for each half" {
+  var board = block(5, 1)
+  settle(edit board)
+  board.lift(2)
+  settle(edit board)
+  expect serials(board).map(cube => board.address(cube).leader) == [0, 0, 2, 3, 3]
+}
+
+test "one group can be settled while another isn't" {
+  var board = block(2, 1)
+  settle(edit board)
+  far = board.add(10, 0)
+  _ = board.add(10, 1)
+  expect board.is_settled(0) and not board.is_settled(far)
+}
+
+test "a move that goes nowhere disturbs nothing, but lifting a cube does" {
+  var board = block(2, 1)
+  settle(edit board)
+  board.place(1, 1, 0)
+  board.turn(1, 4)
+  expect board.is_settled(0)
+  board.lift(1)
+  expect board.cell(1) is none and board.cube_at(1, 0) is none
+  board.place(1, 1, 0)
+  expect not board.is_settled(0)
+}
+
+test "a cell holds one cube" {
+  var board = block(2, 1)
+  expect board.add(1, 0) fails :cell_taken(1)
+  expect board.place(1, 0, 0) fails :cell_taken(0)
+  expect board.size() == 2 and board.cell(1) == Cell { x: 1, y: 0 }
+}
+
+test "the board's far edges don't meet" {
+  var board = Board.new()
+  east = board.add(Int.max_value(), 0)
+  _ = board.add(Int.min_value(), 0)
+  expect board.group(east) == [east]
+}

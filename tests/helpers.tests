@@ -1,0 +1,56 @@
+// These tests use the package as a caller does.
+import ../rooms { Board, Serial }
+
+pub fn serials(board: Board) -> List<Serial> {
+  List.filled_by(board.size(), index => Serial(index))
+}
+
+pub fn block(width: Int, height: Int) -> Board {
+  var board = Board.new()
+  for y in 0..height {
+    for x in 0..width {
+      _ = board.add(x, y) catch _ { panic("the cells are all different") }
+    }
+  }
+
+  board
+}
+
+pub fn run(edit board: Board, ticks: Int) {
+  for _ in 0..ticks { board.tick() }
+}
+
+// Waits until every group has settled, which may take 30 ticks for each cube.
+pub fn settle(edit board: Board) {
+  var ticks = 0
+  while not serials(board).all(cube => board.is_settled(cube)) {
+    expect ticks < 30 * board.size()
+    board.tick()
+    ticks += 1
+  }
+}
+
+// Compares what the group's cubes believe with where they really are. It does its own geometry.
+pub fn expect_agreement(board: Board, cube: Serial) {
+  leader = board.address(cube).leader
+  group = board.group(cube)
+  expect group.has(leader)
+  for member in group {
+    address = board.address(member)
+    expect address.leader == leader
+    expect turns_of_block(board, member) == turns_of_block(board, leader)
+
+    var offset = (Int(address.x), Int(address.y))
+    for _ in 0..turns_of_block(board, leader) { offset = (offset.1, -offset.0) }
+    if board.cell(member) is some(cell) and board.cell(leader) is some(origin) {
+      expect offset == (cell.x - origin.x, cell.y - origin.y)
+    } else {
+      expect group.size == 1 and offset == (0, 0)
+    }
+  }
+}
+
+// How far clockwise the cube's idea of up is from the board's.
+fn turns_of_block(board: Board, cube: Serial) -> Int {
+  (Int(board.top(cube)) + Int(board.address(cube).up)) % 4
+}
