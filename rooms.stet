@@ -20,12 +20,13 @@ pub const max_cubes = serial.max_cubes
 // A place on the board. x grows to the right and y grows upward.
 pub data Cell { x: Int, y: Int }
 
-pub type Problem = cell_taken(Serial) | too_many_cubes
+pub type Problem = cell_taken(Serial) | off_board(Serial) | too_many_cubes
 
 Problem is Shown {
   fn text(self) -> Text {
     match self {
       :cell_taken(cube) => "cube {cube} is already in that cell"
+      :off_board(cube) => "cube {cube} is lifted, or would slide off the board"
       :too_many_cubes => "a board holds at most {max_cubes} cubes"
     }
   }
@@ -84,6 +85,25 @@ pub fn Board.place(edit self, cube: Serial, x: Int, y: Int) fails Problem {
   if @cube_at(x, y) is some(other) and other != cube { fail :cell_taken(other) }
   @set_cell(cube, Cell { x, y })
   @rewire(cube)
+}
+
+// Moves several cubes as one piece, so that the contacts among them hold. Only the cells where they
+// end up have to be free. If it fails, nothing has moved.
+pub fn Board.slide(edit self, cubes: [Serial], dx: Int, dy: Int) fails Problem {
+  require cubes.all(cube => cube < @size())
+
+  moving = Set.of(cubes)
+  var targets = List<(Serial, Cell)>()
+  for cube in moving {
+    cell = @poses[cube].cell else fail :off_board(cube)
+    target = cell.moved(dx, dy) else fail :off_board(cube)
+    if @occupants.get(target) is some(other) and not moving.has(other) { fail :cell_taken(other) }
+    targets.push((cube, target))
+  }
+
+  for cube in moving { @set_cell(cube, none) }
+  for (cube, target) in targets { @set_cell(cube, target) }
+  for cube in moving { @rewire(cube) }
 }
 
 // Turns a cube clockwise where it is. A negative count turns it the other way.

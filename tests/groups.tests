@@ -1,5 +1,6 @@
+import random
 import ../rooms { Address, Board, Cell, Serial }
-import ./helpers { block, expect_agreement, run, serials, settle }
+import ./helpers { block, expect_agreement, run, serials, settle, shake }
 
 test "a block elects its first cube, and numbers its rooms from there" {
   var board = block(3, 2)
@@ -79,4 +80,65 @@ test "the board's far edges don't meet" {
   east = board.add(Int.max_value(), 0)
   _ = board.add(Int.min_value(), 0)
   expect board.group(east) == [east]
+}
+
+test "a piece that slides keeps its own contacts" {
+  var board = block(2, 2)
+  settle(edit board)
+  board.slide([0, 1, 2, 3, 3], 1, 0)
+  expect board.is_settled(0) and board.cube_at(1, 0) == 0 and board.cube_at(0, 0) is none
+  board.slide([2, 3], 0, 1)
+  expect board.group(2) == [2, 3] and board.group(0) == [0, 1]
+  board.slide([2, 3], 1, -1)
+  settle(edit board)
+  expect board.group(0).size == 4
+  expect_agreement(board, 0)
+}
+
+test "a slide that's refused moves nothing" {
+  var board = block(4, 1)
+  board.lift(3)
+  before = serials(board).map(cube => board.cell(cube))
+  expect board.slide([0, 1], 1, 0) fails :cell_taken(2)
+  expect board.slide([0, 3], 0, 1) fails :off_board(3)
+  expect board.slide([0, 1], Int.max_value(), 0) fails :off_board(1)
+  expect serials(board).map(cube => board.cell(cube)) == before
+}
+
+test "however cubes are shaken, a group that has settled agrees, and all groups settle" (
+  seed: u32,
+) {
+  var rng = random.new(seed), board = block(3, 3)
+  for _ in 0..40 {
+    shake(edit board, edit rng)
+    expect_groups_follow_cells(board)
+
+    // Some pauses are too short for a message, and some long enough for a whole election.
+    run(edit board, rng.below(1 << rng.below(8)))
+    for cube in serials(board) {
+      if board.is_settled(cube) { expect_agreement(board, cube) }
+    }
+  }
+
+  settle(edit board)
+  for cube in serials(board) { expect_agreement(board, cube) }
+  addresses = serials(board).map(cube => board.address(cube))
+  run(edit board, 50)
+  expect serials(board).map(cube => board.address(cube)) == addresses
+}
+
+// A cube's group has the cubes in the cells next to it, and it's alone if there are none.
+fn expect_groups_follow_cells(board: Board) {
+  for cube in serials(board) {
+    group = board.group(cube)
+    neighbors = serials(board).filter(other => are_adjacent(board, cube, other))
+    expect neighbors.all(other => group.has(other))
+    expect neighbors.is_empty() == (group.size == 1)
+  }
+}
+
+fn are_adjacent(board: Board, a: Serial, b: Serial) -> Bool {
+  board.cell(a) is some(here)
+    and board.cell(b) is some(there)
+    and (here.x - there.x).abs() + (here.y - there.y).abs() == 1
 }

@@ -1,4 +1,5 @@
 // These tests use the package as a caller does.
+import random { Rng }
 import ../rooms { Board, Serial }
 
 pub fn serials(board: Board) -> List<Serial> {
@@ -53,4 +54,18 @@ pub fn expect_agreement(board: Board, cube: Serial) {
 // How far clockwise the cube's idea of up is from the board's.
 fn turns_of_block(board: Board, cube: Serial) -> Int {
   (Int(board.top(cube)) + Int(board.address(cube).up)) % 4
+}
+
+// Makes one random move within a small square, so that cubes often touch. A move may be refused.
+pub fn shake(edit board: Board, edit rng: Rng) {
+  cube = Serial(rng.below(board.size()))
+  match rng.below(8) {
+    0 => board.lift(cube)
+    1 | 2 => board.turn(cube, rng.below(4))
+    3 => {
+      piece = board.group(cube).filter(_ => rng.chance(0.6))
+      board.slide(piece, rng.below(3) - 1, rng.below(3) - 1) catch _ {}
+    }
+    else => board.place(cube, rng.below(4), rng.below(3)) catch _ {}
+  }
 }
