@@ -1,0 +1,101 @@
+// The residents who are active in one cube, and how they move. The room is seen from the side, with
+// a door in each wall, and a ladder to hatches in the ceiling and the floor. Sides here are the
+// room's, which stays upright in the block however its cube is turned.
+
+import ./resident { Resident }
+import ./side { Side }
+
+pub const max_residents = 6
+pub const ladder_column: i8 = 26
+
+// A resident's middle column, and the height of its feet above the floor, in pixels.
+pub data Spot { column: i8, height: i8 = 0 }
+
+// Where a resident is handed over, which is just before it's out of sight.
+table doorway(door: Side) -> Spot {
+  :top    => Spot { column: ladder_column, height: 28 }
+  :right  => Spot { column: 33 }
+  :bottom => Spot { column: ladder_column, height: -9 }
+  :left   => Spot { column: -2 }
+}
+
+// A stroll holds the column that it leads to, and a rest the steps that it has left.
+pub type Plan = stroll(i8) | rest(u8) | leave(Side)
+pub data Walker { resident: Resident, spot: Spot, plan: Plan, faces_left: Bool = false }
+
+// A linear congruential generator, since a cube has only four bytes to spare for its whims.
+type Dice { state: u32 }
+
+fn Dice.below(edit self, limit: u8) -> u8 {
+  @state = @state *% 1_664_525 +% 1_013_904_223
+  u8(((@state >> 16) * limit) >> 16)
+}
+
+pub type Room { pub readonly walkers: [Walker?; max_residents], dice: Dice }
+
+pub fn Room.new(resident: Resident) -> Room {
+  var walkers: [Walker?; max_residents] = [none; max_residents]
+  walkers[0] = Walker { resident, spot: Spot { column: 15 }, plan: :rest(0) }
+  Room { walkers, dice: Dice { state: u32(resident.home) *% 0x9e37_79b9 } }
+}
+
+pub fn Room.headcount(self) -> Int { @walkers.count(walker => walker is not none) }
+
+// The caller must have kept a place for the resident.
+pub fn Room.enter(edit self, resident: Resident, door: Side) {
+  place = @walkers.find_where(walker => walker is none) else panic("a place was kept")
+  @walkers[place] = Walker { resident, spot: doorway(door), plan: any_stroll(edit @dice) }
+}
+
+// Moves everyone by a pixel. One who gets to a doorway is given to `hand_over`, and is gone if that
+// returns true. Otherwise it turns back.
+pub fn Room.step(edit self, is_open: [Bool; 4], hand_over: fn(Resident, Side) -> Bool) {
+  for edit place in @walkers {
+    edit walker = place else continue
+    door = walker.step(is_open, edit @dice) else continue
+    if hand_over(walker.resident, door) {
+      place = none
+    } else {
+      walker.plan = any_stroll(edit @dice)
+    }
+  }
+}
+
+// Returns the door that the walker is ready to leave by, if any.
+fn Walker.step(edit self, is_open: [Bool; 4], edit dice: Dice) -> Side? {
+  match @plan {
+    :rest(0) => @plan = next_outing(is_open, edit dice)
+    :rest(steps) => @plan = :rest(steps - 1)
+    :stroll(column) => if @approach(Spot { column }) { @plan = :rest(8 + dice.below(40)) }
+    :leave(door) if not is_open[Int(door)] => @plan = any_stroll(edit dice)
+    :leave(door) => if @approach(doorway(door)) { return door }
+  }
+
+  none
+}
+
+// Moves along the floor or the ladder, and says whether the walker has arrived.
+fn Walker.approach(edit self, goal: Spot) -> Bool {
+  if @spot.column == goal.column {
+    @spot.height = closer(@spot.height, goal.height)
+  } else if @spot.height != 0 {
+    @spot.height = closer(@spot.height, 0)
+  } else {
+    @faces_left = goal.column < @spot.column
+    @spot.column = closer(@spot.column, goal.column)
+  }
+
+  @spot == goal
+}
+
+fn closer(from: i8, to: i8) -> i8 {
+  if from < to { from + 1 } else if from > to { from - 1 } else { to }
+}
+
+fn next_outing(is_open: [Bool; 4], edit dice: Dice) -> Plan {
+  door = Side.top.turned(dice.below(4))
+  if is_open[Int(door)] { :leave(door) } else { any_stroll(edit dice) }
+}
+
+// A stroll ends clear of the left wall and of the ladder.
+fn any_stroll(edit dice: Dice) -> Plan { :stroll(4 + i8(dice.below(17))) }
