@@ -7,6 +7,7 @@ pub module
 
 import ./firmware/cube { Cube }
 import ./firmware/election
+import ./firmware/resident
 import ./firmware/serial
 import ./firmware/side
 
@@ -14,6 +15,8 @@ import ./firmware/side
 pub type Serial = serial.Serial
 pub type Side = side.Side
 pub type Address = election.Address
+pub type Resident = resident.Resident
+pub type Look = resident.Look
 
 pub const max_cubes = serial.max_cubes
 
@@ -53,14 +56,15 @@ pub fn Board.new() -> Board { Board {} }
 // The number of cubes that have been added, including any that are lifted.
 pub fn Board.size(self) -> Size { @cubes.size }
 
-// Puts a new cube upright in a free cell.
-pub fn Board.add(edit self, x: Int, y: Int) -> Serial fails Problem {
+// Puts a new cube upright in a free cell, with one resident. Looks are used in rotation, unless
+// you choose one.
+pub fn Board.add(edit self, x: Int, y: Int, look: Look? = none) -> Serial fails Problem {
   cell = Cell { x, y }
   if @cube_at(x, y) is some(other) { fail :cell_taken(other) }
   if @size() >= max_cubes { fail :too_many_cubes }
 
   cube = Serial(@size())
-  @cubes.push(Cube.new(cube))
+  @cubes.push(Cube.new(cube, look else Look.all[cube % Look.all.size]))
   @poses.push(Pose { cell, top: :top })
   @contacts.push([none; 4])
   @arrived.push([none; 4])
@@ -150,6 +154,20 @@ pub fn Board.address(self, cube: Serial) -> Address {
   require cube < @size()
 
   @cubes[cube].address()
+}
+
+// The residents who are active in a cube. One who's being handed over isn't in any.
+pub fn Board.residents(self, cube: Serial) -> List<Resident> {
+  require cube < @size()
+
+  @cubes[cube].residents()
+}
+
+// The cubes that this one has to touch again, to finish handovers that were interrupted.
+pub fn Board.awaited(self, cube: Serial) -> List<Serial> {
+  require cube < @size()
+
+  @cubes[cube].awaited()
 }
 
 // The cube, and all that touch it directly or through others.

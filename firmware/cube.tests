@@ -16,7 +16,7 @@ fn Pair.separate(edit self) {
 }
 
 test "two cubes greet each other, and then elect the lower serial" {
-  var pair = Pair { west: Cube.new(9), east: Cube.new(4) }
+  var pair = Pair { west: Cube.new(9, :cat), east: Cube.new(4, :cat) }
   pair.run(4)
   expect pair.west.neighbor(:right) == 4 and pair.east.neighbor(:left) == 9
   expect pair.west.neighbor(:top) is none and not pair.west.is_quiet()
@@ -26,7 +26,7 @@ test "two cubes greet each other, and then elect the lower serial" {
 }
 
 test "a break in the middle of any message is recovered from" {
-  var pair = Pair { west: Cube.new(0), east: Cube.new(1) }
+  var pair = Pair { west: Cube.new(0, :cat), east: Cube.new(1, :cat) }
   pair.run(each(1..30))
   pair.separate()
   pair.run(1)

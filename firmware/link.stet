@@ -1,12 +1,14 @@
 // One edge's conversation with the cube that touches it. It lasts as long as the contact does.
 
 import ./election { Election }
+import ./handshake { Handshake }
 import ./serial { Serial }
 import ./side { Side }
 import ./wire { Message, Receiver, Transmitter }
 
 pub type Link {
   pub peer: Serial? = none,  // The neighbor, once it has said hello.
+  pub handshake: Handshake = Handshake.new(),
   pub owes_ballot: Bool = true,
   transmitter: Transmitter,
   receiver: Receiver = Receiver.new(),
@@ -25,8 +27,11 @@ pub fn Link.send(edit self, election: Election, edge: Side) -> u8 {
   @transmitter.next_byte()
 }
 
+// Signals go first, since a resident may be out of sight until one arrives.
 fn Link.next_message(edit self, election: Election, edge: Side) -> Message? {
-  if @peer is none or not @owes_ballot { return none }
+  if @peer is none { return none }
+  if @handshake.next_signal() is some(signal) { return :signal(signal) }
+  if not @owes_ballot { return none }
   @owes_ballot = false
   :ballot(election.ballot(edge))
 }

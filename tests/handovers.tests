@@ -1,0 +1,130 @@
+import random
+import ../rooms { Board, Resident, Serial, Side }
+import ./helpers { block, run, serials, shake }
+
+// The homes of all the active residents, in order.
+fn census(board: Board) -> List<Serial> {
+  serials(board).flat_map(cube => board.residents(cube).map(resident => resident.home)).sorted()
+}
+
+fn run_checking(edit board: Board, ticks: Int) {
+  for _ in 0..ticks {
+    board.tick()
+    homes = census(board)
+    expect Set.of(homes).size == homes.size
+  }
+}
+
+// Stops just as someone has left a room and hasn't come out in the next.
+fn run_to_handover(edit board: Board) {
+  for _ in 0..2000 {
+    board.tick()
+    if census(board).size < board.size() { return }
+  }
+
+  panic("nobody went visiting")
+}
+
+test "a resident visits next door, looking the same, after three ticks out of sight" {
+  var board = Board.new()
+  _ = board.add(0, 0, :cat)
+  _ = board.add(1, 0, :robot)
+  run_to_handover(edit board)
+  run(edit board, 2)
+  expect census(board).size == 1
+  board.tick()
+  everyone = board.residents(0) + board.residents(1)
+  expect board.residents(0).is_empty() or board.residents(1).is_empty()
+  expect everyone.sorted_by(resident => resident.home)
+    == [Resident { home: 0, look: :cat }, Resident { home: 1, look: :robot }]
+}
+
+test "residents get to every room of a block, however its cubes are turned" {
+  var board = block(2, 2), visits = Set<(Serial, Serial)>()
+  for cube in serials(board) { board.turn(cube, cube) }
+  for _ in 0..300 {
+    run(edit board, 30)
+    for cube in serials(board) {
+      for resident in board.residents(cube) { visits.add((resident.home, cube)) }
+    }
+  }
+
+  expect visits.size == 16
+}
+
+test "a handover can be cut at any tick, and is finished on rejoining by any two edges" {
+  var board = block(2, 1)
+  run_to_handover(edit board)
+  ticks_in = each(0..10)
+  run_checking(edit board, ticks_in)
+  board.lift(1)
+  run_checking(edit board, 20)
+  expect census(board).size == if ticks_in < 3 { 1 } else { 2 }
+
+  side = each(Side.all)
+  board.turn(1, each(0..4))
+  board.place(1, side.dx, side.dy)
+  run_checking(edit board, 8)
+  expect census(board) == [0, 1]
+  expect board.awaited(0).is_empty() and board.awaited(1).is_empty()
+}
+
+test "a resident who's caught between two cubes isn't given to a third" {
+  var board = block(2, 1)
+  run_to_handover(edit board)
+  [present] = census(board) else panic("one of the two is being handed over")
+  missing = 1 - present
+
+  // Each is swapped for a stranger, with no tick in between.
+  board.place(1, 10, 0)
+  _ = board.add(1, 0)
+  _ = board.add(9, 0)
+  for _ in 0..500 {
+    board.tick()
+    expect not census(board).has(missing)
+  }
+
+  expect board.awaited(missing) == [present]
+  board.place(1, -1, 0)
+  run_checking(edit board, 8)
+  expect census(board).has(missing)
+}
+
+test "however cubes are shaken, nobody is doubled, and all reappear on rejoining" (seed: u32) {
+  var rng = random.new(seed), board = block(3, 3)
+  for _ in 0..30 {
+    // Random moves seldom hit a handover, so wait a while for one, and then aim at it.
+    before = census(board).size
+    for _ in 0..60 {
+      run_checking(edit board, 1)
+      if census(board).size < before { break }
+    }
+
+    for _ in 0..6 {
+      shake(edit board, edit rng)
+      run_checking(edit board, rng.below(3))
+    }
+  }
+
+  reunite(edit board)
+  expect census(board) == serials(board)
+}
+
+// Puts awaited cubes together, a pair at a time. Parting a pair can interrupt a new handover, and
+// then that pair is put together again.
+fn reunite(edit board: Board) {
+  for cube in serials(board) { board.lift(cube) }
+  board.tick()
+  for _ in 0..200 {
+    cube = serials(board).first_where(cube => not board.awaited(cube).is_empty()) else return
+    other = board.awaited(cube)[0]
+    board.place(cube, 0, 0)
+    board.place(other, 1, 0)
+    run_checking(edit board, 12)
+    board.lift(cube)
+    board.lift(other)
+    board.tick()
+  }
+
+  panic("some handovers are never finished")
+}
