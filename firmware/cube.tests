@@ -1,3 +1,5 @@
+import bytes
+
 // Two cubes, wired by hand from the right edge of one to the left edge of the other.
 type Pair { west: Cube, east: Cube, to_west: u8? = none, to_east: u8? = none }
 
@@ -33,4 +35,85 @@ test "a break in the middle of any message is recovered from" {
   expect pair.east.neighbor(:left) is none and pair.east.address().leader == 1
   pair.run(30)
   expect pair.east.address() == Address { leader: 0, x: 1, y: 0, up: :top }
+}
+
+fn stranger(home: Serial) -> Resident { Resident { home, look: :robot } }
+
+// These two leave a cube as it is after a handover with a peer that was then taken away.
+fn Cube.add_stranded_offer(edit self, peer: Serial) {
+  var handshake = Handshake.new()
+  _ = handshake.hear(Signal { offer: none, answer: :silent }, true)
+  handshake.offer(stranger(peer))
+  @ledger.suspend(peer, handshake)
+}
+
+fn Cube.add_stranded_answer(edit self, peer: Serial) {
+  var handshake = Handshake.new()
+  _ = handshake.hear(Signal { offer: stranger(peer), answer: :silent }, true)
+  @ledger.suspend(peer, handshake)
+}
+
+// Runs until the west cube has offered someone.
+fn Pair.run_to_offer(edit self) -> Resident {
+  for _ in 0..2000 {
+    @run(1)
+    if @west.links[Int(Side.right)].handshake.offered() is some(resident) { return resident }
+  }
+
+  panic("nobody went visiting")
+}
+
+// A cube whose every place is kept for someone on offer, so that nobody is in it to make room.
+fn cube_with_no_room(serial: Serial) -> Cube {
+  var cube = Cube.new(serial, :cat)
+  while cube.room.headcount() > 0 { cube.room.step([true; 4], (_, _) => true) }
+  for peer in 0..max_residents { cube.add_stranded_offer(Serial(100 + peer)) }
+  cube
+}
+
+test "a resident who's turned away comes back, wherever the handover is cut" {
+  var pair = Pair { west: Cube.new(0, :lady), east: cube_with_no_room(1) }
+  lady = pair.run_to_offer()
+  for _ in 0..each(0..8) {
+    pair.run(1)
+    expect pair.east.residents().is_empty()
+  }
+
+  pair.separate()
+  pair.run(17)  // After the hello and the offer, the answer may have to wait for a ballot.
+  expect pair.west.residents() == [lady] and pair.east.residents().is_empty()
+}
+
+test "a room takes guests up to its limit, and no more" {
+  var host = Cube.new(0, :cat)
+  for home in 1..max_residents + 2 {
+    host.handle(:hello(Serial(home)), :left)
+    host.handle(:signal(Signal { offer: stranger(Serial(home)), answer: :silent }), :left)
+    expect host.residents().size == min(home + 1, max_residents)
+    host.lose_contact(:left)
+  }
+
+  expect host.awaited() == [1, 2, 3, 4, 5]
+}
+
+test "a cube whose ledger is full neither gives nor takes, until a handover is finished" {
+  var pair = Pair { west: Cube.new(0, :lady), east: Cube.new(1, :cat) }
+  for peer in 0..max_unfinished { pair.east.add_stranded_answer(Serial(100 + peer)) }
+  for _ in 0..2000 {
+    pair.run(1)
+    expect pair.east.residents() == [Resident { home: 1, look: :cat }]
+  }
+
+  pair.east.handle(:hello(100), :top)
+  pair.east.handle(:signal(Signal { offer: none, answer: :silent }), :top)
+  for _ in 0..2000 {
+    pair.run(1)
+    if pair.east.residents().size != 1 { break }
+  }
+
+  expect pair.east.residents().size != 1 and pair.east.awaited().size == max_unfinished - 1
+}
+
+test "a cube is a few hundred bytes" {
+  expect bytes.memory_size(Cube.new(0, :cat)) is some(size) and size <= 450
 }

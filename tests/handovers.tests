@@ -66,6 +66,11 @@ test "a handover can be cut at any tick, and is finished on rejoining by any two
   board.place(1, side.dx, side.dy)
   run_checking(edit board, 8)
   expect census(board) == [0, 1]
+
+  // Nothing is left over to remember.
+  run_checking(edit board, 22)
+  board.lift(1)
+  board.tick()
   expect board.awaited(0).is_empty() and board.awaited(1).is_empty()
 }
 
@@ -110,6 +115,24 @@ test "however cubes are shaken, nobody is doubled, and all reappear on rejoining
   expect census(board) == serials(board)
 }
 
+test "a cube that's parted from stranger after stranger forgets none of them" (seed: u32) {
+  var rng = random.new(seed), board = block(2, 1)
+  for _ in 0..25 {
+    stranger = board.add(-1, 0)
+    before = board.residents(0).size + board.residents(stranger).size
+    for _ in 0..300 {
+      board.tick()
+      if board.residents(0).size + board.residents(stranger).size < before { break }
+    }
+
+    run_checking(edit board, rng.below(7))
+    board.lift(stranger)
+  }
+
+  reunite(edit board)
+  expect census(board) == serials(board)
+}
+
 // Puts awaited cubes together, a pair at a time. Parting a pair can interrupt a new handover, and
 // then that pair is put together again.
 fn reunite(edit board: Board) {
@@ -120,7 +143,7 @@ fn reunite(edit board: Board) {
     other = board.awaited(cube)[0]
     board.place(cube, 0, 0)
     board.place(other, 1, 0)
-    run_checking(edit board, 12)
+    run_checking(edit board, 30)  // The last two signals may each have to wait for a ballot.
     board.lift(cube)
     board.lift(other)
     board.tick()
