@@ -8,6 +8,8 @@ pub module
 import ./firmware/cube { Cube }
 import ./firmware/election
 import ./firmware/resident
+import ./firmware/scene
+import ./firmware/screen
 import ./firmware/serial
 import ./firmware/side
 
@@ -17,8 +19,11 @@ pub type Side = side.Side
 pub type Address = election.Address
 pub type Resident = resident.Resident
 pub type Look = resident.Look
+pub type Decor = scene.Decor
+pub type Screen = screen.Screen
 
 pub const max_cubes = serial.max_cubes
+pub const screen_size = screen.screen_size
 
 // A place on the board. x grows to the right and y grows upward.
 pub data Cell { x: Int, y: Int }
@@ -56,15 +61,18 @@ pub fn Board.new() -> Board { Board {} }
 // The number of cubes that have been added, including any that are lifted.
 pub fn Board.size(self) -> Size { @cubes.size }
 
-// Puts a new cube upright in a free cell, with one resident. Looks are used in rotation, unless
-// you choose one.
-pub fn Board.add(edit self, x: Int, y: Int, look: Look? = none) -> Serial fails Problem {
+// Puts a new cube upright in a free cell, with one resident. Looks and decors are used in
+// rotation, unless you choose them.
+pub fn Board.add(edit self, x: Int, y: Int, look: Look? = none, decor: Decor? = none) -> Serial
+    fails Problem {
   cell = Cell { x, y }
   if @cube_at(x, y) is some(other) { fail :cell_taken(other) }
   if @size() >= max_cubes { fail :too_many_cubes }
 
   cube = Serial(@size())
-  @cubes.push(Cube.new(cube, look else Look.all[cube % Look.all.size]))
+  chosen_look = look else Look.all[cube % Look.all.size]
+  chosen_decor = decor else Decor.all[cube % Decor.all.size]
+  @cubes.push(Cube.new(cube, chosen_look, chosen_decor))
   @poses.push(Pose { cell, top: :top })
   @contacts.push([none; 4])
   @arrived.push([none; 4])
@@ -131,6 +139,13 @@ pub fn Board.tick(edit self) {
   }
 
   swap(edit @arrived, edit @arriving)
+}
+
+// A cube's screen as someone facing the board sees it, so it's turned along with the cube.
+pub fn Board.screen(self, cube: Serial) -> Screen {
+  require cube < @size()
+
+  @cubes[cube].screen().turned(Int(@poses[cube].top))
 }
 
 pub fn Board.cube_at(self, x: Int, y: Int) -> Serial? { @occupants.get(Cell { x, y }) }

@@ -6,6 +6,8 @@ import ./ledger { Ledger, max_unfinished }
 import ./link { Link }
 import ./resident { Look, Resident }
 import ./room { Room, max_residents }
+import ./scene { Decor, Scene }
+import ./screen { Screen }
 import ./serial { Serial }
 import ./side { Side }
 import ./wire { Message }
@@ -18,12 +20,13 @@ pub type Cube {
   links: [Link; 4],
   ledger: Ledger = Ledger.new(),
   room: Room,
+  decor: Decor,
   clock: u8 = 0,  // Counts ticks, round and round.
 }
 
-pub fn Cube.new(serial: Serial, look: Look) -> Cube {
+pub fn Cube.new(serial: Serial, look: Look, decor: Decor) -> Cube {
   room = Room.new(Resident { home: serial, look })
-  Cube { serial, election: Election.new(serial), links: [Link.new(serial); 4], room }
+  Cube { serial, election: Election.new(serial), links: [Link.new(serial); 4], room, decor }
 }
 
 // Runs one tick. Takes the byte that arrived at each edge, and returns the byte to send from each,
@@ -120,6 +123,22 @@ pub fn Cube.residents(self) -> List<Resident> {
 
 // The cubes that this one was parted from in the middle of a handover.
 pub fn Cube.awaited(self) -> List<Serial> { @ledger.entries.filter_map(entry => entry?.peer) }
+
+// The screen as it's wired, with its first row at the cube's own top.
+pub fn Cube.screen(self) -> Screen {
+  claim never allocates
+
+  scene = Scene {
+    decor: @decor,
+    is_open: @open_doors(),
+    address: @address(),
+    is_leader: @address().leader == @serial,
+    is_awaiting: @ledger.count(_ => true) > 0,
+    clock: @clock,
+  }
+
+  scene.draw(@room).turned(Int(@address().up))
+}
 
 pub fn Cube.address(self) -> Address { @election.address }
 

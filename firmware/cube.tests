@@ -18,7 +18,7 @@ fn Pair.separate(edit self) {
 }
 
 test "two cubes greet each other, and then elect the lower serial" {
-  var pair = Pair { west: Cube.new(9, :cat), east: Cube.new(4, :cat) }
+  var pair = Pair { west: Cube.new(9, :cat, :study), east: Cube.new(4, :cat, :study) }
   pair.run(4)
   expect pair.west.neighbor(:right) == 4 and pair.east.neighbor(:left) == 9
   expect pair.west.neighbor(:top) is none and not pair.west.is_quiet()
@@ -28,7 +28,7 @@ test "two cubes greet each other, and then elect the lower serial" {
 }
 
 test "a break in the middle of any message is recovered from" {
-  var pair = Pair { west: Cube.new(0, :cat), east: Cube.new(1, :cat) }
+  var pair = Pair { west: Cube.new(0, :cat, :study), east: Cube.new(1, :cat, :study) }
   pair.run(each(1..30))
   pair.separate()
   pair.run(1)
@@ -65,14 +65,14 @@ fn Pair.run_to_offer(edit self) -> Resident {
 
 // A cube whose every place is kept for someone on offer, so that nobody is in it to make room.
 fn cube_with_no_room(serial: Serial) -> Cube {
-  var cube = Cube.new(serial, :cat)
+  var cube = Cube.new(serial, :cat, :study)
   while cube.room.headcount() > 0 { cube.room.step([true; 4], (_, _) => true) }
   for peer in 0..max_residents { cube.add_stranded_offer(Serial(100 + peer)) }
   cube
 }
 
 test "a resident who's turned away comes back, wherever the handover is cut" {
-  var pair = Pair { west: Cube.new(0, :lady), east: cube_with_no_room(1) }
+  var pair = Pair { west: Cube.new(0, :lady, :study), east: cube_with_no_room(1) }
   lady = pair.run_to_offer()
   for _ in 0..each(0..8) {
     pair.run(1)
@@ -85,7 +85,7 @@ test "a resident who's turned away comes back, wherever the handover is cut" {
 }
 
 test "a room takes guests up to its limit, and no more" {
-  var host = Cube.new(0, :cat)
+  var host = Cube.new(0, :cat, :study)
   for home in 1..max_residents + 2 {
     host.handle(:hello(Serial(home)), :left)
     host.handle(:signal(Signal { offer: stranger(Serial(home)), answer: :silent }), :left)
@@ -97,7 +97,7 @@ test "a room takes guests up to its limit, and no more" {
 }
 
 test "a cube whose ledger is full neither gives nor takes, until a handover is finished" {
-  var pair = Pair { west: Cube.new(0, :lady), east: Cube.new(1, :cat) }
+  var pair = Pair { west: Cube.new(0, :lady, :study), east: Cube.new(1, :cat, :study) }
   for peer in 0..max_unfinished { pair.east.add_stranded_answer(Serial(100 + peer)) }
   for _ in 0..2000 {
     pair.run(1)
@@ -115,5 +115,5 @@ test "a cube whose ledger is full neither gives nor takes, until a handover is f
 }
 
 test "a cube is a few hundred bytes" {
-  expect bytes.memory_size(Cube.new(0, :cat)) is some(size) and size <= 450
+  expect bytes.memory_size(Cube.new(0, :cat, :study)) is some(size) and size <= 450
 }

@@ -44,11 +44,11 @@ inline fn swap_quarters(edit rows: [u32; screen_size], width: Int, right_halves:
 }
 
 // A picture up to a screen wide, with its rows laid out as a screen's are.
-pub data Sprite { width: Int, rows: List<u32> }
+internal data Sprite { width: Int, rows: List<u32> }
 
 // Reads a sheet of sprites. A line that begins with a letter titles a new strip, whose sprites
 // stand side by side with spaces between them. A # is ink.
-pub fn read_sheet(sheet: [u8]) -> List<List<Sprite>> {
+internal fn read_sheet(sheet: [u8]) -> List<List<Sprite>> {
   var strips = List<List<Sprite>>()
   for line in sheet.split('\n') {
     first = line.first() else continue
@@ -74,22 +74,23 @@ fn read_row(pixels: [u8]) -> u32 {
   row
 }
 
-pub fn Sprite.mirrored(self) -> Sprite {
+internal fn Sprite.mirrored(self) -> Sprite {
   Sprite { width: @width, rows: @rows.map(row => row.reverse_bits() << (screen_size - @width)) }
 }
 
 // Adds a sprite's ink, with its top left corner at the given pixel. What's off the screen is cut
 // off.
-pub fn Screen.draw(edit self, sprite: Sprite, left: Int, top: Int) {
+internal fn Screen.draw(edit self, sprite: Sprite, left: Int, top: Int) {
   for index, pixels in sprite.rows {
     if edit @rows.get(top + index) is some(row) { row |= shifted(pixels, left) }
   }
 }
 
-// Draws a sprite with a blank pixel all around it, so that it stands out from what's behind.
-pub fn Screen.draw_in_front(edit self, sprite: Sprite, left: Int, top: Int) {
+// Draws a sprite with a blank border, so that it stands out from what's behind.
+internal fn Screen.draw_in_front(edit self, sprite: Sprite, left: Int, top: Int) {
   for index, pixels in sprite.rows {
-    halo = shifted(pixels, left - 1) | shifted(pixels, left) | shifted(pixels, left + 1)
+    var halo: u32 = 0
+    for offset in -2..=2 { halo |= shifted(pixels, left + offset) }
     for near in top + index - 1..=top + index + 1 {
       if edit @rows.get(near) is some(row) { row &= ~halo }
     }

@@ -47,6 +47,6 @@ test "a sprite is cut off at the screen's edges" {
 
 test "a sprite in front has a blank border" {
   var screen = Screen { rows: [0xffff_ffff; 32] }
-  screen.draw_in_front(sheet[1][0], 1, 1)
-  expect screen.rows[..4] == [0x1fff_ffff, 0x5fff_ffff, 0x1fff_ffff, 0xffff_ffff]
+  screen.draw_in_front(sheet[1][0], 3, 1)
+  expect screen.rows[..4] == [0x83ff_ffff, 0x93ff_ffff, 0x83ff_ffff, 0xffff_ffff]
 }

@@ -1,0 +1,49 @@
+gentleman: standing, striding, waving, climbing
+..###.. ..###.. ..###.. ..###.#
+..###.. ..###.. ..###.. ..###.#
+.#####. .#####. .#####. .######
+..#.#.. ..#.#.. ..#.#.# ..###.#
+..###.. ..###.. ..###.# ..###.#
+...#... ...#... ...#.#. ...#.#.
+.#####. ..###.. .####.. .####..
+.#####. .#####. .####.. #.###..
+..###.. #.###.# ..###.. ..####.
+..#.#.. ..#.#.. ..#.#.. ..#..#.
+..#.#.. .#...#. ..#.#.. ..#....
+..####. .##..## ..####. ..#....
+
+lady
+.##.... .##.... .##.... ...#...
+.####.. .####.. .####.. ..###.#
+.##.#.. .##.#.. .##.#.# ..###.#
+..###.. ..###.. ..###.# ..###.#
+...#... ...#... ...#.#. ...#.#.
+.#####. .#####. .####.. .####..
+..###.. #.###.# ..###.. #.###..
+.#####. .#####. .#####. .#####.
+####### ####### ####### #######
+..#.#.. ..#.#.. ..#.#.. ..#.#..
+..#.#.. .#...#. ..#.#.. ..#....
+
+robot
+...#... ....#.. ..#.... ...#...
+...#... ...#... ...#... ...#..#
+.#####. .#####. .#####. .######
+.#.#.#. .#.#.#. .#.#.#. .######
+.#####. .#####. .#####. .######
+...#... ...#... ...#..# ...#..#
+####### .#####. ####### #######
+#.###.# .#.#### #.###.. #.###..
+..###.. ..###.. ..###.. ..###..
+..#.#.. ..#.##. ..#.#.. ..#.##.
+.##.##. .##.... .##.##. .##....
+
+cat
+....... ....... ....... ..#.#..
+....... ....... ....... ..###.#
+#...#.# ....#.# ....#.# ..####.
+#...### #...### ....### .####..
+#...### #...### .#..### #.###..
+.#####. .#####. #..###. ..####.
+.#####. .#####. #.####. .#.#.#.
+.#...#. ..#.#.. .#####. ...#...

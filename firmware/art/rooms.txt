@@ -1,0 +1,115 @@
+lounge: two frames
+..........#########... ..........#########...
+..........#.......#... ..........#.......#...
+..........#..#..#.#... ..........#..#..#.#...
+..........#.###...#... ..........#.###...#...
+..........#########... ..........#########...
+...#...#.............. ...#...#..............
+....#.#............... ....#.#...............
+.....#................ .....#................
+.#########............ .#########............
+.#......##.........##. .#......##.........##.
+.#.#.#..##........#..# .#..#.#.##........#..#
+.#..#.#.##........#..# .#.#.#..##........#..#
+.#......##........#..# .#......##........#..#
+.#########...######..# .#########...######..#
+..#.....#....#.......# ..#.....#....#.......#
+..#.....#....######### ..#.....#....#########
+.#.......#....#.....#. .#.......#....#.....#.
+
+kitchen
+............#......... ............#.........
+...........###..##.#.. ...........###..##.#..
+...........###..##.#.. ...........###..##.#..
+..........###########. ..........###########.
+.#######.............. .#######..............
+.#.....#.............. .#.....#..............
+.#...#.#.....#........ .#...#.#......#.......
+.#.....#......#....... .#.....#.....#........
+.#######.............. .#######..............
+.#.....#...#.###...... .#.....#...#.###......
+.#...#.#....#####..... .#...#.#....#####.....
+.#...#.#....#####..... .#...#.#....#####.....
+.#.....#..###########. .#.....#..###########.
+.#.....#..#.........#. .#.....#..#.........#.
+.#.....#..#.#######.#. .#.....#..#.#######.#.
+.#.....#..#.#.....#.#. .#.....#..#.#.....#.#.
+.#.....#..#.#######.#. .#.....#..#.#######.#.
+.#.....#..#.........#. .#.....#..#.........#.
+.#######..###########. .#######..###########.
+
+bedroom
+........###########... ........###########...
+........#.........#... ........#.........#...
+........#..##...#.#... ........#..##.....#...
+........#.##......#... ........#.##......#...
+........#.##......#... ........#.##...#..#...
+........#..##.....#... ........#..##.....#...
+........#.........#... ........#.........#...
+.......#############.. .......#############..
+...................... ......................
+...................... ......................
+.#.................... .#....................
+.#.................... .#....................
+.#.####.............#. .#.####.............#.
+.#.#..#.###########.#. .#.#..#.###########.#.
+.#.####.#.........#.#. .#.####.#.........#.#.
+.####################. .####################.
+.#..................#. .#..................#.
+.#..................#. .#..................#.
+
+bathroom
+..............####.... ..............####....
+..............#..#.... ..............#..#....
+.............###.#.... .............###.#....
+..####...........#.... ..####...........#....
+.#....#.....#.#..#.... .#....#......#.#.#....
+.#.#..#..........#.... .#.#..#..........#....
+.#....#......#.#.#.... .#....#.....#.#..#....
+..####...........#.... ..####...........#....
+............#.#..#.... .............#.#.#....
+......##.........#.... .................#....
+.....###..#......#.... ......##..#......#....
+......#####......#.... .....######......#....
+..##################.. ..##################..
+...#..............#... ...#..............#...
+...#..............#... ...#..............#...
+....#............#.... ....#............#....
+.....############..... .....############.....
+.....#..........#..... .....#..........#.....
+
+study
+.##########.....###... .##########.....###...
+.#........#....#...#.. .#........#....#...#..
+.#.#.##...#...#..#..#. .#.#.##...#...#..#..#.
+.#.#.##.#.#...#..##.#. .#.#.##.#.#...#..##.#.
+.#.#.##.#.#...#.....#. .#.#.##.#.#...#.....#.
+.##########....#...#.. .##########....#...#..
+.#........#....#####.. .#........#....#####..
+.#.##...#.#....#...#.. .#.##...#.#....#...#..
+.#.##.#.#.#....#...#.. .#.##.#.#.#....#...#..
+.#.##.#.#.#....#.#.#.. .#.##.#.#.#....#.#.#..
+.##########....#.#.#.. .##########....#.#.#..
+.#........#....##..#.. .#........#....#..##..
+.#........#....##..#.. .#........#....#..##..
+.#...##...#....#...#.. .#...##...#....#...#..
+.#........#....#...#.. .#........#....#...#..
+.#........#....#...#.. .#........#....#...#..
+.##########...#######. .##########...#######.
+
+conservatory
+...................... ......................
+.....#................ ....#.................
+..#..#..#............. ..#..#..#.............
+...#.#.#..############ ...#.#.#..############
+.#..###..##.......#..# .#..###..##..........#
+..#..#..#.#..........# ..#..#..#.#..#.......#
+...#.#.#..#.#.##..#..# ...#.#.#..#....##.#..#
+....###...#..####....# ....###...#...####...#
+.....#....#.#.##.....# .....#....#....##.#..#
+.....#....#..........# .....#....#..........#
+..#######.############ ..#######.############
+..#.....#...#......#.. ..#.....#...#......#..
+...#...#....#......#.. ...#...#....#......#..
+...#...#....#......#.. ...#...#....#......#..
+...#####....#......#.. ...#####....#......#..

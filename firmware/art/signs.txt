@@ -1,0 +1,14 @@
+digits
+### .#. ### ### #.# ### ### ### ### ###
+#.# ##. ..# ..# #.# #.. #.. ..# #.# #.#
+#.# .#. ### .## ### ### ### ..# ### ###
+#.# .#. #.. ..# ..# ..# #.# ..# #.# ..#
+### ### ### ### ..# ### ### ..# ### ###
+
+minus, comma, crown, query
+.. . #..#..# ##.
+.. . ##.#.## ..#
+## . ####### .#.
+.. . ####### ...
+.. # ....... .#.
+.. # ....... ...
