@@ -1,3 +1,5 @@
+import ./serial { max_cubes }
+
 fn follower_of(leader: Election, serial: Serial) -> Election {
   var follower = Election.new(serial)
   expect follower.consider(leader.ballot(:right), :left)
@@ -32,4 +34,16 @@ test "a cube that was alone follows its old leader again" {
   _ = follower.lose_contact(:left, 5)
   follower.stand_alone(5)
   expect follower.consider(leader.ballot(:right), :top)
+}
+
+test "the longest row of cubes fits in an address" {
+  toward = each(Side.all)
+  var last = Election.new(0)
+  for serial in 1..max_cubes {
+    var next = Election.new(Serial(serial))
+    expect next.consider(last.ballot(toward), toward.opposite())
+    last = next
+  }
+
+  expect last.address.x == 32_767 * toward.dx and last.address.y == 32_767 * toward.dy
 }
