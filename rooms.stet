@@ -178,7 +178,8 @@ pub fn Board.residents(self, cube: Serial) -> List<Resident> {
   @cubes[cube].residents()
 }
 
-// The cubes that this one has to touch again, to finish handovers that were interrupted.
+// The cubes that this one has to touch again, to finish handovers that were interrupted. A cube
+// notices a break at its next tick, and stops awaiting another once that has said hello.
 pub fn Board.awaited(self, cube: Serial) -> List<Serial> {
   require cube < @size()
 

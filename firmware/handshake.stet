@@ -46,7 +46,7 @@ pub fn Handshake.next_signal(edit self) -> Signal? {
 }
 
 pub fn Handshake.hear(edit self, signal: Signal, has_room: Bool) -> Entrants {
-  claim if not has_room { result.guest is none }
+  claim result.guest == if has_room and old @answer is :silent { signal.offer } else { none }
 
   Entrants { guest: @hear_offer(signal.offer, has_room), turned_back: @hear_answer(signal.answer) }
 }

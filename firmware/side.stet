@@ -22,7 +22,11 @@ pub fn Side.turned(self, quarter_turns: Int) -> Side {
 pub fn Side.opposite(self) -> Side { @turned(2) }
 
 // What this side is called by someone for whom `up` is the top.
-pub fn Side.seen_with(self, up: Side) -> Side { @turned(-Int(up)) }
+pub fn Side.seen_with(self, up: Side) -> Side {
+  claim result.turned(Int(up)) == self
+
+  @turned(-Int(up))
+}
 
 expect Side.left.turned(1) == :top and Side.top.turned(-1) == :left
 expect Side.top.turned(Int.min_value()) == :top

@@ -3,7 +3,6 @@
 import rooms { Board, Serial, max_cubes }
 
 const width = 256
-const height = max_cubes / width
 
 fn main() {
   var board = Board.new()
