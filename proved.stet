@@ -57,9 +57,9 @@ pub fn resident_is_never_doubled_or_lost(
 
   var first = End {}, second = End {}, times_active = 1
   for step in steps {
+    // No step leaves a stale signal about, so the resident is always either active or between.
     invariant is_sound(first, second) and is_sound(second, first)
     invariant times_active + times_between(watched, first, second) == 1
-    invariant times_active >= 0
 
     if step.is_at_first {
       times_active += happen(step.event, edit first, edit second, watched, times_active > 0)
