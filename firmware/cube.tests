@@ -84,6 +84,15 @@ test "a resident who's turned away comes back, wherever the handover is cut" {
   expect pair.west.residents() == [lady] and pair.east.residents().is_empty()
 }
 
+test "a guest comes in by the door that faces its old room, however the cube is turned" {
+  edge = each(Side.all)
+  var host = Cube.new(1, :cat, :study)
+  host.handle(:hello(0), edge)
+  host.handle(:ballot(Election.new(0).ballot(:right)), edge)
+  host.handle(:signal(Signal { offer: stranger(0), answer: :silent }), edge)
+  expect host.room.walkers[1] is some(guest) and guest.spot.column < 0
+}
+
 test "a room takes guests up to its limit, and no more" {
   var host = Cube.new(0, :cat, :study)
   for home in 1..max_residents + 2 {
