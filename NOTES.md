@@ -12,3 +12,11 @@
 4. A cube learns about the others only from one byte per touching edge each tick.
 5. A cube's state is a few hundred bytes, however many cubes there are and however long they run.
 6. The same calls always give the same screens.
+
+## Other rules that a user would notice
+- A resident picks an open door at random, and turns back if it shuts or is busy.
+- A contact that's broken and remade between two ticks still counts as broken. A move that leaves a cube as it was breaks nothing.
+- A lifted cube goes on running, alone. No cube is ever removed for good.
+- The leader isn't always the lowest number: after a break, it may be a cube that was next to the break. Addresses then count from the new leader.
+- Up is the leader's idea of up, and not the board's. A cube keeps its idea of up until it follows another leader, so turning one cube of a settled block doesn't tip the block over. The exception is when the others touch nothing but that cube, as in a pair: then the lowest number decides.
+- A cube shows its offset only if both numbers are from -9 to 9.
