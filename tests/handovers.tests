@@ -1,19 +1,6 @@
 import random
 import ../rooms { Board, Resident, Serial, Side }
-import ./helpers { block, run, serials, shake }
-
-// The homes of all the active residents, in order.
-fn census(board: Board) -> List<Serial> {
-  serials(board).flat_map(cube => board.residents(cube).map(resident => resident.home)).sorted()
-}
-
-fn run_checking(edit board: Board, ticks: Int) {
-  for _ in 0..ticks {
-    board.tick()
-    homes = census(board)
-    expect Set.of(homes).size == homes.size
-  }
-}
+import ./helpers { block, census, reunite, run, run_checking, serials, shake }
 
 // Stops just as someone has left a room and hasn't come out in the next.
 fn run_to_handover(edit board: Board) {
@@ -131,23 +118,4 @@ test "a cube that's parted from stranger after stranger forgets none of them" (s
 
   reunite(edit board)
   expect census(board) == serials(board)
-}
-
-// Puts awaited cubes together, a pair at a time. Parting a pair can interrupt a new handover, and
-// then that pair is put together again.
-fn reunite(edit board: Board) {
-  for cube in serials(board) { board.lift(cube) }
-  board.tick()
-  for _ in 0..200 {
-    cube = serials(board).first_where(cube => not board.awaited(cube).is_empty()) else return
-    other = board.awaited(cube)[0]
-    board.place(cube, 0, 0)
-    board.place(other, 1, 0)
-    run_checking(edit board, 30)  // The last two signals may each have to wait for a ballot.
-    board.lift(cube)
-    board.lift(other)
-    board.tick()
-  }
-
-  panic("some handovers are never finished")
 }

@@ -69,3 +69,35 @@ pub fn shake(edit board: Board, edit rng: Rng) {
     else => board.place(cube, rng.below(4), rng.below(3)) catch _ {}
   }
 }
+
+// The homes of all the active residents, in order.
+pub fn census(board: Board) -> List<Serial> {
+  serials(board).flat_map(cube => board.residents(cube).map(resident => resident.home)).sorted()
+}
+
+pub fn run_checking(edit board: Board, ticks: Int) {
+  for _ in 0..ticks {
+    board.tick()
+    homes = census(board)
+    expect Set.of(homes).size == homes.size
+  }
+}
+
+// Puts awaited cubes together, a pair at a time. Parting a pair can interrupt a new handover, and
+// then that pair is put together again.
+pub fn reunite(edit board: Board) {
+  for cube in serials(board) { board.lift(cube) }
+  board.tick()
+  for _ in 0..200 {
+    cube = serials(board).first_where(cube => not board.awaited(cube).is_empty()) else return
+    other = board.awaited(cube)[0]
+    board.place(cube, 0, 0)
+    board.place(other, 1, 0)
+    run_checking(edit board, 30)  // The last two signals may each have to wait for a ballot.
+    board.lift(cube)
+    board.lift(other)
+    board.tick()
+  }
+
+  panic("some handovers are never finished")
+}
