@@ -127,6 +127,70 @@ test "however cubes are shaken, a group that has settled agrees, and all groups 
   expect serials(board).map(cube => board.address(cube)) == addresses
 }
 
+// Runs while watching for the first tick at which each cube's group is settled. From then on the
+// group has to stay settled and keep its addresses, whatever the other groups are doing.
+fn run_watching(edit board: Board, ticks: Int) {
+  groups = distinct_groups(board)
+  var promised = Map<Serial, Address>()
+  for _ in 0..ticks {
+    for group in groups {
+      if promised.has(group[0]) or not board.is_settled(group[0]) { continue }
+      expect_agreement(board, group[0])
+      for member in group { promised[member] = board.address(member) }
+    }
+
+    board.tick()
+    expect promised.all((cube, address) => board.address(cube) == address)
+    expect groups.all(group => not promised.has(group[0]) or board.is_settled(group[0]))
+  }
+}
+
+fn distinct_groups(board: Board) -> List<List<Serial>> {
+  var groups = List<List<Serial>>()
+  for cube in serials(board) {
+    if not groups.any(group => group.has(cube)) { groups.push(board.group(cube)) }
+  }
+
+  groups
+}
+
+test "in a large or a long block too, a group keeps its addresses from the tick that it settles" (
+  seed: u32,
+) {
+  (width, height) = [(6, 6), (12, 3), (20, 1)][seed % 3]
+  var rng = random.new(seed), board = block(width, height)
+  for _ in 0..10 {
+    // Moves that come close together leave outdated ballots on their way through the block.
+    for _ in 0..=rng.below(5) {
+      shake(edit board, edit rng, width + 1, height + 1)
+      run_watching(edit board, rng.below(15))
+    }
+
+    run_watching(edit board, rng.below(1 << rng.below(9)))
+  }
+
+  settle(edit board)
+  run_watching(edit board, 30)
+}
+
+test "a leader that's moved to the far end at any tick isn't mistaken for its old self" {
+  var board = block(6, 1)
+  run(edit board, each(0..70))
+  board.place(0, 6, 0)
+  run_watching(edit board, 150)
+  expect board.is_settled(0)
+}
+
+test "a group agrees though the leader of its new term is moved, and goes back to term 0" {
+  var board = block(7, 1)
+  settle(edit board)
+  board.lift(0)
+  run(edit board, each(0..70))
+  board.place(1, 7, 0)
+  run_watching(edit board, 150)
+  expect board.is_settled(1)
+}
+
 // A cube's group has the cubes in the cells next to it, and it's alone if there are none.
 fn expect_groups_follow_cells(board: Board) {
   for cube in serials(board) {

@@ -56,8 +56,8 @@ fn turns_of_block(board: Board, cube: Serial) -> Int {
   (Int(board.top(cube)) + Int(board.address(cube).up)) % 4
 }
 
-// Makes one random move within a small square, so that cubes often touch. A move may be refused.
-pub fn shake(edit board: Board, edit rng: Rng) {
+// Makes one random move within a small area, so that cubes often touch. A move may be refused.
+pub fn shake(edit board: Board, edit rng: Rng, width: Int = 4, height: Int = 3) {
   cube = Serial(rng.below(board.size()))
   match rng.below(8) {
     0 => board.lift(cube)
@@ -66,7 +66,7 @@ pub fn shake(edit board: Board, edit rng: Rng) {
       piece = board.group(cube).filter(_ => rng.chance(0.6))
       board.slide(piece, rng.below(3) - 1, rng.below(3) - 1) catch _ {}
     }
-    else => board.place(cube, rng.below(4), rng.below(3)) catch _ {}
+    else => board.place(cube, rng.below(width), rng.below(height)) catch _ {}
   }
 }
 
