@@ -23,6 +23,10 @@ pub type Cube {
   decor: Decor,
   clock: u8 = 0,  // Counts ticks, round and round.
 }
+  // There's a place in the room for everyone who may be turned back, and a place in the ledger for
+  // every handshake that may be cut off.
+  claim @room.headcount() + count_offers(@links, @ledger) <= max_residents
+  claim count_unfinished(@links, @ledger) <= max_unfinished
 
 pub fn Cube.new(serial: Serial, look: Look, decor: Decor) -> Cube {
   room = Room.new(Resident { home: serial, look })
@@ -34,6 +38,9 @@ pub fn Cube.new(serial: Serial, look: Look, decor: Decor) -> Cube {
 pub fn Cube.step(edit self, heard: [u8?; 4]) -> [u8; 4] {
   claim never allocates
   claim terminates
+
+  // Whatever bytes arrive, neither the room nor the ledger ever runs out of places.
+  claim never panics except [election.out_of_terms, wire.garbled]
 
   for edge in Side.all {
     byte = heard[Int(edge)] else {
@@ -78,7 +85,7 @@ fn Cube.announce(edit self) {
 
 fn Cube.hear_signal(edit self, signal: Signal, edge: Side) {
   // A resident who's on offer keeps its place here, in case it's turned back.
-  kept_places = count_handshakes(@links, @ledger, handshake => handshake.offered() is not none)
+  kept_places = count_offers(@links, @ledger)
   has_room = @room.headcount() + kept_places < max_residents and can_remember(@links, @ledger, edge)
 
   entrants = @links[Int(edge)].handshake.hear(signal, has_room)
@@ -109,8 +116,15 @@ fn Cube.open_doors(self) -> [Bool; 4] {
 
 // Whether a handover at this edge would fit in the ledger, even if every contact then broke.
 fn can_remember(links: [Link; 4], ledger: Ledger, edge: Side) -> Bool {
-  links[Int(edge)].handshake.is_unfinished()
-    or count_handshakes(links, ledger, handshake => handshake.is_unfinished()) < max_unfinished
+  links[Int(edge)].handshake.is_unfinished() or count_unfinished(links, ledger) < max_unfinished
+}
+
+fn count_offers(links: [Link; 4], ledger: Ledger) -> Int {
+  count_handshakes(links, ledger, handshake => handshake.offered() is not none)
+}
+
+fn count_unfinished(links: [Link; 4], ledger: Ledger) -> Int {
+  count_handshakes(links, ledger, handshake => handshake.is_unfinished())
 }
 
 fn count_handshakes(links: [Link; 4], ledger: Ledger, matches: fn(Handshake) -> Bool) -> Int {

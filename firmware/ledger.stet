@@ -7,12 +7,19 @@ import ./serial { Serial }
 pub const max_unfinished = 12
 
 pub data Entry { peer: Serial, handshake: Handshake }
+
 pub type Ledger { pub readonly entries: [Entry?; max_unfinished] = [none; max_unfinished] }
+  claim every place in @entries {
+    if place is some(entry) { entry.handshake.is_unfinished() }
+  }
 
 pub fn Ledger.new() -> Ledger { Ledger {} }
 
-// The caller must have kept a place for the handshake if it's unfinished.
 pub fn Ledger.suspend(edit self, peer: Serial, take handshake: Handshake) {
+  proved require not handshake.is_unfinished() or @count(_ => true) < max_unfinished
+
+  claim never panics
+
   if not handshake.is_unfinished() { return }
   handshake.interrupt()
   place = @entries.find_where(entry => entry is none) else panic("a place was kept")

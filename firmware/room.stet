@@ -41,8 +41,12 @@ pub fn Room.new(resident: Resident) -> Room {
 
 pub fn Room.headcount(self) -> Int { @walkers.count(walker => walker is not none) }
 
-// The caller must have kept a place for the resident.
 pub fn Room.enter(edit self, resident: Resident, door: Side) {
+  proved require @headcount() < max_residents
+
+  claim never panics
+  claim @headcount() == (old self).headcount() + 1
+
   place = @walkers.find_where(walker => walker is none) else panic("a place was kept")
   @walkers[place] = Walker { resident, spot: doorway(door), plan: any_stroll(edit @dice) }
 }

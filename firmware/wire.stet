@@ -121,9 +121,11 @@ pub fn Receiver.push(edit self, byte: u8) -> Message? {
     return none
   }
 
-  message = decode(@frame) else panic("only a Transmitter drives a contact")
+  message = decode(@frame) else garbled()
   self = Receiver {}
   message
 }
+
+pub fn garbled() -> never { panic("only a Transmitter drives a contact") }
 
 fn is_ballot(frame: Frame) -> Bool { (frame[0] & 0xe0) == ballot_tag }
