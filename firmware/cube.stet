@@ -1,5 +1,7 @@
 // All that runs inside one cube. It knows its serial, and the bytes that arrive at its edges.
 
+part rules/cube
+
 import ./election { Address, Election }
 import ./handshake { Handshake, Signal }
 import ./ledger { Ledger, max_unfinished }
@@ -42,19 +44,53 @@ pub fn Cube.step(edit self, heard: [u8?; 4]) -> [u8; 4] {
   // Whatever bytes arrive, neither the room nor the ledger ever runs out of places.
   claim never panics except [election.out_of_terms, wire.garbled]
 
-  for edge in Side.all {
-    byte = heard[Int(edge)] else {
-      @lose_contact(edge)
-      continue
-    }
+  claim if (old self).is_orderly(heard) {
+    @is_tidy() and @keeps_handshakes(old self, heard) and @keeps_residents(old self, heard, 4)
+  }
 
-    if @links[Int(edge)].receive(byte) is some(message) { @handle(message, edge) }
+  @listen(heard)
+  spec listened = self
+  @clock +%= 1
+  if @clock % ticks_per_step == 0 { @move_residents() }
+  spec moved = self
+  sent = @speak()
+  proof if (old self).is_orderly(heard) { offers_add_up(old self, listened, moved, self, heard) }
+
+  sent
+}
+
+fn Cube.listen(edit self, heard: [u8?; 4]) {
+  claim if (old self).is_orderly(heard) { @has_listened(old self, heard, 4) }
+
+  for done, edge in Side.all {
+    invariant if (old self).is_orderly(heard) { @has_listened(old self, heard, done) }
+    invariant every at in done..4 { @links[at].is_like((old @links)[at]) }
+
+    spec earlier = self
+    prove Int(edge) == done
+    prove if (old self).is_orderly(heard) { @expects(@links[done].message(heard[done]), done) }
+    @listen_at(edge, heard[Int(edge)])
+    proof if (old self).is_orderly(heard) { one_more_edge(old self, earlier, self, heard, edge) }
   }
 
   if heard.all(byte => byte is none) { @election.stand_alone(@serial) }
+}
 
-  @clock +%= 1
-  if @clock % ticks_per_step == 0 { @move_residents() }
+fn Cube.listen_at(edit self, edge: Side, heard: u8?) {
+  spec was = (old @links)[Int(edge)]
+  spec is_expected = (old self).is_tidy() and (old self).expects(was.message(heard), Int(edge))
+
+  claim @keeps_other_links(old self, edge)
+  claim if is_expected { @links[Int(edge)].has_heard(was, heard) }
+  claim if is_expected { @has_told_peer(old self, edge, heard) }
+  claim if is_expected { @has_let_in(old self, edge, heard) }
+
+  byte = heard else return @lose_contact(edge)
+  if @links[Int(edge)].receive(byte) is some(message) { @handle(message, edge) }
+}
+
+fn Cube.speak(edit self) -> [u8; 4] {
+  claim every at in 0..4 { @links[at].keeps_stand((old @links)[at]) }
 
   var sent = [u8(0); 4]
   for edge in Side.all { sent[Int(edge)] = @links[Int(edge)].send(@election, edge) }
@@ -62,6 +98,13 @@ pub fn Cube.step(edit self, heard: [u8?; 4]) -> [u8; 4] {
 }
 
 fn Cube.lose_contact(edit self, edge: Side) {
+  spec was = (old @links)[Int(edge)]
+
+  claim @links[Int(edge)].is_like(Link.new(@serial)) and @keeps_other_links(old self, edge)
+  claim if (old self).is_tidy() {
+    @changes_only(old self, was.peer, was.handshake.interrupted())
+  }
+
   edit link = @links[Int(edge)]
   if link.peer is some(peer) { @ledger.suspend(peer, link.handshake) }
   link = Link.new(@serial)
@@ -70,20 +113,50 @@ fn Cube.lose_contact(edit self, edge: Side) {
 
 fn Cube.handle(edit self, message: Message, edge: Side) {
   match message {
-    :hello(peer) => {
-      @links[Int(edge)].peer = peer
-      @links[Int(edge)].handshake = @ledger.resume(peer)
-    }
+    :hello(peer) => @greet(peer, edge)
     :ballot(ballot) => if @election.consider(ballot, edge) { @announce() }
     :signal(signal) => @hear_signal(signal, edge)
   }
 }
 
+fn Cube.greet(edit self, peer: Serial, edge: Side) {
+  spec suspended = (old @ledger).handshake_with(peer)
+
+  // The peer gets back the very handshake that was suspended, at whichever edge it now touches.
+  claim @links[Int(edge)] == (old @links)[Int(edge)].with_party(peer, suspended)
+  claim @keeps_other_links(old self, edge)
+  claim if (old self).is_tidy() and (old self).expects(:hello(peer), Int(edge)) {
+    @changes_only(old self, peer, suspended)
+  }
+
+  @links[Int(edge)].peer = peer
+  @links[Int(edge)].handshake = @ledger.resume(peer)
+}
+
 fn Cube.announce(edit self) {
+  claim every at in 0..4 {
+    @links[at].is_like((old @links)[at]) and @links[at].owes_ballot
+  }
+
   for edit link in @links { link.owes_ballot = true }
 }
 
 fn Cube.hear_signal(edit self, signal: Signal, edge: Side) {
+  spec was = (old @links)[Int(edge)]
+
+  claim @links[Int(edge)] == was.with_party(
+    was.peer,
+    was.handshake.told(signal, @links[Int(edge)].handshake.answer is :took),
+  )
+  claim @keeps_other_links(old self, edge)
+
+  // Each entrant enters the room once, and nobody else comes or goes.
+  claim every resident: Resident {
+    @room.times_inside(resident)
+      == (old @room).times_inside(resident)
+        + @links[Int(edge)].handshake.gain(was.handshake, signal, resident)
+  }
+
   // A resident who's on offer keeps its place here, in case it's turned back.
   kept_places = count_offers(@links, @ledger)
   has_room = @room.headcount() + kept_places < max_residents and can_remember(@links, @ledger, edge)
@@ -95,6 +168,14 @@ fn Cube.hear_signal(edit self, signal: Signal, edge: Side) {
 }
 
 fn Cube.move_residents(edit self) {
+  // A resident who's offered leaves the room, and nobody else does.
+  claim every resident: Resident {
+    @room.times_inside(resident) + times_offered(@links, resident)
+      == (old @room).times_inside(resident) + times_offered(old @links, resident)
+  }
+
+  claim every at in 0..4 { @links[at].may_have_offered((old @links)[at]) }
+
   up = @address().up
   @room.step(@open_doors(), (resident, door) => {
     edge = door.turned(Int(up))
@@ -131,9 +212,7 @@ fn count_handshakes(links: [Link; 4], ledger: Ledger, matches: fn(Handshake) -> 
   links.count(link => matches(link.handshake)) + ledger.count(matches)
 }
 
-pub fn Cube.residents(self) -> List<Resident> {
-  @room.walkers.filter_map(walker => walker?.resident)
-}
+pub fn Cube.residents(self) -> List<Resident> { @room.residents() }
 
 // The cubes that this one was parted from in the middle of a handover.
 pub fn Cube.awaited(self) -> List<Serial> { @ledger.entries.filter_map(entry => entry?.peer) }

@@ -84,3 +84,37 @@ pub fn Handshake.interrupt(edit self) {
 
 // Whether forgetting this handshake could lose a resident, or make two of one.
 pub fn Handshake.is_unfinished(self) -> Bool { @giving is :offering(_) or @answer is :took }
+
+// The handshake as a break leaves it.
+pub spec fn Handshake.interrupted(self) -> Handshake {
+  var next = self
+  next.interrupt()
+  next
+}
+
+// The handshake once it has heard the signal, if there is one.
+pub spec fn Handshake.told(self, signal: Signal?, has_room: Bool) -> Handshake {
+  var next = self
+  if signal is some(heard) { _ = next.hear(heard, has_room) }
+  next
+}
+
+// Whether `before` can turn into this by hearing the signal, and then perhaps making an offer.
+pub spec fn Handshake.follows(self, before: Handshake, signal: Signal?) -> Bool {
+  told = before.told(signal, @answer is :took)
+  is_new_offer = told.giving is :ready and @giving is :offering(_)
+  @answer == told.answer and (@giving == told.giving or is_new_offer)
+}
+
+// How many times the resident comes into the cube as that happens, less the times that it leaves.
+pub spec fn Handshake.gain(self, before: Handshake, signal: Signal?, resident: Resident) -> Int {
+  is_guest = signal?.offer == resident and before.answer is :silent and @answer is :took
+  is_turned_back = signal?.answer == :full and before.offered() == resident
+  is_offered = before.offered() is none and @offered() == resident
+  Int(is_guest) + Int(is_turned_back) - Int(is_offered)
+}
+
+// The same, except for whether the signal has been sent.
+pub spec fn Handshake.stands_as(self, other: Handshake) -> Bool {
+  @giving == other.giving and @answer == other.answer
+}

@@ -1,7 +1,10 @@
 // One edge's conversation with the cube that touches it. It lasts as long as the contact does.
 
+part rules/link
+
 import ./election { Election }
-import ./handshake { Handshake }
+import ./handshake { Handshake, Signal }
+import ./resident { Resident }
 import ./serial { Serial }
 import ./side { Side }
 import ./wire { Message, Receiver, Transmitter }
@@ -16,7 +19,11 @@ pub type Link {
 
 pub fn Link.new(serial: Serial) -> Link { Link { transmitter: Transmitter.new(:hello(serial)) } }
 
-pub fn Link.receive(edit self, byte: u8) -> Message? { @receiver.push(byte) }
+pub fn Link.receive(edit self, byte: u8) -> Message? {
+  claim result == (old self).message(byte)
+
+  @receiver.push(byte)
+}
 
 // A message is put together just as its turn comes, so there's no queue, and no stale news in one.
 pub fn Link.send(edit self, election: Election, edge: Side) -> u8 {

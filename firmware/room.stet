@@ -34,6 +34,8 @@ fn Dice.below(edit self, limit: u8) -> u8 {
 pub type Room { pub readonly walkers: [Walker?; max_residents], dice: Dice }
 
 pub fn Room.new(resident: Resident) -> Room {
+  claim every other: Resident { result.times_inside(other) == Int(other == resident) }
+
   var walkers: [Walker?; max_residents] = [none; max_residents]
   walkers[0] = Walker { resident, spot: Spot { column: 15 }, plan: :rest(0) }
   Room { walkers, dice: Dice { state: u32(resident.home) *% 0x9e37_79b9 } }
@@ -41,11 +43,31 @@ pub fn Room.new(resident: Resident) -> Room {
 
 pub fn Room.headcount(self) -> Int { @walkers.count(walker => walker is not none) }
 
+pub spec fn Room.times_inside(self, resident: Resident) -> Int {
+  @walkers.count(walker => walker?.resident == resident)
+}
+
+pub fn Room.residents(self) -> List<Resident> {
+  claim every resident: Resident { result.count_of(resident) == @times_inside(resident) } by {
+    listing_keeps_count(@walkers, resident)
+  }
+
+  @walkers.filter_map(walker => walker?.resident)
+}
+
+proof fn listing_keeps_count(walkers: [Walker?], resident: Resident) {
+  claim walkers.filter_map(walker => walker?.resident).count_of(resident)
+    == walkers.count(walker => walker?.resident == resident)
+}
+
 pub fn Room.enter(edit self, resident: Resident, door: Side) {
   proved require @headcount() < max_residents
 
   claim never panics
   claim @headcount() == (old self).headcount() + 1
+  claim every other: Resident {
+    @times_inside(other) == (old self).times_inside(other) + Int(other == resident)
+  }
 
   place = @walkers.find_where(walker => walker is none) else panic("a place was kept")
   @walkers[place] = Walker { resident, spot: doorway(door), plan: any_stroll(edit @dice) }

@@ -114,6 +114,8 @@ pub fn Receiver.is_receiving_ballot(self) -> Bool { is_ballot(@frame) }
 
 // Returns the message that this byte completes, if any.
 pub fn Receiver.push(edit self, byte: u8) -> Message? {
+  claim result == (old self).completed_by(byte)
+
   if @received == 0 and byte == idle { return none }
   @frame[@received] = byte
   if @received + 1 < size_of(@frame[0]) {
@@ -124,6 +126,14 @@ pub fn Receiver.push(edit self, byte: u8) -> Message? {
   message = decode(@frame) else garbled()
   self = Receiver {}
   message
+}
+
+pub spec fn Receiver.completed_by(self, byte: u8) -> Message? {
+  opaque
+
+  var frame = @frame
+  frame[@received] = byte
+  if @received + 1 < size_of(frame[0]) { none } else { decode(frame) }
 }
 
 pub fn garbled() -> never { panic("only a Transmitter drives a contact") }

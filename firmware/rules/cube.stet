@@ -1,0 +1,167 @@
+// The terms in which a cube's claims are stated. Edges are given by their place in `Side.all`, and
+// `heard` is what arrived at each of them for one step.
+
+part of cube
+
+pub spec fn Cube.edge_to(self, peer: Serial) -> Int? {
+  @links.find_where(link => link.peer == peer)
+}
+
+// The cube's half of its handshake with another, whether that's at an edge or in the ledger.
+pub spec fn Cube.handshake_with(self, peer: Serial) -> Handshake {
+  if @edge_to(peer) is some(at) { @links[at].handshake } else { @ledger.handshake_with(peer) }
+}
+
+// The cube has at most one handshake with each peer, and none with a neighbor that hasn't said
+// hello.
+pub spec fn Cube.is_tidy(self) -> Bool {
+  (every peer: Serial { @ledger.times_listed(peer) <= 1 }) and every at in 0..4 {
+    match @links[at].peer {
+      none => @links[at].handshake == Handshake.new()
+      some(peer) => @ledger.times_listed(peer) == 0
+        and every other in 0..4 { other == at or @links[other].peer != peer }
+    }
+  }
+}
+
+// A hello comes first and only once, and not from a cube that's still known at another edge.
+pub spec fn Cube.expects(self, message: Message?, at: Int) -> Bool {
+  require 0 <= at < 4
+
+  match message {
+    none => true
+    some(:hello(peer)) => @links[at].peer is none and @edge_to(peer) is none
+    else => @links[at].peer is not none
+  }
+}
+
+// The cube is tidy and expects all that it hears, and no two edges hear from the same cube.
+pub spec fn Cube.is_orderly(self, heard: [u8?; 4]) -> Bool {
+  @is_tidy() and every at in 0..4 {
+    peer = @links[at].next_peer(heard[at])
+    @expects(@links[at].message(heard[at]), at) and every other in 0..at {
+      peer is none or peer != @links[other].next_peer(heard[other])
+    }
+  }
+}
+
+// Each handshake is changed only by its own peer's signal or by a break, wherever it's kept.
+pub spec fn Cube.keeps_handshakes(self, before: Cube, heard: [u8?; 4]) -> Bool {
+  every peer: Serial {
+    was = before.handshake_with(peer)
+    match before.edge_to(peer) {
+      none => @handshake_with(peer).stands_as(was)
+      some(at) if heard[at] is none => @handshake_with(peer) == was.interrupted()
+      some(at) => @handshake_with(peer).follows(was, before.links[at].signal(heard[at]))
+    }
+  }
+}
+
+// The room gains and loses just those whom the handshakes at its first few edges let in and offer.
+pub spec fn Cube.keeps_residents(self, before: Cube, heard: [u8?; 4], edges: Int) -> Bool {
+  require 0 <= edges <= 4
+
+  every resident: Resident {
+    @room.times_inside(resident)
+      == before.room.times_inside(resident)
+        + range_list(0, edges).sum(at => @links[at].gain(before.links[at], heard[at], resident))
+  }
+}
+
+// These two say what listening at one edge does to the handshakes, and to the room.
+spec fn Cube.has_told_peer(self, before: Cube, edge: Side, byte: u8?) -> Bool {
+  was = before.links[Int(edge)]
+  @changes_only(
+    before,
+    was.peer,
+    was.handshake_after(byte, @links[Int(edge)].handshake.answer is :took),
+  )
+}
+
+spec fn Cube.has_let_in(self, before: Cube, edge: Side, byte: u8?) -> Bool {
+  every resident: Resident {
+    @room.times_inside(resident)
+      == before.room.times_inside(resident)
+        + @links[Int(edge)].gain(before.links[Int(edge)], byte, resident)
+  }
+}
+
+// How things stand once the first few edges have been listened to.
+spec fn Cube.has_listened(self, before: Cube, heard: [u8?; 4], edges: Int) -> Bool {
+  require 0 <= edges <= 4
+
+  @is_tidy()
+    and @keeps_residents(before, heard, edges)
+    and (every at in 0..edges { @links[at].has_heard(before.links[at], heard[at]) })
+    and every peer: Serial {
+      @handshake_with(peer)
+        == if before.edge_to(peer) is some(at) and at < edges {
+          before.links[at].handshake_after(heard[at], @links[at].handshake.answer is :took)
+        } else {
+          before.handshake_with(peer)
+        }
+    }
+}
+
+// The handshake with `peer` is now `handshake`, and all the others are as they were.
+spec fn Cube.changes_only(self, before: Cube, peer: Serial?, handshake: Handshake) -> Bool {
+  @is_tidy() and every other: Serial {
+    @handshake_with(other) == if other == peer { handshake } else { before.handshake_with(other) }
+  }
+}
+
+spec fn Cube.keeps_other_links(self, before: Cube, edge: Side) -> Bool {
+  every at in 0..4 { at == Int(edge) or @links[at].is_like(before.links[at]) }
+}
+
+spec fn times_offered(links: [Link; 4], resident: Resident) -> Int {
+  links.count(link => link.handshake.offered() == resident)
+}
+
+// The offers that are made after listening are what's left of each link's gain.
+proof fn offers_add_up(before: Cube, listened: Cube, moved: Cube, after: Cube, heard: [u8?; 4]) {
+  require listened.has_listened(before, heard, 4)
+  require every at in 0..4 { moved.links[at].may_have_offered(listened.links[at]) }
+  require every at in 0..4 { after.links[at].keeps_stand(moved.links[at]) }
+  require every resident: Resident {
+    after.room.times_inside(resident) + times_offered(moved.links, resident)
+      == listened.room.times_inside(resident) + times_offered(listened.links, resident)
+  }
+
+  claim after.keeps_residents(before, heard, 4)
+
+  prove every resident: Resident {
+    every at in 0..4 {
+      after.links[at].gain(before.links[at], heard[at], resident)
+          + Int(moved.links[at].handshake.offered() == resident)
+        == listened.links[at].gain(before.links[at], heard[at], resident)
+          + Int(listened.links[at].handshake.offered() == resident)
+    }
+  }
+}
+
+proof fn one_more_edge(before: Cube, earlier: Cube, after: Cube, heard: [u8?; 4], edge: Side) {
+  require before.is_tidy(), earlier.has_listened(before, heard, Int(edge))
+  require earlier.links[Int(edge)].is_like(before.links[Int(edge)])
+  require after.keeps_other_links(earlier, edge)
+  require after.links[Int(edge)].has_heard(earlier.links[Int(edge)], heard[Int(edge)])
+  require after.has_told_peer(earlier, edge, heard[Int(edge)])
+  require after.has_let_in(earlier, edge, heard[Int(edge)])
+
+  claim after.has_listened(before, heard, Int(edge) + 1)
+
+  prove every at in 0..Int(edge) + 1 { after.links[at].has_heard(before.links[at], heard[at]) }
+  prove every resident: Resident {
+    every at in 0..Int(edge) {
+      after.links[at].gain(before.links[at], heard[at], resident)
+        == earlier.links[at].gain(before.links[at], heard[at], resident)
+    }
+  }
+
+  prove every resident: Resident {
+    after.links[Int(edge)].gain(before.links[Int(edge)], heard[Int(edge)], resident)
+      == after.links[Int(edge)].gain(earlier.links[Int(edge)], heard[Int(edge)], resident)
+  }
+
+  prove after.keeps_residents(before, heard, Int(edge) + 1)
+}

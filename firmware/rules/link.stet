@@ -1,0 +1,62 @@
+// The terms for what a tick does to a link. `byte` is what arrived, or none if the contact broke.
+
+part of link
+
+// The message that ends with this byte, if any.
+pub spec fn Link.message(self, byte: u8?) -> Message? { @receiver.completed_by(try byte) }
+
+pub spec fn Link.signal(self, byte: u8?) -> Signal? {
+  opaque
+
+  if @message(byte) is some(:signal(signal)) { signal } else { none }
+}
+
+pub spec fn Link.next_peer(self, byte: u8?) -> Serial? {
+  if byte is none { none } else if @message(byte) is some(:hello(peer)) { peer } else { @peer }
+}
+
+// What becomes of the handshake with this link's peer.
+pub spec fn Link.handshake_after(self, byte: u8?, has_room: Bool) -> Handshake {
+  if byte is none { @handshake.interrupted() } else { @handshake.told(@signal(byte), has_room) }
+}
+
+// How many times the resident comes in through this link in a tick, less the times that it leaves.
+pub spec fn Link.gain(self, before: Link, byte: u8?, resident: Resident) -> Int {
+  opaque
+
+  if before.peer is none or byte is none { return 0 }
+  @handshake.gain(before.handshake, before.signal(byte), resident)
+}
+
+// A link that has only just met its peer, or has none, can't make an offer yet.
+pub spec fn Link.has_heard(self, before: Link, byte: u8?) -> Bool {
+  @peer == before.next_peer(byte)
+    and if before.peer is none or byte is none {
+      @handshake.giving is not :ready
+    } else {
+      @handshake == before.handshake_after(byte, @handshake.answer is :took)
+    }
+}
+
+pub spec fn Link.may_have_offered(self, before: Link) -> Bool {
+  self == before
+    or (self == before.with_party(before.peer, @handshake)
+      and before.handshake.giving is :ready
+      and @handshake.follows(before.handshake, none))
+}
+
+// Sending a signal doesn't change how the handshake stands.
+pub spec fn Link.keeps_stand(self, before: Link) -> Bool {
+  @peer == before.peer
+    and @handshake.stands_as(before.handshake)
+    and (@peer is not none or @handshake == before.handshake)
+}
+
+// The same, except perhaps for a ballot that's owed.
+pub spec fn Link.is_like(self, other: Link) -> Bool {
+  self == Link { ..other, owes_ballot: @owes_ballot }
+}
+
+pub spec fn Link.with_party(self, peer: Serial?, handshake: Handshake) -> Link {
+  Link { ..self, peer, handshake }
+}
