@@ -44,6 +44,7 @@ pub fn Cube.step(edit self, heard: [u8?; 4]) -> [u8; 4] {
   // Whatever bytes arrive, neither the room nor the ledger ever runs out of places.
   claim never panics except [election.out_of_terms, wire.garbled]
 
+  claim @serial == old @serial and @keeps_election(old self, heard)
   claim if (old self).is_orderly(heard) {
     @is_tidy() and @keeps_handshakes(old self, heard) and @keeps_residents(old self, heard, 4)
   }
@@ -60,9 +61,15 @@ pub fn Cube.step(edit self, heard: [u8?; 4]) -> [u8; 4] {
 }
 
 fn Cube.listen(edit self, heard: [u8?; 4]) {
+  claim @keeps_election(old self, heard)
   claim if (old self).is_orderly(heard) { @has_listened(old self, heard, 4) }
 
   for done, edge in Side.all {
+    invariant @has_voted(old self, heard, done)
+    invariant if heard.all(byte => byte is none) {
+      @election.address.up == old @election.address.up
+    }
+
     invariant if (old self).is_orderly(heard) { @has_listened(old self, heard, done) }
     invariant every at in done..4 { @links[at].is_like((old @links)[at]) }
 
@@ -80,7 +87,7 @@ fn Cube.listen_at(edit self, edge: Side, heard: u8?) {
   spec was = (old @links)[Int(edge)]
   spec is_expected = (old self).is_tidy() and (old self).expects(was.message(heard), Int(edge))
 
-  claim @keeps_other_links(old self, edge)
+  claim @keeps_other_links(old self, edge) and @has_voted_at(old self, edge, heard)
   claim if is_expected { @links[Int(edge)].has_heard(was, heard) }
   claim if is_expected { @has_told_peer(old self, edge, heard) }
   claim if is_expected { @has_let_in(old self, edge, heard) }

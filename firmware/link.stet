@@ -2,7 +2,7 @@
 
 part rules/link
 
-import ./election { Election }
+import ./election { Ballot, Election }
 import ./handshake { Handshake, Signal }
 import ./resident { Resident }
 import ./serial { Serial }

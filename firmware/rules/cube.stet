@@ -68,6 +68,51 @@ pub spec fn Cube.keeps_residents(self, before: Cube, heard: [u8?; 4], edges: Int
   }
 }
 
+// A cube that hears nothing leads itself. Any other has weighed what it heard.
+pub spec fn Cube.keeps_election(self, before: Cube, heard: [u8?; 4]) -> Bool {
+  if heard.all(byte => byte is none) {
+    @election.leads(@serial) and @election.address.up == before.election.address.up
+  } else {
+    @has_voted(before, heard, 4)
+  }
+}
+
+// After the first few edges, the cube is no worse than any ballot that they brought. It has only
+// changed for the better, by following one of those, or by standing when it lost its parent.
+pub spec fn Cube.has_voted(self, before: Cube, heard: [u8?; 4], edges: Int) -> Bool {
+  require 0 <= edges <= 4
+
+  was = before.election
+  is_orphaned = was.parent is some(edge) and Int(edge) < edges and heard[Int(edge)] is none
+  (every at in 0..edges {
+    if before.links[at].ballot(heard[at]) is some(ballot) { ballot.rank() <= @election.rank() }
+  })
+    and if @election == was {
+      not is_orphaned
+    } else {
+      @election.rank() > was.rank() and match @election.parent {
+        none => is_orphaned and @election.leads(@serial)
+        some(edge) => Int(edge) < edges
+          and before.links[Int(edge)].ballot(heard[Int(edge)]) is some(ballot)
+          and @election.follows(ballot, edge)
+      }
+    }
+}
+
+// What listening at one edge does to the election.
+spec fn Cube.has_voted_at(self, before: Cube, edge: Side, byte: u8?) -> Bool {
+  was = before.election
+  if byte is none and was.parent == edge {
+    @election.leads(@serial)
+      and @election.rank() > was.rank()
+      and @election.address.up == was.address.up
+  } else if before.links[Int(edge)].ballot(byte) is some(ballot) and ballot.rank() > was.rank() {
+    @election.follows(ballot, edge)
+  } else {
+    @election == was
+  }
+}
+
 // These two say what listening at one edge does to the handshakes, and to the room.
 spec fn Cube.has_told_peer(self, before: Cube, edge: Side, byte: u8?) -> Bool {
   was = before.links[Int(edge)]

@@ -11,6 +11,10 @@ pub spec fn Link.signal(self, byte: u8?) -> Signal? {
   if @message(byte) is some(:signal(signal)) { signal } else { none }
 }
 
+pub spec fn Link.ballot(self, byte: u8?) -> Ballot? {
+  if @message(byte) is some(:ballot(ballot)) { ballot } else { none }
+}
+
 pub spec fn Link.next_peer(self, byte: u8?) -> Serial? {
   if byte is none { none } else if @message(byte) is some(:hello(peer)) { peer } else { @peer }
 }
