@@ -12,6 +12,7 @@ import ./firmware/scene
 import ./firmware/screen
 import ./firmware/serial
 import ./firmware/side
+import ./wiring { Wiring }
 
 // Cubes are numbered from 0, in the order they were added.
 pub type Serial = serial.Serial
@@ -21,12 +22,10 @@ pub type Resident = resident.Resident
 pub type Look = resident.Look
 pub type Decor = scene.Decor
 pub type Screen = screen.Screen
+pub type Cell = wiring.Cell
 
 pub const max_cubes = serial.max_cubes
 pub const screen_size = screen.screen_size
-
-// A place on the board. x grows to the right and y grows upward.
-pub data Cell { x: Int, y: Int }
 
 pub type Problem = cell_taken(Serial) | off_board(Serial) | too_many_cubes
 
@@ -40,21 +39,8 @@ Problem is Shown {
   }
 }
 
-// Where a cube is, or none if it's lifted, and which way its own top points.
-type Pose { cell: Cell?, top: Side }
-
-// The far end of a contact. `edge` is that cube's own name for it.
-type Contact { cube: Serial, edge: Side }
-
-// The lists are indexed by serial, and the arrays by a cube's own sides.
-pub type Board {
-  cubes: List<Cube> = [],
-  poses: List<Pose> = [],
-  contacts: List<[Contact?; 4]> = [],
-  arrived: List<[u8?; 4]> = [],   // The bytes that the cubes will hear in the next tick.
-  arriving: List<[u8?; 4]> = [],  // Where a tick puts the bytes for the one after it.
-  occupants: Map<Cell, Serial> = Map(),
-}
+// The cubes are indexed by serial.
+pub type Board { cubes: List<Cube> = [], wiring: Wiring = Wiring.new() }
 
 pub fn Board.new() -> Board { Board {} }
 
@@ -65,7 +51,6 @@ pub fn Board.size(self) -> Size { @cubes.size }
 // rotation, unless you choose them.
 pub fn Board.add(edit self, x: Int, y: Int, look: Look? = none, decor: Decor? = none) -> Serial
     fails Problem {
-  cell = Cell { x, y }
   if @cube_at(x, y) is some(other) { fail :cell_taken(other) }
   if @size() >= max_cubes { fail :too_many_cubes }
 
@@ -73,12 +58,9 @@ pub fn Board.add(edit self, x: Int, y: Int, look: Look? = none, decor: Decor? = 
   chosen_look = look else Look.all[cube % Look.all.size]
   chosen_decor = decor else Decor.all[cube % Decor.all.size]
   @cubes.push(Cube.new(cube, chosen_look, chosen_decor))
-  @poses.push(Pose { cell, top: :top })
-  @contacts.push([none; 4])
-  @arrived.push([none; 4])
-  @arriving.push([none; 4])
-  @occupants[cell] = cube
-  @rewire(cube)
+  @wiring.add()
+  @wiring.set_cell(cube, Cell { x, y })
+  @wiring.rewire(cube)
   cube
 }
 
@@ -86,8 +68,8 @@ pub fn Board.add(edit self, x: Int, y: Int, look: Look? = none, decor: Decor? = 
 pub fn Board.lift(edit self, cube: Serial) {
   require cube < @size()
 
-  @set_cell(cube, none)
-  @rewire(cube)
+  @wiring.set_cell(cube, none)
+  @wiring.rewire(cube)
 }
 
 // Puts a cube in a free cell, whether it was lifted or in another one.
@@ -95,8 +77,8 @@ pub fn Board.place(edit self, cube: Serial, x: Int, y: Int) fails Problem {
   require cube < @size()
 
   if @cube_at(x, y) is some(other) and other != cube { fail :cell_taken(other) }
-  @set_cell(cube, Cell { x, y })
-  @rewire(cube)
+  @wiring.set_cell(cube, Cell { x, y })
+  @wiring.rewire(cube)
 }
 
 // Moves several cubes as one piece, so that the contacts among them hold. Only the cells where they
@@ -107,23 +89,26 @@ pub fn Board.slide(edit self, cubes: [Serial], dx: Int, dy: Int) fails Problem {
   moving = Set.of(cubes)
   var targets = List<(Serial, Cell)>()
   for cube in moving {
-    cell = @poses[cube].cell else fail :off_board(cube)
+    cell = @wiring.poses[cube].cell else fail :off_board(cube)
     target = cell.moved(dx, dy) else fail :off_board(cube)
-    if @occupants.get(target) is some(other) and not moving.has(other) { fail :cell_taken(other) }
+    if @wiring.occupants.get(target) is some(other) and not moving.has(other) {
+      fail :cell_taken(other)
+    }
+
     targets.push((cube, target))
   }
 
-  for cube in moving { @set_cell(cube, none) }
-  for (cube, target) in targets { @set_cell(cube, target) }
-  for cube in moving { @rewire(cube) }
+  for cube in moving { @wiring.set_cell(cube, none) }
+  for (cube, target) in targets { @wiring.set_cell(cube, target) }
+  for cube in moving { @wiring.rewire(cube) }
 }
 
 // Turns a cube clockwise where it is. A negative count turns it the other way.
 pub fn Board.turn(edit self, cube: Serial, quarter_turns: Int = 1) {
   require cube < @size()
 
-  @poses[cube].top = @poses[cube].top.turned(quarter_turns)
-  @rewire(cube)
+  @wiring.turn(cube, quarter_turns)
+  @wiring.rewire(cube)
 }
 
 // Runs every cube for one tick, and passes one byte each way across every pair of touching edges.
@@ -132,36 +117,34 @@ pub fn Board.tick(edit self) {
   claim terminates
 
   for index in 0..@cubes.size {
-    sent = @cubes[index].step(@arrived[index])
-    for edge, contact in @contacts[index] {
-      if contact is some(far) { @arriving[far.cube][Int(far.edge)] = sent[edge] }
-    }
+    sent = @cubes[index].step(@wiring.arrived[index])
+    @wiring.send(index, sent)
   }
 
-  swap(edit @arrived, edit @arriving)
+  @wiring.deliver()
 }
 
 // A cube's screen as someone facing the board sees it, so it's turned along with the cube.
 pub fn Board.screen(self, cube: Serial) -> Screen {
   require cube < @size()
 
-  @cubes[cube].screen().turned(Int(@poses[cube].top))
+  @cubes[cube].screen().turned(Int(@wiring.poses[cube].top))
 }
 
-pub fn Board.cube_at(self, x: Int, y: Int) -> Serial? { @occupants.get(Cell { x, y }) }
+pub fn Board.cube_at(self, x: Int, y: Int) -> Serial? { @wiring.occupants.get(Cell { x, y }) }
 
 // Returns none if the cube is lifted.
 pub fn Board.cell(self, cube: Serial) -> Cell? {
   require cube < @size()
 
-  @poses[cube].cell
+  @wiring.poses[cube].cell
 }
 
 // The way that the cube's own top points on the board.
 pub fn Board.top(self, cube: Serial) -> Side {
   require cube < @size()
 
-  @poses[cube].top
+  @wiring.poses[cube].top
 }
 
 // Where the cube believes it is. This may be out of date until its group has settled.
@@ -192,7 +175,7 @@ pub fn Board.group(self, cube: Serial) -> List<Serial> {
 
   var members: List<Serial> = [cube], seen = Set.of(members), next = 0
   while next < members.size {
-    for contact in @contacts[members[next]] {
+    for contact in @wiring.contacts[members[next]] {
       if contact is some(far) and not seen.has(far.cube) {
         seen.add(far.cube)
         members.push(far.cube)
@@ -215,51 +198,8 @@ pub fn Board.is_settled(self, cube: Serial) -> Bool {
 
 fn Board.knows_its_neighbors(self, cube: Serial) -> Bool {
   Side.all.all(edge => {
-    touching = @contacts[cube][Int(edge)]?.cube
-    is_newly_made = touching is not none and @arrived[cube][Int(edge)] is none
+    touching = @wiring.contacts[cube][Int(edge)]?.cube
+    is_newly_made = touching is not none and @wiring.arrived[cube][Int(edge)] is none
     @cubes[cube].neighbor(edge) == touching and not is_newly_made
   })
-}
-
-fn Board.set_cell(edit self, cube: Serial, cell: Cell?) {
-  if @poses[cube].cell is some(vacated) { _ = @occupants.swap_remove(vacated) }
-  if cell is some(taken) { @occupants[taken] = cube }
-  @poses[cube].cell = cell
-}
-
-// Brings a cube's contacts up to date with where it is. One that hasn't changed isn't disturbed.
-fn Board.rewire(edit self, cube: Serial) {
-  for edge in Side.all {
-    near = Contact { cube, edge }
-    facing = @facing(near)
-    if facing == @contacts[cube][Int(edge)] { continue }
-    @disconnect(near)
-    far = facing else continue
-    @disconnect(far)
-    @contacts[cube][Int(edge)] = far
-    @contacts[far.cube][Int(far.edge)] = near
-  }
-}
-
-fn Board.facing(self, near: Contact) -> Contact? {
-  pose = @poses[near.cube]
-  toward = near.edge.turned(Int(pose.top))
-  next = try (try pose.cell).moved(toward.dx, toward.dy)
-  cube = try @occupants.get(next)
-  Contact { cube, edge: toward.opposite().seen_with(@poses[cube].top) }
-}
-
-// The bytes on their way are lost, so both cubes notice even if the contact is remade at once.
-fn Board.disconnect(edit self, near: Contact) {
-  far = @contacts[near.cube][Int(near.edge)] else return
-  for end in [near, far] {
-    @contacts[end.cube][Int(end.edge)] = none
-    @arrived[end.cube][Int(end.edge)] = none
-    @arriving[end.cube][Int(end.edge)] = none
-  }
-}
-
-// The board ends where an Int does.
-fn Cell.moved(self, dx: Int, dy: Int) -> Cell? {
-  Cell { x: try @x.checked_add(dx), y: try @y.checked_add(dy) }
 }

@@ -45,6 +45,7 @@ pub fn Cube.step(edit self, heard: [u8?; 4]) -> [u8; 4] {
   claim never panics except [election.out_of_terms, wire.garbled]
 
   claim @serial == old @serial and @keeps_election(old self, heard)
+  claim @keeps_links(old self, heard, result)
   claim if (old self).is_orderly(heard) {
     @is_tidy() and @keeps_handshakes(old self, heard) and @keeps_residents(old self, heard, 4)
   }
@@ -55,23 +56,25 @@ pub fn Cube.step(edit self, heard: [u8?; 4]) -> [u8; 4] {
   if @clock % ticks_per_step == 0 { @move_residents() }
   spec moved = self
   sent = @speak()
-  proof if (old self).is_orderly(heard) { offers_add_up(old self, listened, moved, self, heard) }
+  proof if (old self).is_orderly(heard) {
+    offers_add_up(old self, listened, moved, self, heard)
+    offers_follow_signals(old self, listened, moved, self, heard)
+  }
 
   sent
 }
 
 fn Cube.listen(edit self, heard: [u8?; 4]) {
-  claim @keeps_election(old self, heard)
+  claim @keeps_election(old self, heard) and @has_received(old self, heard, 4)
   claim if (old self).is_orderly(heard) { @has_listened(old self, heard, 4) }
 
   for done, edge in Side.all {
-    invariant @has_voted(old self, heard, done)
+    invariant @has_voted(old self, heard, done) and @has_received(old self, heard, done)
     invariant if heard.all(byte => byte is none) {
       @election.address.up == old @election.address.up
     }
 
     invariant if (old self).is_orderly(heard) { @has_listened(old self, heard, done) }
-    invariant every at in done..4 { @links[at].is_like((old @links)[at]) }
 
     spec earlier = self
     prove Int(edge) == done
@@ -88,6 +91,10 @@ fn Cube.listen_at(edit self, edge: Side, heard: u8?) {
   spec is_expected = (old self).is_tidy() and (old self).expects(was.message(heard), Int(edge))
 
   claim @keeps_other_links(old self, edge) and @has_voted_at(old self, edge, heard)
+  claim @links[Int(edge)].has_received(was, heard)
+  claim @links[Int(edge)].transmitter == was.transmitter_after(heard, @serial)
+  claim @links[Int(edge)].owes_ballot
+    == (was.owes_ballot or heard is none or @election != old @election)
   claim if is_expected { @links[Int(edge)].has_heard(was, heard) }
   claim if is_expected { @has_told_peer(old self, edge, heard) }
   claim if is_expected { @has_let_in(old self, edge, heard) }
@@ -97,7 +104,13 @@ fn Cube.listen_at(edit self, edge: Side, heard: u8?) {
 }
 
 fn Cube.speak(edit self) -> [u8; 4] {
-  claim every at in 0..4 { @links[at].keeps_stand((old @links)[at]) }
+  claim every edge: Side {
+    was = (old @links)[Int(edge)]
+    link = @links[Int(edge)]
+    link.keeps_stand(was)
+      and link.receiver == was.receiver
+      and link.has_sent(was.transmitter, was.owes_ballot, @election.ballot(edge), result[Int(edge)])
+  }
 
   var sent = [u8(0); 4]
   for edge in Side.all { sent[Int(edge)] = @links[Int(edge)].send(@election, edge) }
@@ -107,7 +120,7 @@ fn Cube.speak(edit self) -> [u8; 4] {
 fn Cube.lose_contact(edit self, edge: Side) {
   spec was = (old @links)[Int(edge)]
 
-  claim @links[Int(edge)].is_like(Link.new(@serial)) and @keeps_other_links(old self, edge)
+  claim @links[Int(edge)] == Link.new(@serial) and @keeps_other_links(old self, edge)
   claim if (old self).is_tidy() {
     @changes_only(old self, was.peer, was.handshake.interrupted())
   }

@@ -13,20 +13,23 @@ pub type Link {
   pub peer: Serial? = none,  // The neighbor, once it has said hello.
   pub handshake: Handshake = Handshake.new(),
   pub owes_ballot: Bool = true,
-  transmitter: Transmitter,
-  receiver: Receiver = Receiver.new(),
+  pub readonly transmitter: Transmitter,
+  pub readonly receiver: Receiver = Receiver.new(),
 }
 
 pub fn Link.new(serial: Serial) -> Link { Link { transmitter: Transmitter.new(:hello(serial)) } }
 
 pub fn Link.receive(edit self, byte: u8) -> Message? {
-  claim result == (old self).message(byte)
+  claim result == (old self).message(byte) and @receiver.has_received(old @receiver, byte)
 
   @receiver.push(byte)
 }
 
 // A message is put together just as its turn comes, so there's no queue, and no stale news in one.
 pub fn Link.send(edit self, election: Election, edge: Side) -> u8 {
+  claim @keeps_stand(old self) and @receiver == old @receiver
+  claim @has_sent(old @transmitter, old @owes_ballot, election.ballot(edge), result)
+
   if not @transmitter.is_busy() and @next_message(election, edge) is some(message) {
     @transmitter = Transmitter.new(message)
   }

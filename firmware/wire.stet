@@ -10,6 +10,8 @@
 // A contact delivers every byte or breaks, and both ends start afresh after a break. So messages
 // need no checksum or marker.
 
+part rules/wire
+
 import ./election { Ballot }
 import ./handshake { Answer, Signal }
 import ./resident { Look, Resident }
@@ -90,6 +92,8 @@ fn decode(frame: Frame) -> Message? {
 
 // Sends one message at a time, a byte each tick.
 pub type Transmitter { frame: Frame, sent: Count, size: Count }
+  claim decode(@frame) is not none and @sent <= @size and @size == size_of(@frame[0])
+  claim every at in @size..max_size { @frame[at] == 0 }
 
 pub fn Transmitter.new(message: Message) -> Transmitter {
   frame = encode(message)
@@ -114,7 +118,7 @@ pub fn Receiver.is_receiving_ballot(self) -> Bool { is_ballot(@frame) }
 
 // Returns the message that this byte completes, if any.
 pub fn Receiver.push(edit self, byte: u8) -> Message? {
-  claim result == (old self).completed_by(byte)
+  claim result == (old self).completed_by(byte) and @has_received(old self, byte)
 
   if @received == 0 and byte == idle { return none }
   @frame[@received] = byte
@@ -126,14 +130,6 @@ pub fn Receiver.push(edit self, byte: u8) -> Message? {
   message = decode(@frame) else garbled()
   self = Receiver {}
   message
-}
-
-pub spec fn Receiver.completed_by(self, byte: u8) -> Message? {
-  opaque
-
-  var frame = @frame
-  frame[@received] = byte
-  if @received + 1 < size_of(frame[0]) { none } else { decode(frame) }
 }
 
 pub fn garbled() -> never { panic("only a Transmitter drives a contact") }

@@ -68,6 +68,39 @@ pub spec fn Cube.keeps_residents(self, before: Cube, heard: [u8?; 4], edges: Int
   }
 }
 
+// Each link has taken in its byte and sent one. It owes a ballot if it's new, or the election
+// changed.
+pub spec fn Cube.keeps_links(self, before: Cube, heard: [u8?; 4], sent: [u8; 4]) -> Bool {
+  every edge: Side {
+    at = Int(edge)
+    was = before.links[at]
+    owed = was.owes_ballot or heard[at] is none or @election != before.election
+    @links[at].has_received(was, heard[at])
+      and @links[at].has_sent(
+        was.transmitter_after(heard[at], @serial),
+        owed,
+        @election.ballot(edge),
+        sent[at],
+      )
+  }
+}
+
+// How the links stand once the first few edges have been listened to.
+spec fn Cube.has_received(self, before: Cube, heard: [u8?; 4], edges: Int) -> Bool {
+  every at in 0..4 {
+    was = before.links[at]
+    link = @links[at]
+    link.owes_ballot
+        == (was.owes_ballot or (at < edges and heard[at] is none) or @election != before.election)
+      and if at < edges {
+        link.has_received(was, heard[at])
+          and link.transmitter == was.transmitter_after(heard[at], @serial)
+      } else {
+        link.is_like(was)
+      }
+  }
+}
+
 // A cube that hears nothing leads itself. Any other has weighed what it heard.
 pub spec fn Cube.keeps_election(self, before: Cube, heard: [u8?; 4]) -> Bool {
   if heard.all(byte => byte is none) {
@@ -156,7 +189,12 @@ spec fn Cube.changes_only(self, before: Cube, peer: Serial?, handshake: Handshak
 }
 
 spec fn Cube.keeps_other_links(self, before: Cube, edge: Side) -> Bool {
-  every at in 0..4 { at == Int(edge) or @links[at].is_like(before.links[at]) }
+  every at in 0..4 {
+    was = before.links[at]
+    at == Int(edge)
+      or (@links[at].is_like(was)
+        and @links[at].owes_ballot == (was.owes_ballot or @election != before.election))
+  }
 }
 
 spec fn times_offered(links: [Link; 4], resident: Resident) -> Int {
@@ -209,4 +247,25 @@ proof fn one_more_edge(before: Cube, earlier: Cube, after: Cube, heard: [u8?; 4]
   }
 
   prove after.keeps_residents(before, heard, Int(edge) + 1)
+}
+
+proof fn offers_follow_signals(
+  before: Cube,
+  listened: Cube,
+  moved: Cube,
+  after: Cube,
+  heard: [u8?; 4],
+) {
+  require before.is_orderly(heard),
+    listened.has_listened(before, heard, 4),
+    after.ledger == listened.ledger
+  require every at in 0..4 { moved.links[at].may_have_offered(listened.links[at]) }
+  require every at in 0..4 { after.links[at].keeps_stand(moved.links[at]) }
+
+  claim after.is_tidy() and after.keeps_handshakes(before, heard)
+
+  prove every peer: Serial { after.edge_to(peer) == listened.edge_to(peer) }
+  prove every peer: Serial {
+    after.handshake_with(peer).follows(listened.handshake_with(peer), none)
+  }
 }

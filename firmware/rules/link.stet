@@ -64,3 +64,40 @@ pub spec fn Link.is_like(self, other: Link) -> Bool {
 pub spec fn Link.with_party(self, peer: Serial?, handshake: Handshake) -> Link {
   Link { ..self, peer, handshake }
 }
+
+// The link has sent `byte`, given its transmitter and whether it owed a ballot. If that begins a
+// message, then the message is up to date, and the neighbor has said hello.
+pub spec fn Link.has_sent(
+  self,
+  transmitter: Transmitter,
+  owed: Bool,
+  ballot: Ballot,
+  byte: u8,
+) -> Bool {
+  @transmitter.has_sent(transmitter, byte)
+    and if transmitter.is_busy() {
+      @owes_ballot == owed
+    } else {
+      match @transmitter.started(byte) {
+        none => @owes_ballot == owed
+        some(:hello(_)) => false
+        some(:ballot(sent)) => @peer is not none and sent == ballot and owed and not @owes_ballot
+        some(:signal(sent)) => @peer is not none
+          and sent.offer == @handshake.offered()
+          and sent.answer == @handshake.answer
+          and @owes_ballot == owed
+      }
+    }
+}
+
+// The link has taken in the byte, or begun afresh if there was none.
+pub spec fn Link.has_received(self, before: Link, byte: u8?) -> Bool {
+  @peer == before.next_peer(byte) and match byte {
+    none => @receiver == Receiver.new()
+    some(arrived) => @receiver.has_received(before.receiver, arrived)
+  }
+}
+
+pub spec fn Link.transmitter_after(self, byte: u8?, serial: Serial) -> Transmitter {
+  if byte is none { Transmitter.new(:hello(serial)) } else { @transmitter }
+}

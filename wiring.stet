@@ -1,0 +1,92 @@
+// Where the cubes are, which of their edges touch, and the bytes that are crossing. This module
+// can't see inside a cube, so those bytes are all that it can pass from one to another.
+
+import ./firmware/serial { Serial }
+import ./firmware/side { Side }
+
+// A place on the board. x grows to the right and y grows upward.
+pub data Cell { x: Int, y: Int }
+
+// The board ends where an Int does.
+internal fn Cell.moved(self, dx: Int, dy: Int) -> Cell? {
+  Cell { x: try @x.checked_add(dx), y: try @y.checked_add(dy) }
+}
+
+// Where a cube is, or none if it's lifted, and which way its own top points.
+pub data Pose { cell: Cell?, top: Side }
+
+// One end of a contact. `edge` is that cube's own name for it.
+pub data Contact { cube: Serial, edge: Side }
+
+// The lists are indexed by serial, and the arrays by a cube's own sides.
+pub type Wiring {
+  pub readonly poses: List<Pose> = [],
+  pub readonly occupants: Map<Cell, Serial> = Map(),
+  pub readonly contacts: List<[Contact?; 4]> = [],  // The far end of each edge's contact.
+  // The bytes that the cubes will hear in the next tick.
+  pub readonly arrived: List<[u8?; 4]> = [],
+  arriving: List<[u8?; 4]> = [],  // Where a tick puts the bytes for the one after it.
+}
+
+pub fn Wiring.new() -> Wiring { Wiring {} }
+
+// Makes room for one more cube, which is upright and lifted.
+pub fn Wiring.add(edit self) {
+  @poses.push(Pose { cell: none, top: :top })
+  @contacts.push([none; 4])
+  @arrived.push([none; 4])
+  @arriving.push([none; 4])
+}
+
+// After this or `turn`, the cube's contacts are out of date until it's rewired.
+pub fn Wiring.set_cell(edit self, cube: Serial, cell: Cell?) {
+  if @poses[cube].cell is some(vacated) { _ = @occupants.swap_remove(vacated) }
+  if cell is some(taken) { @occupants[taken] = cube }
+  @poses[cube].cell = cell
+}
+
+pub fn Wiring.turn(edit self, cube: Serial, quarter_turns: Int) {
+  @poses[cube].top = @poses[cube].top.turned(quarter_turns)
+}
+
+// Brings a cube's contacts up to date with where it is. One that hasn't changed isn't disturbed.
+pub fn Wiring.rewire(edit self, cube: Serial) {
+  for edge in Side.all { @rewire_edge(Contact { cube, edge }) }
+}
+
+fn Wiring.rewire_edge(edit self, near: Contact) {
+  facing = @facing(near)
+  if facing == @contacts[near.cube][Int(near.edge)] { return }
+  @disconnect(near)
+  far = facing else return
+  @disconnect(far)
+  @contacts[near.cube][Int(near.edge)] = far
+  @contacts[far.cube][Int(far.edge)] = near
+}
+
+fn Wiring.facing(self, near: Contact) -> Contact? {
+  pose = @poses[near.cube]
+  toward = near.edge.turned(Int(pose.top))
+  next = try (try pose.cell).moved(toward.dx, toward.dy)
+  cube = try @occupants.get(next)
+  Contact { cube, edge: toward.opposite().seen_with(@poses[cube].top) }
+}
+
+// The bytes on their way are lost, so both cubes notice even if the contact is remade at once.
+fn Wiring.disconnect(edit self, near: Contact) {
+  far = @contacts[near.cube][Int(near.edge)] else return
+  for end in [near, far] {
+    @contacts[end.cube][Int(end.edge)] = none
+    @arrived[end.cube][Int(end.edge)] = none
+    @arriving[end.cube][Int(end.edge)] = none
+  }
+}
+
+// Puts a cube's bytes on their way. Nobody hears them until they're delivered.
+pub fn Wiring.send(edit self, cube: Size, sent: [u8; 4]) {
+  for edge, contact in @contacts[cube] {
+    if contact is some(far) { @arriving[far.cube][Int(far.edge)] = sent[edge] }
+  }
+}
+
+pub fn Wiring.deliver(edit self) { swap(edit @arrived, edit @arriving) }
