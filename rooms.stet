@@ -12,7 +12,8 @@ import ./firmware/scene
 import ./firmware/screen
 import ./firmware/serial
 import ./firmware/side
-import ./wiring { Wiring }
+import ./rules/network { Network }
+import ./wiring { Contact, Pose, Wiring }
 
 // Cubes are numbered from 0, in the order they were added.
 pub type Serial = serial.Serial
@@ -41,6 +42,12 @@ Problem is Shown {
 
 // The cubes are indexed by serial.
 pub type Board { cubes: List<Cube> = [], wiring: Wiring = Wiring.new() }
+  claim @wiring.poses.size == @cubes.size and @wiring.matches_poses()
+
+  // A move tells a cube nothing. All that it can notice is that an edge has gone silent.
+  claim every method except [add, tick] {
+    @cubes == old @cubes and @wiring.keeps_bytes(old @wiring)
+  }
 
 pub fn Board.new() -> Board { Board {} }
 
@@ -51,6 +58,13 @@ pub fn Board.size(self) -> Size { @cubes.size }
 // rotation, unless you choose them.
 pub fn Board.add(edit self, x: Int, y: Int, look: Look? = none, decor: Decor? = none) -> Serial
     fails Problem {
+  claim fails == ((old self).cube_at(x, y) is not none or (old self).size() == max_cubes)
+  claim if succeeds {
+    @wiring.poses == old @wiring.poses + [Pose { cell: Cell { x, y }, top: :top }]
+  } else {
+    identical(self, old self)
+  }
+
   if @cube_at(x, y) is some(other) { fail :cell_taken(other) }
   if @size() >= max_cubes { fail :too_many_cubes }
 
@@ -68,6 +82,8 @@ pub fn Board.add(edit self, x: Int, y: Int, look: Look? = none, decor: Decor? = 
 pub fn Board.lift(edit self, cube: Serial) {
   require cube < @size()
 
+  claim @wiring.poses == (old @wiring).poses_with(cube, none)
+
   @wiring.set_cell(cube, none)
   @wiring.rewire(cube)
 }
@@ -75,6 +91,13 @@ pub fn Board.lift(edit self, cube: Serial) {
 // Puts a cube in a free cell, whether it was lifted or in another one.
 pub fn Board.place(edit self, cube: Serial, x: Int, y: Int) fails Problem {
   require cube < @size()
+
+  claim fails == ((old self).cube_at(x, y) is some(other) and other != cube)
+  claim if succeeds {
+    @wiring.poses == (old @wiring).poses_with(cube, Cell { x, y })
+  } else {
+    identical(self, old self)
+  }
 
   if @cube_at(x, y) is some(other) and other != cube { fail :cell_taken(other) }
   @wiring.set_cell(cube, Cell { x, y })
@@ -86,9 +109,26 @@ pub fn Board.place(edit self, cube: Serial, x: Int, y: Int) fails Problem {
 pub fn Board.slide(edit self, cubes: [Serial], dx: Int, dy: Int) fails Problem {
   require cubes.all(cube => cube < @size())
 
+  spec start = old @wiring.poses
+
+  claim if fails { identical(self, old self) }
+  claim every cube, pose in @wiring.poses {
+    pose
+      == if succeeds and cubes.has(Serial(cube)) { start[cube].slid(dx, dy) } else { start[cube] }
+  }
+
   moving = Set.of(cubes)
   var targets = List<(Serial, Cell)>()
   for cube in moving {
+    invariant every (moved, to) in targets {
+      moving.has(moved)
+        and start[moved].slid(dx, dy).cell == to
+        and (@wiring.occupants.get(to) is none
+          or @wiring.occupants.get(to) is some(other) and moving.has(other))
+    }
+
+    invariant every moved in moving { _rest.has(moved) or targets.any(each => each.0 == moved) }
+
     cell = @wiring.poses[cube].cell else fail :off_board(cube)
     target = cell.moved(dx, dy) else fail :off_board(cube)
     if @wiring.occupants.get(target) is some(other) and not moving.has(other) {
@@ -98,9 +138,38 @@ pub fn Board.slide(edit self, cubes: [Serial], dx: Int, dy: Int) fails Problem {
     targets.push((cube, target))
   }
 
-  for cube in moving { @wiring.set_cell(cube, none) }
-  for (cube, target) in targets { @wiring.set_cell(cube, target) }
-  for cube in moving { @wiring.rewire(cube) }
+  for cube in moving {
+    invariant @wiring.poses.size == start.size and every index, pose in @wiring.poses {
+      is_lifted = moving.has(Serial(index)) and not _rest.has(Serial(index))
+      pose == if is_lifted { Pose { ..start[index], cell: none } } else { start[index] }
+    }
+
+    @wiring.set_cell(cube, none)
+  }
+
+  for done, (cube, target) in targets {
+    invariant @wiring.poses.size == start.size and every index, pose in @wiring.poses {
+      if not moving.has(Serial(index)) {
+        pose == start[index]
+      } else {
+        pose == start[index].slid(dx, dy) or pose == Pose { ..start[index], cell: none }
+      }
+    }
+
+    invariant every at in 0..done { @wiring.poses[targets[at].0].cell is not none }
+
+    @wiring.set_cell(cube, target)
+  }
+
+  spec placed = @wiring
+  for cube in moving {
+    invariant @wiring.is_rewired_from(placed)
+    invariant every near: Contact {
+      if moving.has(near.cube) and not _rest.has(near.cube) { @wiring.is_right_at(near) }
+    }
+
+    @wiring.rewire(cube)
+  }
 }
 
 // Turns a cube clockwise where it is. A negative count turns it the other way.
@@ -116,7 +185,25 @@ pub fn Board.tick(edit self) {
   claim never allocates
   claim terminates
 
+  spec start = (old self).network()
+
+  // A cube learns of the others only by one byte per touching edge, in the tick after it's sent.
+  claim @cubes.size == start.cubes.size
+    and every cube in 0..@cubes.size { @cubes[cube] == start.stepped(cube).0 }
+  claim every near: Contact { @wiring.byte_at(near) == start.sent_to(near) }
+  claim @wiring.poses == old @wiring.poses and @wiring.contacts == old @wiring.contacts
+
   for index in 0..@cubes.size {
+    invariant every cube in 0..@cubes.size {
+      @cubes[cube] == if cube < index { start.stepped(cube).0 } else { start.cubes[cube] }
+    }
+
+    invariant every near: Contact {
+      if @wiring.far_end(near) is some(far) and far.cube < index {
+        @wiring.next_byte_at(near) == start.sent_to(near)
+      }
+    }
+
     sent = @cubes[index].step(@wiring.arrived[index])
     @wiring.send(index, sent)
   }
@@ -203,3 +290,5 @@ fn Board.knows_its_neighbors(self, cube: Serial) -> Bool {
     @cubes[cube].neighbor(edge) == touching and not is_newly_made
   })
 }
+
+spec fn Board.network(self) -> Network { Network { cubes: @cubes, wiring: @wiring } }

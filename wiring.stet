@@ -1,7 +1,9 @@
 // Where the cubes are, which of their edges touch, and the bytes that are crossing. This module
 // can't see inside a cube, so those bytes are all that it can pass from one to another.
 
-import ./firmware/serial { Serial }
+part rules/wiring
+
+import ./firmware/serial { Serial, max_cubes }
 import ./firmware/side { Side }
 
 // A place on the board. x grows to the right and y grows upward.
@@ -27,11 +29,35 @@ pub type Wiring {
   pub readonly arrived: List<[u8?; 4]> = [],
   arriving: List<[u8?; 4]> = [],  // Where a tick puts the bytes for the one after it.
 }
+  claim @poses.size <= max_cubes and @contacts.size == @poses.size
+  claim @arrived.size == @poses.size and @arriving.size == @poses.size
+
+  // A cube is in a cell exactly when it's that cell's one occupant.
+  claim every cube, pose in @poses {
+    if pose.cell is some(cell) { @occupants.get(cell) is some(found) and found == cube }
+  }
+  claim every cell, cube in @occupants { cube < @poses.size and @poses[cube].cell == cell }
+
+  // Contacts are mutual, and no byte comes to an edge that has none.
+  claim every near: Contact {
+    match @far_end(near) {
+      some(far) => @far_end(far) == near
+      none => @byte_at(near) is none and @next_byte_at(near) is none
+    }
+  }
 
 pub fn Wiring.new() -> Wiring { Wiring {} }
 
 // Makes room for one more cube, which is upright and lifted.
 pub fn Wiring.add(edit self) {
+  proved require @poses.size < max_cubes
+
+  claim @poses == old @poses + [Pose { cell: none, top: :top }]
+    and identical(@occupants, old @occupants)
+  claim every near: Contact {
+    @far_end(near) == (old self).far_end(near) and @byte_at(near) == (old self).byte_at(near)
+  }
+
   @poses.push(Pose { cell: none, top: :top })
   @contacts.push([none; 4])
   @arrived.push([none; 4])
@@ -40,6 +66,11 @@ pub fn Wiring.add(edit self) {
 
 // After this or `turn`, the cube's contacts are out of date until it's rewired.
 pub fn Wiring.set_cell(edit self, cube: Serial, cell: Cell?) {
+  proved require cube < @poses.size
+  proved require every other, pose in @poses { other == cube or cell is none or pose.cell != cell }
+
+  claim @poses == (old self).poses_with(cube, cell)
+
   if @poses[cube].cell is some(vacated) { _ = @occupants.swap_remove(vacated) }
   if cell is some(taken) { @occupants[taken] = cube }
   @poses[cube].cell = cell
@@ -51,10 +82,28 @@ pub fn Wiring.turn(edit self, cube: Serial, quarter_turns: Int) {
 
 // Brings a cube's contacts up to date with where it is. One that hasn't changed isn't disturbed.
 pub fn Wiring.rewire(edit self, cube: Serial) {
-  for edge in Side.all { @rewire_edge(Contact { cube, edge }) }
+  proved require cube < @poses.size
+
+  claim @is_rewired_from(old self)
+  claim every edge: Side { @is_right_at(Contact { cube, edge }) }
+
+  for done, edge in Side.all {
+    invariant @is_rewired_from(old self)
+    invariant every earlier: Side {
+      if Int(earlier) < done { @is_right_at(Contact { cube, edge: earlier }) }
+    }
+
+    @rewire_edge(Contact { cube, edge })
+  }
 }
 
 fn Wiring.rewire_edge(edit self, near: Contact) {
+  proved require near.cube < @poses.size
+
+  claim @is_rewired_from(old self) and @is_right_at(near)
+
+  proof touching_is_mutual(@poses)
+  proof touches_only_one(self)
   facing = @facing(near)
   if facing == @contacts[near.cube][Int(near.edge)] { return }
   @disconnect(near)
@@ -65,6 +114,10 @@ fn Wiring.rewire_edge(edit self, near: Contact) {
 }
 
 fn Wiring.facing(self, near: Contact) -> Contact? {
+  proved require near.cube < @poses.size
+
+  claim every far: Contact { (result == far) == touch(@poses, near, far) }
+
   pose = @poses[near.cube]
   toward = near.edge.turned(Int(pose.top))
   next = try (try pose.cell).moved(toward.dx, toward.dy)
@@ -74,6 +127,14 @@ fn Wiring.facing(self, near: Contact) -> Contact? {
 
 // The bytes on their way are lost, so both cubes notice even if the contact is remade at once.
 fn Wiring.disconnect(edit self, near: Contact) {
+  proved require near.cube < @poses.size
+
+  claim every end: Contact {
+    is_cut = end == near or end == (old self).far_end(near)
+    @far_end(end) == (if is_cut { none } else { (old self).far_end(end) })
+      and @byte_at(end) == if is_cut { none } else { (old self).byte_at(end) }
+  }
+
   far = @contacts[near.cube][Int(near.edge)] else return
   for end in [near, far] {
     @contacts[end.cube][Int(end.edge)] = none
@@ -84,7 +145,35 @@ fn Wiring.disconnect(edit self, near: Contact) {
 
 // Puts a cube's bytes on their way. Nobody hears them until they're delivered.
 pub fn Wiring.send(edit self, cube: Size, sent: [u8; 4]) {
+  proved require cube < @poses.size
+
+  claim every near: Contact {
+    @next_byte_at(near)
+      == if @far_end(near) is some(far) and far.cube == cube {
+        some(sent[Int(far.edge)])
+      } else {
+        (old self).next_byte_at(near)
+      }
+  }
+
   for edge, contact in @contacts[cube] {
+    invariant @arriving.size == @poses.size
+    invariant every near: Contact {
+      @next_byte_at(near)
+        == if (old self).far_end(near) is some(far) and far.cube == cube and Int(far.edge) < edge {
+          some(sent[Int(far.edge)])
+        } else {
+          (old self).next_byte_at(near)
+        }
+    }
+
+    spec here = Contact { cube: Serial(cube), edge: Side.all[edge] }
+    prove (old self).far_end(here) == contact
+    prove every near: Contact { (near == contact) == ((old self).far_end(near) == here) }
+    prove every far: Contact {
+      (far == here) == (far.cube == cube and Int(far.edge) == edge)
+    }
+
     if contact is some(far) { @arriving[far.cube][Int(far.edge)] = sent[edge] }
   }
 }

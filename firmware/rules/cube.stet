@@ -269,3 +269,10 @@ proof fn offers_follow_signals(
     after.handshake_with(peer).follows(listened.handshake_with(peer), none)
   }
 }
+
+// The cube after a step, and the bytes that it sent.
+pub spec fn Cube.stepped(self, heard: [u8?; 4]) -> (Cube, [u8; 4]) {
+  var next = self
+  sent = next.step(heard)
+  (next, sent)
+}
