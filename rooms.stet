@@ -12,6 +12,7 @@ import ./firmware/scene
 import ./firmware/screen
 import ./firmware/serial
 import ./firmware/side
+import ./firmware/wire
 import ./rules/network { Network }
 import ./wiring { Contact, Pose, Wiring }
 
@@ -43,6 +44,7 @@ Problem is Shown {
 // The cubes are indexed by serial.
 pub type Board { cubes: List<Cube> = [], wiring: Wiring = Wiring.new() }
   claim @wiring.poses.size == @cubes.size and @wiring.matches_poses()
+  claim @network().is_sound()
 
   // A move tells a cube nothing. All that it can notice is that an edge has gone silent.
   claim every method except [add, tick] {
@@ -75,6 +77,7 @@ pub fn Board.add(edit self, x: Int, y: Int, look: Look? = none, decor: Decor? = 
   @wiring.add()
   @wiring.set_cell(cube, Cell { x, y })
   @wiring.rewire(cube)
+  proof network.move_is_sound((old self).network(), @network())
   cube
 }
 
@@ -86,6 +89,7 @@ pub fn Board.lift(edit self, cube: Serial) {
 
   @wiring.set_cell(cube, none)
   @wiring.rewire(cube)
+  proof network.move_is_sound((old self).network(), @network())
 }
 
 // Puts a cube in a free cell, whether it was lifted or in another one.
@@ -102,6 +106,7 @@ pub fn Board.place(edit self, cube: Serial, x: Int, y: Int) fails Problem {
   if @cube_at(x, y) is some(other) and other != cube { fail :cell_taken(other) }
   @wiring.set_cell(cube, Cell { x, y })
   @wiring.rewire(cube)
+  proof network.move_is_sound((old self).network(), @network())
 }
 
 // Moves several cubes as one piece, so that the contacts among them hold. Only the cells where they
@@ -170,6 +175,8 @@ pub fn Board.slide(edit self, cubes: [Serial], dx: Int, dy: Int) fails Problem {
 
     @wiring.rewire(cube)
   }
+
+  proof network.move_is_sound((old self).network(), @network())
 }
 
 // Turns a cube clockwise where it is. A negative count turns it the other way.
@@ -178,12 +185,15 @@ pub fn Board.turn(edit self, cube: Serial, quarter_turns: Int = 1) {
 
   @wiring.turn(cube, quarter_turns)
   @wiring.rewire(cube)
+  proof network.move_is_sound((old self).network(), @network())
 }
 
 // Runs every cube for one tick, and passes one byte each way across every pair of touching edges.
 pub fn Board.tick(edit self) {
   claim never allocates
   claim terminates
+  claim never panics except [election.out_of_terms, wire.garbled]
+  claim wire.garbled never called
 
   spec start = (old self).network()
 
@@ -204,11 +214,17 @@ pub fn Board.tick(edit self) {
       }
     }
 
+    invariant every cube in 0..index {
+      @cubes[cube].has_stepped(start.cubes[cube], start.wiring.arrived[cube], start.stepped(cube).1)
+    }
+
+    proof network.cube_hears_in_order(start, Serial(index))
     sent = @cubes[index].step(@wiring.arrived[index])
     @wiring.send(index, sent)
   }
 
   @wiring.deliver()
+  proof network.tick_is_sound(start, @network())
 }
 
 // A cube's screen as someone facing the board sees it, so it's turned along with the cube.

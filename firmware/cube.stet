@@ -17,11 +17,11 @@ import ./wire { Message }
 const ticks_per_step = 2
 
 pub type Cube {
-  serial: Serial,
-  election: Election,
-  links: [Link; 4],
+  pub readonly serial: Serial,
+  pub readonly election: Election,
+  pub readonly links: [Link; 4],
   ledger: Ledger = Ledger.new(),
-  room: Room,
+  pub readonly room: Room,
   decor: Decor,
   clock: u8 = 0,  // Counts ticks, round and round.
 }
@@ -44,8 +44,13 @@ pub fn Cube.step(edit self, heard: [u8?; 4]) -> [u8; 4] {
   // Whatever bytes arrive, neither the room nor the ledger ever runs out of places.
   claim never panics except [election.out_of_terms, wire.garbled]
 
+  claim if (old self).accepts(heard) { wire.garbled never called }
   claim @serial == old @serial and @keeps_election(old self, heard)
-  claim @keeps_links(old self, heard, result)
+  claim every at in 0..4 { @links[at].has_received((old @links)[at], heard[at]) }
+  claim every edge: Side {
+    @has_sent(old self, heard[Int(edge)], edge, result[Int(edge)])
+  }
+
   claim if (old self).is_orderly(heard) {
     @is_tidy() and @keeps_handshakes(old self, heard) and @keeps_residents(old self, heard, 4)
   }

@@ -118,6 +118,7 @@ pub fn Receiver.is_receiving_ballot(self) -> Bool { is_ballot(@frame) }
 
 // Returns the message that this byte completes, if any.
 pub fn Receiver.push(edit self, byte: u8) -> Message? {
+  claim if (old self).accepts(byte) { garbled never called }
   claim result == (old self).completed_by(byte) and @has_received(old self, byte)
 
   if @received == 0 and byte == idle { return none }

@@ -1,7 +1,13 @@
 // A board as its proofs see it: the cubes and the wiring between them, and what a tick does to
 // them.
 
+part contacts
+
 import ../firmware/cube { Cube }
+import ../firmware/link { Link }
+import ../firmware/serial { Serial }
+import ../firmware/side { Side }
+import ../firmware/wire { Message }
 import ../wiring { Contact, Wiring }
 
 pub spec data Network { cubes: List<Cube>, wiring: Wiring } where cubes.size == wiring.arrived.size
@@ -18,4 +24,84 @@ pub spec fn Network.stepped(self, cube: Int) -> (Cube, [u8; 4]) {
 pub spec fn Network.sent_to(self, near: Contact) -> u8? {
   far = try @wiring.far_end(near)
   @stepped(far.cube).1[Int(far.edge)]
+}
+
+pub spec fn Network.has(self, near: Contact) -> Bool { near.cube < @cubes.size }
+
+pub spec fn Network.link(self, near: Contact) -> Link {
+  require @has(near)
+
+  @cubes[near.cube].links[Int(near.edge)]
+}
+
+// All that the cubes' claims and the wiring's say about a tick.
+pub spec fn Network.is_tick_of(self, before: Network) -> Bool {
+  opaque
+
+  @cubes.size == before.cubes.size
+    and @wiring.contacts == before.wiring.contacts
+    and (every index, cube in @cubes {
+      cube.keeps_rules(before.cubes[index], before.wiring.arrived[index])
+    })
+    and every near: Contact { @has_ticked_at(before, near) }
+}
+
+// The edge has taken in its byte, and the one that it sent is on its way to the facing edge.
+pub spec fn Network.has_ticked_at(self, before: Network, near: Contact) -> Bool {
+  require @cubes.size == before.cubes.size
+
+  @wiring.far_end(near) == before.wiring.far_end(near)
+    and (not @has(near) or @link(near).has_received(before.link(near), before.wiring.byte_at(near)))
+    and if @wiring.far_end(near) is some(far) {
+      @wiring.byte_at(far) is some(sent)
+        and @cubes[near.cube].has_sent(
+          before.cubes[near.cube],
+          before.wiring.byte_at(near),
+          near.edge,
+          sent,
+        )
+    }
+}
+
+// All that a move can do, whether or not it adds a cube.
+pub spec fn Network.is_move_of(self, before: Network) -> Bool {
+  @cubes.size >= before.cubes.size
+    and @wiring.matches_poses()
+    and @wiring.keeps_bytes(before.wiring)
+    and every index, cube in @cubes {
+      if index < before.cubes.size {
+        cube == before.cubes[index]
+      } else {
+        cube.is_new() and cube.serial == index
+      }
+    }
+}
+
+// What every board keeps true, whatever is done to it.
+pub spec fn Network.is_sound(self) -> Bool { @is_in_order() }
+
+pub proof fn move_is_sound(before: Network, after: Network) {
+  require before.is_sound(), after.is_move_of(before)
+
+  claim after.is_sound()
+
+  move_keeps_order(before, after)
+}
+
+pub proof fn tick_is_sound(before: Network, after: Network) {
+  require before.is_sound(),
+    after.cubes.size == before.cubes.size,
+    after.wiring.contacts == before.wiring.contacts
+  require every index, cube in after.cubes {
+    cube.has_stepped(before.cubes[index], before.wiring.arrived[index], before.stepped(index).1)
+  }
+
+  require every near: Contact { after.wiring.byte_at(near) == before.sent_to(near) }
+
+  claim after.is_sound()
+
+  prove every near: Contact { after.has_ticked_at(before, near) }
+  prove after.is_tick_of(before)
+
+  tick_keeps_order(before, after)
 }

@@ -100,3 +100,26 @@ pub spec fn Wiring.poses_with(self, cube: Serial, cell: Cell?) -> [Pose] {
 
   @poses.with_item_at(cube, Pose { ..@poses[cube], cell })
 }
+
+// No cube touches itself, or touches another at two edges.
+pub spec fn Wiring.is_simple(self) -> Bool {
+  every a: Contact {
+    if @far_end(a) is some(far) {
+      far.cube != a.cube and every b: Contact {
+        if b.cube == a.cube and @far_end(b) is some(other) and other.cube == far.cube {
+          b.edge == a.edge
+        }
+      }
+    }
+  }
+}
+
+pub proof fn grid_is_simple(wiring: Wiring) {
+  require wiring.matches_poses()
+
+  claim wiring.is_simple()
+
+  prove every a: Contact {
+    if wiring.far_end(a) is some(far) { touch(wiring.poses, a, far) }
+  }
+}

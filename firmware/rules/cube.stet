@@ -24,6 +24,16 @@ pub spec fn Cube.is_tidy(self) -> Bool {
   }
 }
 
+pub spec fn Cube.is_new(self) -> Bool {
+  @election.leads(@serial)
+    and @ledger == Ledger.new()
+    and every link in @links { link == Link.new(@serial) }
+}
+
+pub spec fn Cube.accepts(self, heard: [u8?; 4]) -> Bool {
+  every at in 0..4 { @links[at].accepts(heard[at]) }
+}
+
 // A hello comes first and only once, and not from a cube that's still known at another edge.
 pub spec fn Cube.expects(self, message: Message?, at: Int) -> Bool {
   require 0 <= at < 4
@@ -68,21 +78,33 @@ pub spec fn Cube.keeps_residents(self, before: Cube, heard: [u8?; 4], edges: Int
   }
 }
 
-// Each link has taken in its byte and sent one. It owes a ballot if it's new, or the election
-// changed.
-pub spec fn Cube.keeps_links(self, before: Cube, heard: [u8?; 4], sent: [u8; 4]) -> Bool {
-  every edge: Side {
-    at = Int(edge)
-    was = before.links[at]
-    owed = was.owes_ballot or heard[at] is none or @election != before.election
-    @links[at].has_received(was, heard[at])
-      and @links[at].has_sent(
-        was.transmitter_after(heard[at], @serial),
-        owed,
-        @election.ballot(edge),
-        sent[at],
-      )
-  }
+// All that a step does to a cube that has heard nothing out of order, apart from what it sends.
+pub spec fn Cube.keeps_rules(self, before: Cube, heard: [u8?; 4]) -> Bool {
+  @serial == before.serial
+    and @is_tidy()
+    and @keeps_election(before, heard)
+    and @keeps_handshakes(before, heard)
+    and @keeps_residents(before, heard, 4)
+}
+
+pub spec fn Cube.has_stepped(self, before: Cube, heard: [u8?; 4], sent: [u8; 4]) -> Bool {
+  opaque
+
+  @keeps_rules(before, heard)
+    and (every at in 0..4 { @links[at].has_received(before.links[at], heard[at]) })
+    and every edge: Side { @has_sent(before, heard[Int(edge)], edge, sent[Int(edge)]) }
+}
+
+// A link owes a ballot if it's new, or the election has changed.
+pub spec fn Cube.has_sent(self, before: Cube, heard: u8?, edge: Side, sent: u8) -> Bool {
+  was = before.links[Int(edge)]
+  owed = was.owes_ballot or heard is none or @election != before.election
+  @links[Int(edge)].has_sent(
+    was.transmitter_after(heard, @serial),
+    owed,
+    @election.ballot(edge),
+    sent,
+  )
 }
 
 // How the links stand once the first few edges have been listened to.
@@ -270,8 +292,8 @@ proof fn offers_follow_signals(
   }
 }
 
-// The cube after a step, and the bytes that it sent.
-pub spec fn Cube.stepped(self, heard: [u8?; 4]) -> (Cube, [u8; 4]) {
+// The cube after a step, and the bytes that it sent. Only claims call this.
+pub fn Cube.stepped(self, heard: [u8?; 4]) -> (Cube, [u8; 4]) {
   var next = self
   sent = next.step(heard)
   (next, sent)

@@ -5,6 +5,10 @@ part of link
 // The message that ends with this byte, if any.
 pub spec fn Link.message(self, byte: u8?) -> Message? { @receiver.completed_by(try byte) }
 
+pub spec fn Link.accepts(self, byte: u8?) -> Bool {
+  if byte is some(arrived) { @receiver.accepts(arrived) }
+}
+
 pub spec fn Link.signal(self, byte: u8?) -> Signal? {
   opaque
 
@@ -65,8 +69,7 @@ pub spec fn Link.with_party(self, peer: Serial?, handshake: Handshake) -> Link {
   Link { ..self, peer, handshake }
 }
 
-// The link has sent `byte`, given its transmitter and whether it owed a ballot. If that begins a
-// message, then the message is up to date, and the neighbor has said hello.
+// The link has sent `byte`, given its transmitter and whether it owed a ballot.
 pub spec fn Link.has_sent(
   self,
   transmitter: Transmitter,
@@ -78,16 +81,20 @@ pub spec fn Link.has_sent(
     and if transmitter.is_busy() {
       @owes_ballot == owed
     } else {
-      match @transmitter.started(byte) {
-        none => @owes_ballot == owed
-        some(:hello(_)) => false
-        some(:ballot(sent)) => @peer is not none and sent == ballot and owed and not @owes_ballot
-        some(:signal(sent)) => @peer is not none
-          and sent.offer == @handshake.offered()
-          and sent.answer == @handshake.answer
-          and @owes_ballot == owed
-      }
+      @may_begin(@transmitter.started(byte), owed, ballot)
     }
+}
+
+// A message is up to date when it's begun, and the neighbor has said hello by then.
+pub spec fn Link.may_begin(self, message: Message?, owed: Bool, ballot: Ballot) -> Bool {
+  match message {
+    none => @owes_ballot == owed
+    some(:hello(_)) => false
+    some(:ballot(sent)) => @peer is not none and sent == ballot and owed and not @owes_ballot
+    some(:signal(sent)) => @peer is not none
+      and sent == Signal { offer: @handshake.offered(), answer: @handshake.answer }
+      and @owes_ballot == owed
+  }
 }
 
 // The link has taken in the byte, or begun afresh if there was none.
