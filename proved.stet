@@ -5,6 +5,7 @@ import ./firmware/election { Address, Election }
 import ./firmware/handshake { Handshake, Signal }
 import ./firmware/resident { Resident }
 import ./firmware/side { Side }
+import ./rules/handover { End, is_sound, times_between }
 
 // The ballot that a cube follows puts it in the right place, however both cubes are turned.
 // `toward` is the way from the teller to the hearer, and each `top` is the way that a cube's own
@@ -37,9 +38,6 @@ pub fn ballot_gives_true_position(
   ballot = teller.ballot(toward.seen_with(teller_top))
   _ = hearer.consider(ballot, toward.opposite().seen_with(hearer_top))
 }
-
-// One of two cubes, with the signal that it has sent and the other hasn't heard yet.
-type End { handshake: Handshake = Handshake.new(), in_flight: Signal? = none }
 
 // What can happen at one of the two cubes. A signal can be delayed for any time.
 pub type Event = offer(Resident) | send | hear_with_room | hear_when_full | separate
@@ -141,28 +139,4 @@ fn hear(edit hearer: Handshake, signal: Signal, has_room: Bool, watched: Residen
 fn cut_off(edit end: End) {
   end.handshake.interrupt()
   end.in_flight = none
-}
-
-// How many offers of the watched resident are standing and haven't been taken.
-spec fn times_between(watched: Resident, a: End, b: End) -> Int {
-  Int(a.handshake.offered() == watched and b.handshake.answer is not :took)
-    + Int(b.handshake.offered() == watched and a.handshake.answer is not :took)
-}
-
-// No offer or answer, standing or on its way, can be mistaken for part of another handover.
-spec fn is_sound(giver: End, taker: End) -> Bool {
-  answer = taker.handshake.answer
-  sent_offer = giver.in_flight?.offer
-  is_withdrawing = giver.in_flight is not none and sent_offer is none
-  is_clear = answer is :silent and sent_offer is none
-  match giver.handshake.giving {
-    :ready => is_clear and (taker.in_flight is none or taker.in_flight?.answer == :silent)
-    :unsure => (sent_offer is none or answer is not :silent)
-      and (taker.in_flight?.answer != :silent or is_clear)
-    :offering(resident) => (sent_offer is none or sent_offer == resident)
-      and (not is_withdrawing or answer is :silent)
-      and (taker.in_flight is none
-        or taker.in_flight?.answer == :silent
-        or taker.in_flight?.answer == answer)
-  }
 }

@@ -5,6 +5,8 @@
 
 pub module
 
+part laws
+
 import ./firmware/cube { Cube }
 import ./firmware/election
 import ./firmware/resident
@@ -42,8 +44,14 @@ Problem is Shown {
 }
 
 // The cubes are indexed by serial.
-pub type Board { cubes: List<Cube> = [], wiring: Wiring = Wiring.new() }
+pub type Board {
+  cubes: List<Cube> = [],
+  wiring: Wiring = Wiring.new(),
+  everyone: ProofOnly<List<Resident>> = proof_only([]),
+}
   claim @wiring.poses.size == @cubes.size and @wiring.matches_poses()
+  claim @everyone.size == @cubes.size
+    and every home, resident in @everyone { resident.home == home }
   claim @network().is_sound()
 
   // A move tells a cube nothing. All that it can notice is that an edge has gone silent.
@@ -51,7 +59,10 @@ pub type Board { cubes: List<Cube> = [], wiring: Wiring = Wiring.new() }
     @cubes == old @cubes and @wiring.keeps_bytes(old @wiring)
   }
 
-pub fn Board.new() -> Board { Board {} }
+pub fn Board.new() -> Board {
+  proof network.empty_is_sound(Network { cubes: [], wiring: Wiring.new(), everyone: [] })
+  Board {}
+}
 
 // The number of cubes that have been added, including any that are lifted.
 pub fn Board.size(self) -> Size { @cubes.size }
@@ -74,6 +85,7 @@ pub fn Board.add(edit self, x: Int, y: Int, look: Look? = none, decor: Decor? = 
   chosen_look = look else Look.all[cube % Look.all.size]
   chosen_decor = decor else Decor.all[cube % Decor.all.size]
   @cubes.push(Cube.new(cube, chosen_look, chosen_decor))
+  @everyone = proof_only(@everyone + [Resident { home: cube, look: chosen_look }])
   @wiring.add()
   @wiring.set_cell(cube, Cell { x, y })
   @wiring.rewire(cube)
@@ -307,4 +319,6 @@ fn Board.knows_its_neighbors(self, cube: Serial) -> Bool {
   })
 }
 
-spec fn Board.network(self) -> Network { Network { cubes: @cubes, wiring: @wiring } }
+spec fn Board.network(self) -> Network {
+  Network { cubes: @cubes, wiring: @wiring, everyone: @everyone }
+}

@@ -240,7 +240,13 @@ fn count_handshakes(links: [Link; 4], ledger: Ledger, matches: fn(Handshake) -> 
 pub fn Cube.residents(self) -> List<Resident> { @room.residents() }
 
 // The cubes that this one was parted from in the middle of a handover.
-pub fn Cube.awaited(self) -> List<Serial> { @ledger.entries.filter_map(entry => entry?.peer) }
+pub fn Cube.awaited(self) -> List<Serial> {
+  claim every peer: Serial {
+    result.has(peer) == @ledger.handshake_with(peer).is_unfinished()
+  }
+
+  @ledger.entries.filter_map(entry => entry?.peer)
+}
 
 // The screen as it's wired, with its first row at the cube's own top.
 pub fn Cube.screen(self) -> Screen {

@@ -1,16 +1,20 @@
 // A board as its proofs see it: the cubes and the wiring between them, and what a tick does to
 // them.
 
-part contacts
+part contacts, pairs, census
 
 import ../firmware/cube { Cube }
+import ../firmware/handshake { Handshake, Signal }
 import ../firmware/link { Link }
+import ../firmware/resident { Resident }
 import ../firmware/serial { Serial }
 import ../firmware/side { Side }
 import ../firmware/wire { Message }
 import ../wiring { Contact, Wiring }
+import ./handover { End }
 
-pub spec data Network { cubes: List<Cube>, wiring: Wiring } where cubes.size == wiring.arrived.size
+pub spec data Network { cubes: List<Cube>, wiring: Wiring, everyone: List<Resident> }
+  where cubes.size == wiring.arrived.size
 
 // A cube's state after the next tick, and the bytes that it sends. They come from its own state,
 // and from the bytes that had arrived at its edges before the tick, and nothing else.
@@ -39,6 +43,7 @@ pub spec fn Network.is_tick_of(self, before: Network) -> Bool {
   opaque
 
   @cubes.size == before.cubes.size
+    and @everyone == before.everyone
     and @wiring.contacts == before.wiring.contacts
     and (every index, cube in @cubes {
       cube.keeps_rules(before.cubes[index], before.wiring.arrived[index])
@@ -66,19 +71,30 @@ pub spec fn Network.has_ticked_at(self, before: Network, near: Contact) -> Bool 
 // All that a move can do, whether or not it adds a cube.
 pub spec fn Network.is_move_of(self, before: Network) -> Bool {
   @cubes.size >= before.cubes.size
+    and @everyone.size == @cubes.size
+    and before.everyone.size == before.cubes.size
+    and before.everyone.is_prefix_of(@everyone)
     and @wiring.matches_poses()
     and @wiring.keeps_bytes(before.wiring)
     and every index, cube in @cubes {
       if index < before.cubes.size {
         cube == before.cubes[index]
       } else {
-        cube.is_new() and cube.serial == index
+        cube.is_new(@everyone[index]) and cube.serial == index
       }
     }
 }
 
 // What every board keeps true, whatever is done to it.
-pub spec fn Network.is_sound(self) -> Bool { @is_in_order() }
+pub spec fn Network.is_sound(self) -> Bool { @is_in_order() and @counts_everyone() }
+
+pub proof fn empty_is_sound(network: Network) {
+  require network.cubes.size == 0, network.everyone.size == 0
+
+  claim network.is_sound()
+
+  prove every resident: Resident { network.is_only_at(resident, :unborn) }
+}
 
 pub proof fn move_is_sound(before: Network, after: Network) {
   require before.is_sound(), after.is_move_of(before)
@@ -86,12 +102,12 @@ pub proof fn move_is_sound(before: Network, after: Network) {
   claim after.is_sound()
 
   move_keeps_order(before, after)
+  move_counts_everyone(before, after)
 }
 
 pub proof fn tick_is_sound(before: Network, after: Network) {
-  require before.is_sound(),
-    after.cubes.size == before.cubes.size,
-    after.wiring.contacts == before.wiring.contacts
+  require before.is_sound(), after.everyone == before.everyone
+  require after.cubes.size == before.cubes.size, after.wiring.contacts == before.wiring.contacts
   require every index, cube in after.cubes {
     cube.has_stepped(before.cubes[index], before.wiring.arrived[index], before.stepped(index).1)
   }
@@ -104,4 +120,5 @@ pub proof fn tick_is_sound(before: Network, after: Network) {
   prove after.is_tick_of(before)
 
   tick_keeps_order(before, after)
+  tick_counts_everyone(before, after)
 }

@@ -24,10 +24,12 @@ pub spec fn Cube.is_tidy(self) -> Bool {
   }
 }
 
-pub spec fn Cube.is_new(self) -> Bool {
+pub spec fn Cube.is_new(self, resident: Resident) -> Bool {
   @election.leads(@serial)
     and @ledger == Ledger.new()
-    and every link in @links { link == Link.new(@serial) }
+    and resident.home == @serial
+    and (every link in @links { link == Link.new(@serial) })
+    and every other: Resident { @room.times_inside(other) == Int(other == resident) }
 }
 
 pub spec fn Cube.accepts(self, heard: [u8?; 4]) -> Bool {

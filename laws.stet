@@ -1,0 +1,56 @@
+// What's true of every board, whatever has been done to it. Each follows from Board's claims, which
+// every one of its methods is proved to keep. The proofs are in rules/.
+
+part of rooms
+
+// A resident is never active in two cubes, or twice in one.
+pub proof fn nobody_is_doubled(board: Board, a: Serial, b: Serial) {
+  require a < board.size(), b < board.size()
+
+  claim every one in board.residents(a) {
+    every other in board.residents(b) {
+      if one.home == other.home {
+        a == b and board.residents(a).count_of(other) == 1 and one == other
+      }
+    }
+  }
+
+  prove every resident: Resident { board.network().is_counted(resident) }
+}
+
+// The resident that a cube came with is active in some cube, or else is on offer from a cube that
+// remembers it to one that hasn't taken it.
+pub proof fn nobody_is_lost(board: Board, home: Serial) {
+  require home < board.size()
+
+  spec resident = board.everyone[home]
+
+  claim resident.home == home
+  claim (any cube: Serial { cube < board.size() and board.residents(cube).has(resident) })
+    or any giver: Serial {
+      any taker: Serial { board.is_handing_over(resident, giver, taker) }
+    }
+
+  prove board.network().is_counted(resident)
+  prove every place: network.Place {
+    if board.network().is_only_at(resident, place) {
+      match place {
+        :unborn => false
+        :inside(cube) => cube < board.size() and board.residents(cube).has(resident)
+        :between(a, b) =>
+          board.is_handing_over(resident, a, b) or board.is_handing_over(resident, b, a)
+      }
+    }
+  } by {
+    if place is :inside(cube) { prove board.network().times_inside(resident, cube) == 1 }
+    if place is :between(a, b) { prove board.network().times_between(resident, a, b) == 1 }
+  }
+}
+
+// The giver has the taker at an edge, or else awaits it.
+spec fn Board.is_handing_over(self, resident: Resident, giver: Serial, taker: Serial) -> Bool {
+  @network().is_pair(giver, taker)
+    and @cubes[giver].handshake_with(taker).offered() == resident
+    and @cubes[taker].handshake_with(giver).answer is not :took
+    and (@cubes[giver].edge_to(taker) is not none or @awaited(giver).has(taker))
+}
