@@ -1,13 +1,14 @@
 // A board as its proofs see it: the cubes and the wiring between them, and what a tick does to
 // them.
 
-part contacts, pairs, census
+part contacts, pairs, census, votes
 
 import ../firmware/cube { Cube }
+import ../firmware/election { Election }
 import ../firmware/handshake { Handshake, Signal }
 import ../firmware/link { Link }
 import ../firmware/resident { Resident }
-import ../firmware/serial { Serial }
+import ../firmware/serial { Serial, max_cubes }
 import ../firmware/side { Side }
 import ../firmware/wire { Message }
 import ../wiring { Contact, Wiring }
@@ -86,7 +87,9 @@ pub spec fn Network.is_move_of(self, before: Network) -> Bool {
 }
 
 // What every board keeps true, whatever is done to it.
-pub spec fn Network.is_sound(self) -> Bool { @is_in_order() and @counts_everyone() }
+pub spec fn Network.is_sound(self) -> Bool {
+  @is_in_order() and @counts_everyone() and @votes_truly()
+}
 
 pub proof fn empty_is_sound(network: Network) {
   require network.cubes.size == 0, network.everyone.size == 0
@@ -94,6 +97,7 @@ pub proof fn empty_is_sound(network: Network) {
   claim network.is_sound()
 
   prove every resident: Resident { network.is_only_at(resident, :unborn) }
+  prove network.votes_by(Depths { by_cube: [] })
 }
 
 pub proof fn move_is_sound(before: Network, after: Network) {
@@ -103,6 +107,7 @@ pub proof fn move_is_sound(before: Network, after: Network) {
 
   move_keeps_order(before, after)
   move_counts_everyone(before, after)
+  move_votes_truly(before, after)
 }
 
 pub proof fn tick_is_sound(before: Network, after: Network) {
@@ -121,4 +126,5 @@ pub proof fn tick_is_sound(before: Network, after: Network) {
 
   tick_keeps_order(before, after)
   tick_counts_everyone(before, after)
+  tick_votes_truly(before, after)
 }
