@@ -47,6 +47,29 @@ pub proof fn nobody_is_lost(board: Board, home: Serial) {
   }
 }
 
+// The cubes of a settled group all name one of them as leader. They take the same way on the board
+// for up, and each one's address is its true offset from the leader, as seen with that way up.
+pub proof fn settled_group_agrees(board: Board, cube: Serial, member: Serial) {
+  require cube < board.size(), board.is_settled(cube), board.group(cube).has(member)
+
+  spec leader = board.address(cube).leader
+  spec address = board.address(member)
+  spec up = board.address(leader).up.turned(Int(board.top(leader)))
+  spec right = up.turned(1)
+
+  claim board.group(cube).has(leader) and address.leader == leader
+  claim address.up.turned(Int(board.top(member))) == up
+  claim if board.cell(member) is some(cell) {
+    board.cell(leader) is some(origin)
+      and cell.x == origin.x + Int(address.x) * right.dx + Int(address.y) * up.dx
+      and cell.y == origin.y + Int(address.x) * right.dy + Int(address.y) * up.dy
+  } else {
+    member == leader and address.x == 0 and address.y == 0
+  }
+
+  network.settled_group_agrees(board.network(), board.group(cube), member)
+}
+
 // The giver has the taker at an edge, or else awaits it.
 spec fn Board.is_handing_over(self, resident: Resident, giver: Serial, taker: Serial) -> Bool {
   @network().is_pair(giver, taker)

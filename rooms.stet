@@ -288,19 +288,7 @@ pub fn Board.awaited(self, cube: Serial) -> List<Serial> {
 pub fn Board.group(self, cube: Serial) -> List<Serial> {
   require cube < @size()
 
-  var members: List<Serial> = [cube], seen = Set.of(members), next = 0
-  while next < members.size {
-    for contact in @wiring.contacts[members[next]] {
-      if contact is some(far) and not seen.has(far.cube) {
-        seen.add(far.cube)
-        members.push(far.cube)
-      }
-    }
-
-    next += 1
-  }
-
-  members
+  @wiring.group(cube)
 }
 
 // Whether the cube's group has finished its election. Then no address in it changes until a cube
@@ -308,7 +296,17 @@ pub fn Board.group(self, cube: Serial) -> List<Serial> {
 pub fn Board.is_settled(self, cube: Serial) -> Bool {
   require cube < @size()
 
-  @group(cube).all(member => @cubes[member].is_quiet() and @knows_its_neighbors(member))
+  claim result == @network().is_settled(@group(cube))
+
+  @group(cube).all(member => @is_calm(member))
+}
+
+fn Board.is_calm(self, cube: Serial) -> Bool {
+  require cube < @size()
+
+  claim result == @network().is_calm(cube)
+
+  @cubes[cube].is_quiet() and @knows_its_neighbors(cube)
 }
 
 fn Board.knows_its_neighbors(self, cube: Serial) -> Bool {

@@ -179,3 +179,33 @@ pub fn Wiring.send(edit self, cube: Size, sent: [u8; 4]) {
 }
 
 pub fn Wiring.deliver(edit self) { swap(edit @arrived, edit @arriving) }
+
+// The cube, and all that touch it directly or through others.
+pub fn Wiring.group(self, cube: Serial) -> List<Serial> {
+  proved require cube < @poses.size
+
+  claim @is_group(result) and result[0] == cube
+
+  var members: List<Serial> = [cube], seen = Set.of(members), next = 0
+  while next < members.size {
+    invariant 0 <= next <= members.size and members.size > 0 and members[0] == cube
+    invariant every member: Serial { seen.has(member) == members.has(member) }
+    invariant @is_growing(members, next, 0)
+
+    for edge, contact in @contacts[members[next]] {
+      invariant next < members.size and members[0] == cube
+      invariant every member: Serial { seen.has(member) == members.has(member) }
+      invariant @is_growing(members, next, edge)
+
+      proof search_follows_edge(self, members, next, Side.all[edge])
+      if contact is some(far) and not seen.has(far.cube) {
+        seen.add(far.cube)
+        members.push(far.cube)
+      }
+    }
+
+    next += 1
+  }
+
+  members
+}

@@ -1,7 +1,7 @@
 // A board as its proofs see it: the cubes and the wiring between them, and what a tick does to
 // them.
 
-part contacts, pairs, census, votes
+part contacts, pairs, census, votes, settled
 
 import ../firmware/cube { Cube }
 import ../firmware/election { Election }

@@ -3,7 +3,7 @@
 
 part of network
 
-spec fn Network.election(self, cube: Serial) -> Election {
+pub spec fn Network.election(self, cube: Serial) -> Election {
   require cube < @cubes.size
 
   @cubes[cube].election

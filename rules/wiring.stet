@@ -123,3 +123,62 @@ pub proof fn grid_is_simple(wiring: Wiring) {
     if wiring.far_end(a) is some(far) { touch(wiring.poses, a, far) }
   }
 }
+
+// The members are the first of them, and all that touch it directly or through others.
+pub spec fn Wiring.is_group(self, members: [Serial]) -> Bool {
+  members.size > 0
+    and (every member in members { member < @poses.size })
+    and (every at in 1..members.size { @is_reached(members, at) })
+    and every near: Contact {
+      if members.has(near.cube) and @far_end(near) is some(far) { members.has(far.cube) }
+    }
+}
+
+// The member touches one that comes before it.
+pub spec fn Wiring.is_reached(self, members: [Serial], at: Int) -> Bool {
+  require 0 <= at < members.size
+
+  any near: Contact {
+    members[..at].has(near.cube) and @far_end(near)?.cube == members[at]
+  }
+}
+
+// A search for a group has followed every edge of the first few members, and a few edges of the
+// next.
+spec fn Wiring.is_growing(self, members: [Serial], next: Int, edges: Int) -> Bool {
+  (every member in members { member < @poses.size })
+    and (every at in 1..members.size { @is_reached(members, at) })
+    and every at, cube in members {
+      every edge: Side {
+        is_followed = at < next or (at == next and Int(edge) < edges)
+        if is_followed and @far_end(Contact { cube, edge }) is some(far) { members.has(far.cube) }
+      }
+    }
+}
+
+proof fn search_follows_edge(wiring: Wiring, members: [Serial], next: Int, edge: Side) {
+  require 0 <= next < members.size, wiring.is_growing(members, next, Int(edge))
+
+  spec near = Contact { cube: members[next], edge }
+  spec grown = if wiring.far_end(near) is some(far) and not members.has(far.cube) {
+    members + [far.cube]
+  } else {
+    members
+  }
+
+  claim wiring.is_growing(grown, next, Int(edge) + 1)
+
+  prove every at in 1..members.size { wiring.is_reached(grown, at) } by {
+    prove wiring.is_reached(members, at) and grown[..at] == members[..at]
+  }
+
+  if grown.size > members.size { reaches(wiring, grown, members.size, near) }
+}
+
+proof fn reaches(wiring: Wiring, members: [Serial], at: Int, near: Contact) {
+  require 0 <= at < members.size,
+    members[..at].has(near.cube),
+    wiring.far_end(near)?.cube == members[at]
+
+  claim wiring.is_reached(members, at)
+}
