@@ -77,3 +77,22 @@ spec fn Board.is_handing_over(self, resident: Resident, giver: Serial, taker: Se
     and @cubes[taker].handshake_with(giver).answer is not :took
     and (@cubes[giver].edge_to(taker) is not none or @awaited(giver).has(taker))
 }
+
+proof fn group_stays_settled(before: Board, after: Board, cube: Serial) {
+  require after.network().is_tick_of(before.network()),
+    cube < before.size(),
+    before.is_settled(cube)
+
+  claim after.is_settled(cube)
+  claim every member in before.group(cube) { after.address(member) == before.address(member) }
+
+  prove every member in before.group(cube) {
+    after.network().is_calm(member) and after.address(member) == before.address(member)
+  } by {
+    network.member_stays_calm(before.network(), after.network(), before.group(cube), member)
+  }
+
+  prove every at, member in after.group(cube) { before.group(cube).has(member) } by {
+    network.group_is_within(after.wiring, after.group(cube), before.group(cube), at)
+  }
+}

@@ -215,6 +215,17 @@ pub fn Board.tick(edit self) {
   claim every near: Contact { @wiring.byte_at(near) == start.sent_to(near) }
   claim @wiring.poses == old @wiring.poses and @wiring.contacts == old @wiring.contacts
 
+  // A group that has settled stays so, and none of its addresses changes.
+  claim every cube: Serial {
+    if cube < @size() and (old self).is_settled(cube) {
+      @is_settled(cube) and every member in (old self).group(cube) {
+        @address(member) == (old self).address(member)
+      }
+    }
+  } by {
+    group_stays_settled(old self, self, cube)
+  }
+
   for index in 0..@cubes.size {
     invariant every cube in 0..@cubes.size {
       @cubes[cube] == if cube < index { start.stepped(cube).0 } else { start.cubes[cube] }

@@ -185,15 +185,20 @@ pub fn Wiring.group(self, cube: Serial) -> List<Serial> {
   proved require cube < @poses.size
 
   claim @is_group(result) and result[0] == cube
+  claim never panics
+  claim terminates
 
   var members: List<Serial> = [cube], seen = Set.of(members), next = 0
   while next < members.size {
+    decreases max_cubes - next
     invariant 0 <= next <= members.size and members.size > 0 and members[0] == cube
+    invariant members.size == seen.size and seen.size <= max_cubes
     invariant every member: Serial { seen.has(member) == members.has(member) }
     invariant @is_growing(members, next, 0)
 
     for edge, contact in @contacts[members[next]] {
       invariant next < members.size and members[0] == cube
+      invariant members.size == seen.size and seen.size <= max_cubes
       invariant every member: Serial { seen.has(member) == members.has(member) }
       invariant @is_growing(members, next, edge)
 
@@ -201,6 +206,7 @@ pub fn Wiring.group(self, cube: Serial) -> List<Serial> {
       if contact is some(far) and not seen.has(far.cube) {
         seen.add(far.cube)
         members.push(far.cube)
+        proof pigeonhole_in_range(seen.keys(), member => member, 0, max_cubes)
       }
     }
 

@@ -119,7 +119,7 @@ pub proof fn tick_is_sound(before: Network, after: Network) {
 
   require every near: Contact { after.wiring.byte_at(near) == before.sent_to(near) }
 
-  claim after.is_sound()
+  claim after.is_sound() and after.is_tick_of(before)
 
   prove every near: Contact { after.has_ticked_at(before, near) }
   prove after.is_tick_of(before)

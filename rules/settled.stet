@@ -187,3 +187,87 @@ pub proof fn settled_group_agrees(network: Network, members: [Serial], cube: Ser
     member_is_placed(network, depths, members, cube)
   }
 }
+
+// Nothing is left that could change a calm cube's mind, if its neighbors are calm too.
+proof fn member_keeps_its_vote(before: Network, after: Network, members: [Serial], cube: Serial) {
+  require before.is_sound(), after.is_tick_of(before), before.is_settled(members), members.has(cube)
+
+  spec is_alone = before.wiring.arrived[cube].all(byte => byte is none)
+
+  claim after.election(cube).address == before.election(cube).address
+  claim is_alone or after.election(cube) == before.election(cube)
+
+  prove before.is_calm(cube) and before.knows_its_parent(cube)
+  prove after.cubes[cube].keeps_election(before.cubes[cube], before.wiring.arrived[cube])
+  if before.election(cube).parent is some(edge) { prove before.is_calm_at(Contact { cube, edge }) }
+  if after.election(cube).parent is some(edge) {
+    near = Contact { cube, edge }
+    edge_votes(before, after, near)
+    hears_what_was_sent(before, near)
+    if before.wiring.far_end(near) is some(far) { calm_contact_has_no_ballot(before, far, near) }
+  }
+}
+
+proof fn no_ballot_begins(
+  before: Network,
+  after: Network,
+  members: [Serial],
+  far: Contact,
+  near: Contact,
+) {
+  require before.is_sound(), after.is_tick_of(before), before.is_settled(members)
+  require before.wiring.far_end(near) == far, members.has(near.cube)
+
+  claim not after.link(far).owes_ballot
+  claim not after.link(far).transmitter.is_sending_ballot()
+  claim not after.link(near).receiver.is_receiving_ballot()
+
+  prove members.has(far.cube) and before.is_calm(near.cube) and before.is_calm(far.cube)
+  prove before.is_calm_at(near) and before.is_calm_at(far)
+
+  calm_contact_has_no_ballot(before, far, near)
+  member_keeps_its_vote(before, after, members, far.cube)
+  tick_carries(before, after, far, near)
+  wire.delivers(
+    after.link(far).transmitter,
+    after.wiring.byte_at(near) else never,
+    after.link(near).receiver,
+  )
+}
+
+pub proof fn member_stays_calm(before: Network, after: Network, members: [Serial], cube: Serial) {
+  require before.is_sound(), after.is_tick_of(before), before.is_settled(members), members.has(cube)
+
+  claim after.is_calm(cube) and after.election(cube).address == before.election(cube).address
+
+  member_keeps_its_vote(before, after, members, cube)
+  prove every edge: Side { after.is_calm_at(Contact { cube, edge }) } by {
+    near = Contact { cube, edge }
+    prove before.is_calm(cube) and before.is_calm_at(near) and after.has_ticked_at(before, near)
+    hears_what_was_sent(before, near)
+    if before.wiring.far_end(near) is some(far) {
+      prove after.has_ticked_at(before, far)
+      no_ballot_begins(before, after, members, far, near)
+      no_ballot_begins(before, after, members, near, far)
+    }
+  }
+}
+
+// A group is found from the contacts alone, so any two lists of it have the same members.
+pub proof fn group_is_within(wiring: Wiring, group: [Serial], other: [Serial], at: Int) {
+  require wiring.is_group(group), wiring.is_closed(other), other.has(group[0]), 0 <= at < group.size
+  decreases at
+
+  claim other.has(group[at])
+
+  if at > 0 {
+    prove wiring.is_reached(group, at)
+    prove every near: Contact {
+      if group[..at].has(near.cube) and wiring.far_end(near)?.cube == group[at] {
+        other.has(group[at])
+      }
+    } by {
+      group_is_within(wiring, group, other, group[..at].find(near.cube) else never)
+    }
+  }
+}

@@ -129,9 +129,13 @@ pub spec fn Wiring.is_group(self, members: [Serial]) -> Bool {
   members.size > 0
     and (every member in members { member < @poses.size })
     and (every at in 1..members.size { @is_reached(members, at) })
-    and every near: Contact {
-      if members.has(near.cube) and @far_end(near) is some(far) { members.has(far.cube) }
-    }
+    and @is_closed(members)
+}
+
+pub spec fn Wiring.is_closed(self, members: [Serial]) -> Bool {
+  every near: Contact {
+    if members.has(near.cube) and @far_end(near) is some(far) { members.has(far.cube) }
+  }
 }
 
 // The member touches one that comes before it.
