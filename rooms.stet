@@ -43,7 +43,7 @@ Problem is Shown {
   }
 }
 
-// The cubes are indexed by serial.
+// The lists are indexed by serial. `everyone` is the resident that each cube came with.
 pub type Board {
   cubes: List<Cube> = [],
   wiring: Wiring = Wiring.new(),
@@ -52,11 +52,14 @@ pub type Board {
   claim @wiring.poses.size == @cubes.size and @wiring.matches_poses()
   claim @everyone.size == @cubes.size
     and every home, resident in @everyone { resident.home == home }
+
+  // laws.stet says what follows from this.
   claim @network().is_sound()
+  claim every method { (old @everyone).is_prefix_of(@everyone) }
 
   // A move tells a cube nothing. All that it can notice is that an edge has gone silent.
-  claim every method except [add, tick] {
-    @cubes == old @cubes and @wiring.keeps_bytes(old @wiring)
+  claim every method except [tick] {
+    (old @cubes).is_prefix_of(@cubes) and @wiring.keeps_bytes(old @wiring)
   }
 
 pub fn Board.new() -> Board {
@@ -128,6 +131,7 @@ pub fn Board.slide(edit self, cubes: [Serial], dx: Int, dy: Int) fails Problem {
 
   spec start = old @wiring.poses
 
+  claim fails == cubes.any(cube => (old @wiring).blocks(cube, dx, dy, cubes))
   claim if fails { identical(self, old self) }
   claim every cube, pose in @wiring.poses {
     pose
@@ -140,8 +144,7 @@ pub fn Board.slide(edit self, cubes: [Serial], dx: Int, dy: Int) fails Problem {
     invariant every (moved, to) in targets {
       moving.has(moved)
         and start[moved].slid(dx, dy).cell == to
-        and (@wiring.occupants.get(to) is none
-          or @wiring.occupants.get(to) is some(other) and moving.has(other))
+        and not @wiring.blocks(moved, dx, dy, cubes)
     }
 
     invariant every moved in moving { _rest.has(moved) or targets.any(each => each.0 == moved) }
@@ -194,6 +197,11 @@ pub fn Board.slide(edit self, cubes: [Serial], dx: Int, dy: Int) fails Problem {
 // Turns a cube clockwise where it is. A negative count turns it the other way.
 pub fn Board.turn(edit self, cube: Serial, quarter_turns: Int = 1) {
   require cube < @size()
+
+  spec was = (old @wiring.poses)[cube]
+
+  claim @wiring.poses
+    == (old @wiring.poses).with_item_at(cube, Pose { ..was, top: was.top.turned(quarter_turns) })
 
   @wiring.turn(cube, quarter_turns)
   @wiring.rewire(cube)

@@ -30,14 +30,14 @@ pub type Cube {
   claim @room.headcount() + count_offers(@links, @ledger) <= max_residents
   claim count_unfinished(@links, @ledger) <= max_unfinished
 
-pub fn Cube.new(serial: Serial, look: Look, decor: Decor) -> Cube {
+pub fn Cube.new(serial: Serial, look: Look, decor: Decor) -> Cube uses nothing {
   room = Room.new(Resident { home: serial, look })
   Cube { serial, election: Election.new(serial), links: [Link.new(serial); 4], room, decor }
 }
 
 // Runs one tick. Takes the byte that arrived at each edge, and returns the byte to send from each,
 // both in the order of `Side`. When a contact breaks, both cubes must hear none from it for a tick.
-pub fn Cube.step(edit self, heard: [u8?; 4]) -> [u8; 4] {
+pub fn Cube.step(edit self, heard: [u8?; 4]) -> [u8; 4] uses nothing {
   claim never allocates
   claim terminates
 
@@ -249,7 +249,7 @@ pub fn Cube.awaited(self) -> List<Serial> {
 }
 
 // The screen as it's wired, with its first row at the cube's own top.
-pub fn Cube.screen(self) -> Screen {
+pub fn Cube.screen(self) -> Screen uses nothing {
   claim never allocates
 
   scene = Scene {

@@ -95,6 +95,12 @@ pub spec fn Pose.slid(self, dx: Int, dy: Int) -> Pose {
   Pose { ..self, cell: @cell?.moved(dx, dy) }
 }
 
+// The cube is lifted, or would slide off the board or into a cube that isn't moving.
+pub spec fn Wiring.blocks(self, cube: Serial, dx: Int, dy: Int, moving: [Serial]) -> Bool {
+  target = @poses.get(cube)?.slid(dx, dy).cell else return true
+  @occupants.get(target) is some(other) and not moving.has(other)
+}
+
 pub spec fn Wiring.poses_with(self, cube: Serial, cell: Cell?) -> [Pose] {
   require cube < @poses.size
 
