@@ -42,7 +42,6 @@ pub proof fn nobody_is_lost(board: Board, home: Serial) {
       }
     }
   } by {
-    if place is :inside(cube) { prove board.network().times_inside(resident, cube) == 1 }
     if place is :between(a, b) { prove board.network().times_between(resident, a, b) == 1 }
   }
 }
@@ -90,9 +89,5 @@ proof fn group_stays_settled(before: Board, after: Board, cube: Serial) {
     after.network().is_calm(member) and after.address(member) == before.address(member)
   } by {
     network.member_stays_calm(before.network(), after.network(), before.group(cube), member)
-  }
-
-  prove every at, member in after.group(cube) { before.group(cube).has(member) } by {
-    network.group_is_within(after.wiring, after.group(cube), before.group(cube), at)
   }
 }

@@ -88,7 +88,6 @@ pub fn Wiring.rewire(edit self, cube: Serial) {
   claim every edge: Side { @is_right_at(Contact { cube, edge }) }
 
   for done, edge in Side.all {
-    invariant @is_rewired_from(old self)
     invariant every earlier: Side {
       if Int(earlier) < done { @is_right_at(Contact { cube, edge: earlier }) }
     }

@@ -128,6 +128,9 @@ proof fn cube_passes_on(
     was = before.cubes[cube]
     heard = before.wiring.arrived[cube]
     prove was.is_tidy() and after.cubes[cube].keeps_residents(was, heard, 4)
+
+    // The room gains the sum of these, of which at most one is positive, and so at most one
+    // negative.
     g0 = after.cubes[cube].links[0].gain(was.links[0], heard[0], resident)
     g1 = after.cubes[cube].links[1].gain(was.links[1], heard[1], resident)
     g2 = after.cubes[cube].links[2].gain(was.links[2], heard[2], resident)
@@ -175,6 +178,7 @@ proof fn cube_passes_on(
   }
 }
 
+// The same gain, in the terms of the cube's own claims.
 spec fn Network.gain_at_edge(
   self,
   before: Network,
@@ -229,41 +233,14 @@ proof fn resident_moves_on(before: Network, after: Network, resident: Resident, 
     cube_passes_on(before, after, resident, cube, after.source(before, resident, cube, place))
   }
 
-  next = after.next_place(before, resident, place)
+  // The cube that it's offered to, if any, is a real one, and isn't the holder itself.
   holder = after.holder(before, resident, place)
-  if place is :between(a, b) {
-    prove after.balances_pair(before, resident, a, b)
-      and after.balances_pair(before, resident, b, a)
-  }
-
-  prove every cube: Serial {
-    before.times_inside(resident, cube)
-        + Int(after.source(before, resident, cube, place) is not none)
-      == Int(cube == holder)
-  }
-
-  prove every cube: Serial { cube == holder or after.exit(before, resident, cube) is none }
   if holder is some(cube) and after.exit(before, resident, cube) is some(peer) {
     gain_is_at_edge(before, after, resident, cube, peer)
   }
-
-  prove every cube: Serial {
-    after.times_inside(resident, cube) == Int(next == :inside(cube))
-  }
-
-  prove every a: Serial {
-    every b: Serial {
-      after.times_between(resident, a, b) == Int(next == :between(a, b) or next == :between(b, a))
-    }
-  } by {
-    prove after.balances_pair(before, resident, a, b)
-      and after.balances_pair(before, resident, b, a)
-    prove after.passes_on(before, resident, a, after.source(before, resident, a, place))
-    prove after.passes_on(before, resident, b, after.source(before, resident, b, place))
-    cases place
-  }
 }
 
+// The peer from which the cube has just let the resident in.
 spec fn Network.source(
   self,
   before: Network,
@@ -278,6 +255,7 @@ spec fn Network.source(
   }
 }
 
+// The resident comes only from `source`, leaves only for the exit, and is otherwise where it was.
 spec fn Network.passes_on(
   self,
   before: Network,
@@ -302,6 +280,7 @@ proof fn pair_balances(before: Network, after: Network, a: Serial, b: Serial) {
   claim handover.is_sound(after.end(a, b), after.end(b, a))
   claim every resident: Resident { after.balances_pair(before, resident, a, b) }
 
+  // Each end hears and sends as a bare handshake would.
   end_hears(before, after, a, b)
   end_hears(before, after, b, a)
   end_sends(before, after, a, b)
@@ -334,7 +313,6 @@ proof fn tick_counts_everyone(before: Network, after: Network) {
   }
 
   prove every resident: Resident { after.is_counted(resident) } by {
-    prove before.is_counted(resident)
     prove every place: Place {
       if before.is_only_at(resident, place) { after.is_counted(resident) }
     } by {
@@ -360,12 +338,7 @@ proof fn move_counts_everyone(before: Network, after: Network) {
   }
 
   prove every resident: Resident { after.is_counted(resident) } by {
-    prove before.is_counted(resident)
     is_born = resident.home >= before.cubes.size and after.everyone.get(resident.home) == resident
-    prove every cube: Serial {
-      after.times_inside(resident, cube)
-        == before.times_inside(resident, cube) + Int(is_born and cube == resident.home)
-    }
 
     prove every place: Place {
       if before.is_only_at(resident, place) {

@@ -97,7 +97,6 @@ proof fn hears_what_was_sent(network: Network, near: Contact) {
   claim link.accepts(byte) and network.cubes[near.cube].expects(network.heard(near), Int(near.edge))
   claim link.next_peer(byte) is none or link.next_peer(byte) == network.wiring.far_end(near)?.cube
 
-  prove network.is_in_order_at(near)
   if network.wiring.far_end(near) is some(far) and byte is some(arrived) {
     wire.delivers(network.link(far).transmitter, arrived, link.receiver)
   }
@@ -144,8 +143,6 @@ proof fn tick_keeps_order_at(before: Network, after: Network, near: Contact) {
 
     prove every at in 0..4 {
       at == Int(near.edge) or after.cubes[near.cube].links[at].peer != far.cube
-    } by {
-      prove after.cubes[near.cube].links[at] == after.link(Contact { ..near, edge: Side.all[at] })
     }
   }
 }
@@ -166,6 +163,7 @@ pub proof fn move_keeps_order(before: Network, after: Network) {
 
   claim after.is_in_order()
 
+  // The cells are why no two cubes share more than one contact.
   wiring.grid_is_simple(after.wiring)
   prove every near: Contact { after.is_in_order_at(near) } by {
     move_keeps_messages(before, after, near)

@@ -1,5 +1,11 @@
-// A board as its proofs see it: the cubes and the wiring between them, and what a tick does to
-// them.
+// A board as its proofs see it, and what a tick and a move do to it. Each part proves one thing,
+// and builds on those above it:
+//
+//     contacts   a cube hears just what the facing cube sent
+//     pairs      the handshake between any two cubes is sound
+//     census     every resident is in exactly one place
+//     votes      a cube's address is true of its parent, or about to be replaced
+//     settled    a group with no ballots left agrees, and stays as it is
 
 part contacts, pairs, census, votes, settled
 
@@ -97,7 +103,6 @@ pub proof fn empty_is_sound(network: Network) {
   claim network.is_sound()
 
   prove every resident: Resident { network.is_only_at(resident, :unborn) }
-  prove network.votes_by(Depths { by_cube: [] })
 }
 
 pub proof fn move_is_sound(before: Network, after: Network) {
@@ -121,7 +126,7 @@ pub proof fn tick_is_sound(before: Network, after: Network) {
 
   claim after.is_sound() and after.is_tick_of(before)
 
-  prove every near: Contact { after.has_ticked_at(before, near) }
+  // The other proofs only see a tick through this.
   prove after.is_tick_of(before)
 
   tick_keeps_order(before, after)

@@ -31,18 +31,6 @@ spec fn Network.has_sound_handshakes(self) -> Bool {
   }
 }
 
-// A signal that's on its way to an edge is the one that the facing cube has sent to this one.
-proof fn signal_is_at_contact(network: Network, far: Contact, near: Contact) {
-  require network.is_in_order(), network.wiring.far_end(near) == far
-
-  claim network.signal_sent(far.cube, near.cube)
-    == if network.in_flight(near) is some(:signal(signal)) { some(signal) } else { none }
-
-  prove network.is_in_order_at(near)
-
-  if network.edge_to(near.cube, far.cube) is some(known) { prove network.is_in_order_at(known) }
-}
-
 // Without a contact that has bytes on their way, there's no signal.
 proof fn signal_needs_contact(network: Network, cube: Serial, peer: Serial) {
   require network.is_in_order(), network.signal_sent(cube, peer) is not none
@@ -50,8 +38,6 @@ proof fn signal_needs_contact(network: Network, cube: Serial, peer: Serial) {
   claim network.edge_to(peer, cube) is some(near)
     and network.wiring.far_end(near)?.cube == cube
     and network.wiring.byte_at(near) is not none
-
-  if network.edge_to(peer, cube) is some(known) { prove network.is_in_order_at(known) }
 }
 
 proof fn end_hears(before: Network, after: Network, cube: Serial, peer: Serial) {
@@ -83,8 +69,6 @@ proof fn end_sends(before: Network, after: Network, cube: Serial, peer: Serial) 
     if after.edge_to(peer, cube) is some(near) and after.wiring.far_end(near) is some(far) {
       prove after.has_ticked_at(before, near)
       tick_carries(before, after, far, near)
-      signal_is_at_contact(before, far, near)
-      signal_is_at_contact(after, far, near)
       prove before.is_in_order_at(near) and after.is_in_order_at(far) and after.is_in_order_at(near)
     }
   }

@@ -56,12 +56,6 @@ proof fn calm_contact_has_no_ballot(network: Network, far: Contact, near: Contac
   claim network.in_flight(near) is not some(:ballot(_)) and not network.link(far).owes_ballot
 
   prove network.is_calm_at(near) and network.is_calm_at(far) and network.is_in_order_at(near)
-
-  wire.delivers(
-    network.link(far).transmitter,
-    network.wiring.byte_at(near) else never,
-    network.link(near).receiver,
-  )
 }
 
 proof fn calm_neighbors_tie(network: Network, depths: Depths, far: Contact, near: Contact) {
@@ -70,10 +64,9 @@ proof fn calm_neighbors_tie(network: Network, depths: Depths, far: Contact, near
 
   claim network.election(near.cube).rank() == network.election(far.cube).rank()
 
+  // Neither has any news left for the other, so each is at least as good as the other.
   calm_contact_has_no_ballot(network, far, near)
   calm_contact_has_no_ballot(network, near, far)
-  prove network.is_calm_at(near) and network.is_calm_at(far)
-  prove network.votes_at(near, depths) and network.votes_at(far, depths)
 }
 
 proof fn members_tie(network: Network, depths: Depths, members: [Serial], at: Int) {
@@ -86,7 +79,6 @@ proof fn members_tie(network: Network, depths: Depths, members: [Serial], at: In
   claim network.election(members[at]).rank() == network.election(members[0]).rank()
 
   if at > 0 {
-    prove network.wiring.is_reached(members, at)
     prove every near: Contact {
       if members[..at].has(near.cube) and network.wiring.far_end(near)?.cube == members[at] {
         network.election(members[at]).rank() == network.election(members[0]).rank()
@@ -142,11 +134,9 @@ proof fn member_is_placed(network: Network, depths: Depths, members: [Serial], c
     near = Contact { cube, edge }
     prove network.is_calm_at(near) and network.votes_at(near, depths)
     far = network.wiring.far_end(near) else never
-    prove members.has(far.cube)
     calm_neighbors_tie(network, depths, far, near)
     deeper_has_more_above(depths, far.cube, cube)
     member_is_placed(network, depths, members, far.cube)
-    prove network.is_calm(address.leader)
     child_is_placed(network, far, near)
   }
 }
@@ -167,7 +157,6 @@ proof fn child_is_placed(network: Network, far: Contact, near: Contact) {
     and (Int(child.address.y) - parent.address.y).abs() <= 1
 
   prove network.up(near.cube) == network.up(far.cube)
-  cases network.up(far.cube), far.edge.seen_with(parent.address.up)
 }
 
 pub proof fn settled_group_agrees(network: Network, members: [Serial], cube: Serial) {
@@ -202,7 +191,6 @@ proof fn member_keeps_its_vote(before: Network, after: Network, members: [Serial
   if before.election(cube).parent is some(edge) { prove before.is_calm_at(Contact { cube, edge }) }
   if after.election(cube).parent is some(edge) {
     near = Contact { cube, edge }
-    edge_votes(before, after, near)
     hears_what_was_sent(before, near)
     if before.wiring.far_end(near) is some(far) { calm_contact_has_no_ballot(before, far, near) }
   }
@@ -243,31 +231,10 @@ pub proof fn member_stays_calm(before: Network, after: Network, members: [Serial
   member_keeps_its_vote(before, after, members, cube)
   prove every edge: Side { after.is_calm_at(Contact { cube, edge }) } by {
     near = Contact { cube, edge }
-    prove before.is_calm(cube) and before.is_calm_at(near) and after.has_ticked_at(before, near)
     hears_what_was_sent(before, near)
     if before.wiring.far_end(near) is some(far) {
-      prove after.has_ticked_at(before, far)
       no_ballot_begins(before, after, members, far, near)
       no_ballot_begins(before, after, members, near, far)
-    }
-  }
-}
-
-// A group is found from the contacts alone, so any two lists of it have the same members.
-pub proof fn group_is_within(wiring: Wiring, group: [Serial], other: [Serial], at: Int) {
-  require wiring.is_group(group), wiring.is_closed(other), other.has(group[0]), 0 <= at < group.size
-  decreases at
-
-  claim other.has(group[at])
-
-  if at > 0 {
-    prove wiring.is_reached(group, at)
-    prove every near: Contact {
-      if group[..at].has(near.cube) and wiring.far_end(near)?.cube == group[at] {
-        other.has(group[at])
-      }
-    } by {
-      group_is_within(wiring, group, other, group[..at].find(near.cube) else never)
     }
   }
 }

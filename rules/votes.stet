@@ -82,7 +82,6 @@ proof fn edge_votes(before: Network, after: Network, near: Contact) {
     before.cubes[near.cube],
     before.wiring.arrived[near.cube],
   )
-  prove before.wiring.byte_at(near) == before.wiring.arrived[near.cube][Int(near.edge)]
 }
 
 proof fn tick_votes_at(
@@ -124,7 +123,6 @@ proof fn tick_keeps_parent(before: Network, after: Network, cube: Serial) {
     if after.election(cube).parent is some(edge) {
       prove after.has_ticked_at(before, Contact { cube, edge })
       hears_what_was_sent(before, Contact { cube, edge })
-      edge_votes(before, after, Contact { cube, edge })
     }
   }
 }
@@ -138,7 +136,6 @@ proof fn tick_votes_by(before: Network, after: Network, depths: Depths) {
     by_cube: range_list(0, max_cubes).map(cube => after.next_depth(before, depths, Serial(cube))),
   }
 
-  prove every cube: Serial { next.of(cube) == after.next_depth(before, depths, cube) }
   prove every cube: Serial { after.knows_its_parent(cube) } by {
     tick_keeps_parent(before, after, cube)
   }
@@ -146,8 +143,6 @@ proof fn tick_votes_by(before: Network, after: Network, depths: Depths) {
   prove every near: Contact { after.votes_at(near, next) } by {
     tick_votes_at(before, after, near, depths, next)
   }
-
-  prove after.votes_by(next)
 }
 
 proof fn tick_votes_truly(before: Network, after: Network) {
@@ -162,29 +157,8 @@ proof fn tick_votes_truly(before: Network, after: Network) {
   }
 }
 
-proof fn move_votes_by(before: Network, after: Network, depths: Depths) {
-  require before.is_in_order(), after.is_move_of(before), before.votes_by(depths)
-
-  claim after.votes_by(depths)
-
-  prove every cube: Serial { after.knows_its_parent(cube) } by {
-    prove before.knows_its_parent(cube)
-  }
-
-  prove every near: Contact { after.votes_at(near, depths) } by {
-    prove before.votes_at(near, depths)
-    move_keeps_messages(before, after, near)
-  }
-}
-
 proof fn move_votes_truly(before: Network, after: Network) {
   require before.is_in_order(), after.is_move_of(before), before.votes_truly()
 
   claim after.votes_truly()
-
-  prove every depths: Depths {
-    if before.votes_by(depths) { after.votes_by(depths) }
-  } by {
-    move_votes_by(before, after, depths)
-  }
 }

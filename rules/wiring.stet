@@ -124,10 +124,6 @@ pub proof fn grid_is_simple(wiring: Wiring) {
   require wiring.matches_poses()
 
   claim wiring.is_simple()
-
-  prove every a: Contact {
-    if wiring.far_end(a) is some(far) { touch(wiring.poses, a, far) }
-  }
 }
 
 // The members are the first of them, and all that touch it directly or through others.

@@ -257,7 +257,6 @@ proof fn one_more_edge(before: Cube, earlier: Cube, after: Cube, heard: [u8?; 4]
 
   claim after.has_listened(before, heard, Int(edge) + 1)
 
-  prove every at in 0..Int(edge) + 1 { after.links[at].has_heard(before.links[at], heard[at]) }
   prove every resident: Resident {
     every at in 0..Int(edge) {
       after.links[at].gain(before.links[at], heard[at], resident)

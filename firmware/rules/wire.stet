@@ -93,10 +93,6 @@ pub proof fn delivers(transmitter: Transmitter, byte: u8, receiver: Receiver) {
   claim message is not none or not transmitter.is_busy()
   claim (message is some(:ballot(_)))
     == (transmitter.is_sending_ballot() or receiver.is_receiving_ballot())
-
-  if not receiver.is_idling(byte) and not transmitter.is_busy() {
-    prove receiver.filled(byte) == transmitter.frame
-  }
 }
 
 pub proof fn stays_in_step(
