@@ -102,6 +102,33 @@ test "however cubes are shaken, nobody is doubled, and all reappear on rejoining
   expect census(board) == serials(board)
 }
 
+test "handovers that are cut in a block are finished promptly, in the midst of its election" (
+  seed: u32,
+) {
+  var rng = random.new(seed), board = block(3, 3)
+  for _ in 0..6 {
+    run_to_handover(edit board)
+
+    // Turning a cube breaks all its contacts, and at once rejoins the same cubes by other edges.
+    for _ in 0..=rng.below(4) {
+      for cube in serials(board) {
+        if rng.chance(0.5) { board.turn(cube, 1 + rng.below(3)) }
+      }
+
+      run_checking(edit board, rng.below(8))
+    }
+
+    // An offer and its refusal take three ticks each, and each may have to wait for a ballot.
+    var seen = Set.of(census(board))
+    for _ in 0..2 * (3 + 11) {
+      run_checking(edit board, 1)
+      seen.extend(census(board))
+    }
+
+    expect seen.size == board.size()
+  }
+}
+
 test "a cube that's parted from stranger after stranger forgets none of them" (seed: u32) {
   var rng = random.new(seed), board = block(2, 1)
   for _ in 0..25 {
