@@ -1,5 +1,8 @@
 // Where the cubes are, which of their edges touch, and the bytes that are crossing. This module
 // can't see inside a cube, so those bytes are all that it can pass from one to another.
+//
+// Its methods are `internal`, since a `proved require` on a `pub` one would have every program that
+// imports the package prove it all again.
 
 part rules/wiring
 
@@ -46,10 +49,10 @@ pub type Wiring {
     }
   }
 
-pub fn Wiring.new() -> Wiring { Wiring {} }
+internal fn Wiring.new() -> Wiring { Wiring {} }
 
 // Makes room for one more cube, which is upright and lifted.
-pub fn Wiring.add(edit self) {
+internal fn Wiring.add(edit self) {
   proved require @poses.size < max_cubes
 
   claim @poses == old @poses + [Pose { cell: none, top: :top }]
@@ -65,7 +68,7 @@ pub fn Wiring.add(edit self) {
 }
 
 // After this or `turn`, the cube's contacts are out of date until it's rewired.
-pub fn Wiring.set_cell(edit self, cube: Serial, cell: Cell?) {
+internal fn Wiring.set_cell(edit self, cube: Serial, cell: Cell?) {
   proved require cube < @poses.size
   proved require every other, pose in @poses { other == cube or cell is none or pose.cell != cell }
 
@@ -76,12 +79,12 @@ pub fn Wiring.set_cell(edit self, cube: Serial, cell: Cell?) {
   @poses[cube].cell = cell
 }
 
-pub fn Wiring.turn(edit self, cube: Serial, quarter_turns: Int) {
+internal fn Wiring.turn(edit self, cube: Serial, quarter_turns: Int) {
   @poses[cube].top = @poses[cube].top.turned(quarter_turns)
 }
 
 // Brings a cube's contacts up to date with where it is. One that hasn't changed isn't disturbed.
-pub fn Wiring.rewire(edit self, cube: Serial) {
+internal fn Wiring.rewire(edit self, cube: Serial) {
   proved require cube < @poses.size
 
   claim @is_rewired_from(old self)
@@ -143,7 +146,7 @@ fn Wiring.disconnect(edit self, near: Contact) {
 }
 
 // Puts a cube's bytes on their way. Nobody hears them until they're delivered.
-pub fn Wiring.send(edit self, cube: Size, sent: [u8; 4]) {
+internal fn Wiring.send(edit self, cube: Size, sent: [u8; 4]) {
   proved require cube < @poses.size
 
   claim every near: Contact {
@@ -177,10 +180,10 @@ pub fn Wiring.send(edit self, cube: Size, sent: [u8; 4]) {
   }
 }
 
-pub fn Wiring.deliver(edit self) { swap(edit @arrived, edit @arriving) }
+internal fn Wiring.deliver(edit self) { swap(edit @arrived, edit @arriving) }
 
 // The cube, and all that touch it directly or through others.
-pub fn Wiring.group(self, cube: Serial) -> List<Serial> {
+internal fn Wiring.group(self, cube: Serial) -> List<Serial> {
   proved require cube < @poses.size
 
   claim @is_group(result) and result[0] == cube

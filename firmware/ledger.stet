@@ -17,7 +17,7 @@ pub type Ledger { pub readonly entries: [Entry?; max_unfinished] = [none; max_un
 
 pub fn Ledger.new() -> Ledger { Ledger {} }
 
-pub fn Ledger.suspend(edit self, peer: Serial, take handshake: Handshake) {
+internal fn Ledger.suspend(edit self, peer: Serial, take handshake: Handshake) {
   proved require not handshake.is_unfinished() or @count(_ => true) < max_unfinished
 
   claim never panics

@@ -60,7 +60,7 @@ proof fn listing_keeps_count(walkers: [Walker?], resident: Resident) {
     == walkers.count(walker => walker?.resident == resident)
 }
 
-pub fn Room.enter(edit self, resident: Resident, door: Side) {
+internal fn Room.enter(edit self, resident: Resident, door: Side) {
   proved require @headcount() < max_residents
 
   claim never panics

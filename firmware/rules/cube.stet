@@ -69,14 +69,25 @@ pub spec fn Cube.keeps_handshakes(self, before: Cube, heard: [u8?; 4]) -> Bool {
   }
 }
 
+pub spec fn Cube.total_gain(
+  self,
+  before: Cube,
+  heard: [u8?; 4],
+  resident: Resident,
+  edges: Int,
+) -> Int {
+  require 0 <= edges <= 4
+
+  range_list(0, edges).sum(at => @links[at].gain(before.links[at], heard[at], resident))
+}
+
 // The room gains and loses just those whom the handshakes at its first few edges let in and offer.
 pub spec fn Cube.keeps_residents(self, before: Cube, heard: [u8?; 4], edges: Int) -> Bool {
   require 0 <= edges <= 4
 
   every resident: Resident {
     @room.times_inside(resident)
-      == before.room.times_inside(resident)
-        + range_list(0, edges).sum(at => @links[at].gain(before.links[at], heard[at], resident))
+      == before.room.times_inside(resident) + @total_gain(before, heard, resident, edges)
   }
 }
 
@@ -244,6 +255,12 @@ proof fn offers_add_up(before: Cube, listened: Cube, moved: Cube, after: Cube, h
         == listened.links[at].gain(before.links[at], heard[at], resident)
           + Int(listened.links[at].handshake.offered() == resident)
     }
+  }
+
+  // Added up over the four edges, that makes the offers cancel out.
+  prove every resident: Resident {
+    after.total_gain(before, heard, resident, 4) + times_offered(moved.links, resident)
+      == listened.total_gain(before, heard, resident, 4) + times_offered(listened.links, resident)
   }
 }
 
