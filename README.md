@@ -53,7 +53,7 @@ On a screen, a crown marks the leader, and the other cubes show their offset fro
 ## How it works
 - **The election** (firmware/election.stet). A cube follows the best ballot that it has heard, and works out its place from the neighbor that brought it. If it loses that neighbor, it stands for leader in a newer term. News takes about 12 ticks to cross each cube.
 - **A handover** (firmware/handshake.stet) is an offer, an answer, and the withdrawal of each. The resident is usually out of sight for three ticks. If the contact breaks, the cubes keep their halves of the handshake, and carry on when any two of their edges meet.
-- **The bytes** are laid out in firmware/wire.stet.
+- **The bytes** are laid out in firmware/wire.stet, and wiring.stet carries them from edge to edge.
 
 A tick takes about 45 ns for each cube and a screen about 150 ns, so the largest board ticks in 1.5 ms. bench/main.stet measures that.
 
@@ -64,13 +64,25 @@ A tick takes about 45 ns for each cube and a screen about 150 ns, so the largest
 - A term is 32 bits, and running out of them panics. That would take decades of breaking one group's contacts nonstop.
 
 ## What's proved, and what's only tested
-Proved:
-- Between two cubes, the handshake never makes a resident active twice, however its signals are delayed and whenever the cubes are parted. Once they've rejoined and exchanged two signals each, the resident is active exactly once (proved.stet).
-- A cube follows a ballot exactly when it has a newer term, or the same term and a lower leader. It then has the sender's leader and idea of up, and a position one step from the sender's in the true direction, however both are turned. The position is proved for senders less than 32,767 cells from their leader (proved.stet).
-- Decoding an encoded message gives that message.
-- A tick always ends. The compiler also checks, in this package's own build, that a tick and a cube's drawing allocate nothing.
+Proved for every board, after any sequence of calls (laws.stet, and the claims in rooms.stet):
+- **Nobody is doubled.** A resident is never active in two cubes, or twice in one.
+- **Nobody is lost.** Each cube's resident keeps its look, and is either active in some cube, or on offer from a cube that remembers it to one that hasn't taken it.
+- **A settled group agrees.** Once `is_settled` is true, the group's cubes name one of themselves as leader and take the same way for up, and each address is that cube's true offset from the leader. Ticks then leave the group settled, and change none of its addresses.
+- **A cube learns only from its edges.** Its next state comes from its own state and the bytes that have arrived. An edge hears just the byte that the facing edge sent in the tick before, and contacts are mutual and match the cells and turns. A move changes no cube, and only drops the bytes of the contacts that it breaks.
+- **A move does what it says,** to the cells and turns. It's refused just when a cell is taken, a sliding cube is lifted or would leave the board, or the board is full, and then nothing changes.
+- **A tick always ends,** and can only panic by running out of terms. So no message is garbled, and a room and a cube's memory always have the place that was kept.
 
-Only tested:
-- That on a whole board nobody is doubled or lost. This includes sending messages a byte at a time, and finding the right handshake again after a break. The tests cut a handover at each tick and rejoin by each pair of edges, shake boards at random, and split a board of 32,768 cubes.
-- That every group settles, and that its addresses then match where its cubes really are.
-- The limits of a room and of a cube's memory, the size of a cube, how residents walk, the pictures, and that the same calls give the same screens.
+Proved of the parts alone:
+- Two bare handshakes that have rejoined and exchanged two signals each have the resident active exactly once, whatever delays and breaks came before (proved.stet).
+- A cube follows a ballot exactly when it has a newer term, or the same term and a lower leader. It begins a new term exactly when it loses its parent, and standing alone takes it back to term 0. Both keep its idea of up (firmware/election.stet).
+
+The compiler also checks that a cube uses no port, such as a clock or random numbers, and, in this package's own build, that a tick and a cube's drawing allocate nothing.
+
+The proofs for a board say that nothing goes wrong, and not that anything happens. These are only tested:
+- **That a caught resident really reappears** when its two cubes rejoin, and how soon. The tests cut a handover at each tick and rejoin by each pair of edges, cut handovers in a block that's electing, drive a board to full rooms and full memories, and split a board of 32,768 cubes.
+- **That every group does settle,** on shaken blocks of up to 36 cubes and on that full board, and which cube then leads.
+- That guests are let in up to the limits and no further, that a cube is at most 450 bytes, how residents walk, the pictures, and that the same calls give the same screens.
+
+Checked at run time: the number of a cube that you pass, and the indexes and sums that draw a screen.
+
+The proofs are in rules/, where network.stet has a map of them, and the terms for a single cube's claims are in firmware/rules/. `stet prove` lists `Cube.stepped` as assumed to return. That's the very step that a tick runs, so it only leaves out a tick that runs out of terms.
