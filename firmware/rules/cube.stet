@@ -255,6 +255,16 @@ proof fn offers_add_up(before: Cube, listened: Cube, moved: Cube, after: Cube, h
         == listened.links[at].gain(before.links[at], heard[at], resident)
           + Int(listened.links[at].handshake.offered() == resident)
     }
+  } by {
+    // Each link is taken alone, which is far quicker to prove.
+    offer_adds_up(
+      before.links[at],
+      listened.links[at],
+      moved.links[at],
+      after.links[at],
+      heard[at],
+      resident,
+    )
   }
 
   // Added up over the four edges, that makes the offers cancel out.
@@ -262,6 +272,22 @@ proof fn offers_add_up(before: Cube, listened: Cube, moved: Cube, after: Cube, h
     after.total_gain(before, heard, resident, 4) + times_offered(moved.links, resident)
       == listened.total_gain(before, heard, resident, 4) + times_offered(listened.links, resident)
   }
+}
+
+proof fn offer_adds_up(
+  before: Link,
+  listened: Link,
+  moved: Link,
+  after: Link,
+  byte: u8?,
+  resident: Resident,
+) {
+  require listened.has_heard(before, byte),
+    moved.may_have_offered(listened),
+    after.keeps_stand(moved)
+
+  claim after.gain(before, byte, resident) + Int(moved.handshake.offered() == resident)
+    == listened.gain(before, byte, resident) + Int(listened.handshake.offered() == resident)
 }
 
 proof fn one_more_edge(before: Cube, earlier: Cube, after: Cube, heard: [u8?; 4], edge: Side) {
