@@ -69,7 +69,7 @@ Proved for every board, after any sequence of calls (laws.stet, and the claims i
 - **Nobody is lost.** Each cube's resident keeps its look, and is either active in some cube, or on offer from a cube that remembers it to one that hasn't taken it.
 - **A settled group agrees.** Once `is_settled` is true, the group's cubes name one of themselves as leader and take the same way for up, and each address is that cube's true offset from the leader. Ticks then leave the group settled, and change none of its addresses.
 - **A cube learns only from its edges.** Its next state comes from its own state and the bytes that have arrived. An edge hears just the byte that the facing edge sent in the tick before, and contacts are mutual and match the cells and turns. A move changes no cube, and only drops the bytes of the contacts that it breaks.
-- **A move does what it says,** to the cells and turns. It's refused just when a cell is taken, a sliding cube is lifted or would leave the board, or the board is full, and then nothing changes.
+- **A move does what it says,** to the cells and turns. It's refused just when a cell is taken, a sliding cube is lifted or would leave the board, or the board is full, and then nothing changes. `add` returns the new cube's number, and gives its resident the look that you chose.
 - **A tick always ends,** and can only panic by running out of terms. So no message is garbled, and a room and a cube's memory always have the place that was kept.
 
 Proved of the parts alone:

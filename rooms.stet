@@ -81,6 +81,15 @@ pub fn Board.add(edit self, x: Int, y: Int, look: Look? = none, decor: Decor? = 
     identical(self, old self)
   }
 
+  // The number that's returned is the new cube's, and its resident looks as the caller chose.
+  claim if succeeds {
+    resident = @everyone[result]
+    result == (old self).size()
+      and @size() == result + 1
+      and @residents(result).has(resident)
+      and (look is none or look == resident.look)
+  }
+
   if @cube_at(x, y) is some(other) { fail :cell_taken(other) }
   if @size() >= max_cubes { fail :too_many_cubes }
 

@@ -59,6 +59,15 @@ test "each decor and each look has its own picture" {
   expect screens.size == Decor.all.size * Look.all.size
 }
 
+test "looks and decors that aren't chosen are used in rotation" {
+  var plain = Board.new(), chosen = Board.new()
+  for index in 0..13 {
+    cube = plain.add(2 * index, 0)
+    expect chosen.add(2 * index, 0, Look.all[index % 4], Decor.all[index % 6]) == index
+    expect plain.screen(cube) == chosen.screen(cube)
+  }
+}
+
 test "a lone cube's picture turns with it" {
   var board = block(1, 1)
   upright = board.screen(0)
