@@ -3,6 +3,7 @@
 ## Open questions
 - **Where does a resident reappear?** SPEC.md only says that it does. It comes out in the room that it was heading for, or back in the one that it left if the other is full. The two cubes can rejoin by any edges, but they have to touch each other: being in one group isn't enough.
 - **What if two cubes never rejoin?** The resident stays between them, since neither can tell whether the other has it. A few hundred bytes can't remember such handovers without end, so a cube with too many starts no more, and forgets none.
+- **Does a board have to outlast 2^32 elections?** A tick panics then, which a soak test could reach in hours (README.md, Limits). A 64-bit term would rule it out, but would make a ballot 15 bytes instead of 11, so elections would take about a third longer.
 - **Who lives in the cubes?** SPEC.md doesn't say how residents are made, so each cube comes with one.
 
 ## Rules that must always hold

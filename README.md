@@ -61,7 +61,7 @@ A tick takes about 45 ns for each cube and a screen about 150 ns, so the largest
 - A board holds 32,768 cubes, since an offset is sent in 16 bits.
 - A room has six places, and turns guests back when they're taken. A resident who's being handed out keeps its place until the answer comes.
 - A cube remembers 12 unfinished handovers. With that many, nobody enters or leaves it until it meets one of the cubes that it awaits.
-- A term is 32 bits, and running out of them panics. That would take decades of breaking one group's contacts nonstop.
+- A term is 32 bits, and running out of them panics. That takes billions of breaks in one group: decades of nonstop shaking at 30 ticks a second, but about four hours for four cubes that are run as fast as they'll go.
 
 ## What's proved, and what's only tested
 Proved for every board, after any sequence of calls (laws.stet, and the claims in rooms.stet):
@@ -70,7 +70,7 @@ Proved for every board, after any sequence of calls (laws.stet, and the claims i
 - **A settled group agrees.** Once `is_settled` is true, the group's cubes name one of themselves as leader and take the same way for up, and each address is that cube's true offset from the leader. Ticks then leave the group settled, and change none of its addresses.
 - **A cube learns only from its edges.** Its next state comes from its own state and the bytes that have arrived. An edge hears just the byte that the facing edge sent in the tick before, and contacts are mutual and match the cells and turns. A move changes no cube, and only drops the bytes of the contacts that it breaks.
 - **A move does what it says,** to the cells and turns. It's refused just when a cell is taken, a sliding cube is lifted or would leave the board, or the board is full, and then nothing changes. `add` returns the new cube's number, and gives its resident the look that you chose.
-- **A tick always ends,** and can only panic by running out of terms. So no message is garbled, and a room and a cube's memory always have the place that was kept.
+- **A tick always ends,** and can only panic when a cube has used all 32 bits of its term. So no message is garbled, and a room and a cube's memory always have the place that was kept.
 
 Proved of the parts alone:
 - Two bare handshakes that have rejoined and exchanged two signals each have the resident active exactly once, whatever delays and breaks came before (proved.stet).

@@ -45,6 +45,7 @@ pub fn Cube.step(edit self, heard: [u8?; 4]) -> [u8; 4] uses nothing {
   claim never panics except [election.out_of_terms, wire.garbled]
 
   claim if (old self).accepts(heard) { wire.garbled never called }
+  claim if old @election.term < u32.max_value() { election.out_of_terms never called }
   claim @serial == old @serial and @keeps_election(old self, heard)
   claim every at in 0..4 { @links[at].has_received((old @links)[at], heard[at]) }
   claim every edge: Side {
@@ -72,6 +73,7 @@ pub fn Cube.step(edit self, heard: [u8?; 4]) -> [u8; 4] uses nothing {
 fn Cube.listen(edit self, heard: [u8?; 4]) {
   claim @keeps_election(old self, heard) and @has_received(old self, heard, 4)
   claim if (old self).is_orderly(heard) { @has_listened(old self, heard, 4) }
+  claim if old @election.term < u32.max_value() { election.out_of_terms never called }
 
   for done, edge in Side.all {
     invariant @has_voted(old self, heard, done) and @has_received(old self, heard, done)
@@ -103,6 +105,9 @@ fn Cube.listen_at(edit self, edge: Side, heard: u8?) {
   claim if is_expected { @links[Int(edge)].has_heard(was, heard) }
   claim if is_expected { @has_told_peer(old self, edge, heard) }
   claim if is_expected { @has_let_in(old self, edge, heard) }
+  claim if old @election.parent != edge or old @election.term < u32.max_value() {
+    election.out_of_terms never called
+  }
 
   byte = heard else return @lose_contact(edge)
   if @links[Int(edge)].receive(byte) is some(message) { @handle(message, edge) }

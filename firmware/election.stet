@@ -65,6 +65,7 @@ pub fn Election.lose_contact(edit self, edge: Side, serial: Serial) -> Bool {
   claim result == (old @parent == edge)
   claim if result { @leads(serial) and @term == old @term + 1 } else { self == old self }
   claim @address.up == old @address.up
+  claim if old @term < u32.max_value() { out_of_terms never called }
 
   // No ballot that led through the lost parent can win the cube back.
   claim if result {
@@ -93,7 +94,8 @@ fn Election.stand(edit self, serial: Serial, term: u32) {
   }
 }
 
-// Each new term takes a ballot and a broken contact, so this is decades of nonstop shaking away.
+// Each new term takes a ballot and a broken contact. At 30 ticks a second, that puts this decades
+// of nonstop shaking away, but a few cubes that are run flat out could get here in hours.
 pub fn out_of_terms() -> never { panic("a group has held 2^32 elections") }
 
 // Of two ballots or cubes, the better one has the higher rank.
