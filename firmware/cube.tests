@@ -82,6 +82,7 @@ test "a resident who's turned away comes back, wherever the handover is cut" {
   pair.separate()
   pair.run(17)  // After the hello and the offer, the answer may have to wait for a ballot.
   expect pair.west.residents() == [lady] and pair.east.residents().is_empty()
+  expect pair.west.room.walkers[0] is some(walker) and walker.spot.column > 20  // By the same door.
 }
 
 test "a guest comes in by the door that faces its old room, however the cube is turned" {
@@ -103,6 +104,18 @@ test "a room takes guests up to its limit, and no more" {
   }
 
   expect host.awaited() == [1, 2, 3, 4, 5]
+}
+
+test "every resident of a crowded room is on its screen" {
+  var host = Cube.new(0, :cat, :study)
+  for home in 1..max_residents {
+    before = host.screen()
+    host.room.enter(stranger(Serial(home)), :left)
+    expect host.screen() != before
+
+    // The guest walks in, to leave the doorway clear for the next.
+    for _ in 0..6 { host.room.step([false; 4], (_, _) => false) }
+  }
 }
 
 test "a cube whose ledger is full neither gives nor takes, until a handover is finished" {

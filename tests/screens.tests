@@ -99,6 +99,51 @@ test "an address that's too long for the sign is left off" {
   expect (board.screen(10).rows[2] & 0x7fff_ff00) == 0
 }
 
+// The corner where the crown or the offset goes.
+fn sign(board: Board, cube: Serial) -> Text { picture(board.screen(cube), 19, 8) }
+
+test "each offset from -9 to 9 has its own sign, and any other has none" {
+  var board = block(1, 1), signs = Set<Text>(), blanks = Set<Text>()
+  for x in -10..=10 {
+    for y in -10..=10 {
+      if board.cube_at(x, y) is none { _ = board.add(x, y) }
+    }
+  }
+
+  while not board.is_settled(0) { board.tick() }
+  for cube in serials(board) {
+    address = board.address(cube)
+    if max(address.x.abs(), address.y.abs()) <= 9 {
+      signs.add(sign(board, cube))
+    } else {
+      blanks.add(sign(board, cube))
+    }
+  }
+
+  expect signs.size == 19 * 19 and blanks.size == 1 and not signs.has_any(blanks)
+  expect sign(board, board.cube_at(2, -7) else panic("the block is solid")) == """
+    ###################
+    #..................
+    #.###......###.....
+    #...#........#.....
+    #.###...##...#.....
+    #.#..........#.....
+    #.###.#......#.....
+    #.....#............
+    """
+}
+
+test "only the leader wears the crown, even if it isn't the lowest number" {
+  var board = Board.new()
+  for x in [0, 2, 1] { _ = board.add(x, 0) }
+  crown = sign(board, 0)
+  settle(edit board)
+  board.lift(0)
+  settle(edit board)
+  expect board.address(1).leader == 2
+  expect sign(board, 2) == crown and sign(board, 1) != crown
+}
+
 // A pixel of each door, which a resident who hasn't moved far can't be covering.
 table door_pixel(door: Side) -> (Int, Int) {
   :top    => (26, 0)
@@ -116,6 +161,45 @@ test "only the door that leads to a neighbor is open" {
     (column, row) = door_pixel(door)
     expect board.screen(0).has_ink(column, row) == (door != side)
   }
+}
+
+// The line of pixels along one edge of a screen.
+fn border(screen: Screen, side: Side) -> u32 { screen.turned(-Int(side)).rows[0] }
+
+test "a resident is seen to leave, and to arrive, at the edges where the two cubes touch" {
+  var board = block(1, 1)
+  side = each(Side.all)
+  _ = board.add(side.dx, side.dy)
+  board.turn(0, each(0..4))
+  board.turn(1, each(0..4))
+  settle(edit board)
+
+  // Nobody has got as far as a door yet.
+  facing = [side, side.opposite()]
+  vacant = serials(board).map(cube => border(board.screen(cube), facing[cube]))
+  var departures = [0, 0], arrivals = [0, 0]
+  while departures.has(0) or arrivals.has(0) {
+    before = board
+    board.tick()
+    for cube in serials(board) {
+      if board.residents(cube).size < before.residents(cube).size {
+        expect border(before.screen(cube), facing[cube]) != vacant[cube]
+        departures[cube] += 1
+      } else if board.residents(cube).size > before.residents(cube).size {
+        expect border(board.screen(cube), facing[cube]) != vacant[cube]
+        arrivals[cube] += 1
+      } else if board.residents(cube).is_empty() {
+        expect border(board.screen(cube), facing[cube]) == vacant[cube]
+      }
+    }
+  }
+}
+
+test "a ladder leads all the way up to a neighbor above" {
+  var board = block(1, 2)
+  run(edit board, 4)
+  expect board.screen(0).rows.all(row => (row & 0x88) == 0x88)
+  expect (board.screen(1).rows[10] & 0x88) == 0
 }
 
 test "a cube shows a question mark while it awaits another" {
