@@ -75,6 +75,7 @@ Proved for every board, after any sequence of calls (laws.stet, and the claims i
 Proved of the parts alone:
 - Two bare handshakes that have rejoined and exchanged two signals each have the resident active exactly once, whatever delays and breaks came before (proved.stet).
 - A cube follows a ballot exactly when it has a newer term, or the same term and a lower leader. It begins a new term exactly when it loses its parent, and standing alone takes it back to term 0. Both keep its idea of up (firmware/election.stet).
+- Turning a screen puts every pixel where a clockwise turn takes it (firmware/screen.stet).
 
 The compiler also checks that a cube uses no port, such as a clock or random numbers, and, in this package's own build, that a tick and a cube's drawing allocate nothing.
 

@@ -13,19 +13,43 @@ pub fn Screen.has_ink(self, column: Int, row: Int) -> Bool {
 
 // The picture turned clockwise. A negative count turns it the other way.
 pub fn Screen.turned(self, quarter_turns: Int) -> Screen {
+  claim every column in 0..32 {
+    every row in 0..32 {
+      result.has_ink(column, row) == match quarter_turns.floor_mod(4) {
+        0 => @has_ink(column, row)
+        1 => @has_ink(row, 31 - column)
+        2 => @has_ink(31 - column, 31 - row)
+        else => @has_ink(31 - row, column)
+      }
+    }
+  }
+
   var rows = @rows
   turns = quarter_turns.floor_mod(4)
   if turns is 1 | 2 { rows.reverse() }
-  if turns is 2 | 3 {
-    for edit row in rows { row = row.reverse_bits() }
-  }
-
+  if turns is 2 | 3 { mirror(edit rows) }
   if turns is 1 | 3 { transpose(edit rows) }
   Screen { rows }
 }
 
+fn mirror(edit rows: [u32; screen_size]) {
+  claim every column in 0..32 {
+    every row in 0..32 {
+      Screen { rows }.has_ink(column, row) == Screen { rows: old rows }.has_ink(31 - column, row)
+    }
+  } by bits
+
+  for edit row in rows { row = row.reverse_bits() }
+}
+
 // Swaps the two off-diagonal quarters of the square, then those of each quarter, and so on.
 fn transpose(edit rows: [u32; screen_size]) {
+  claim every column in 0..32 {
+    every row in 0..32 {
+      Screen { rows }.has_ink(column, row) == Screen { rows: old rows }.has_ink(row, column)
+    }
+  } by bits
+
   swap_quarters(edit rows, 16, 0x0000_ffff)
   swap_quarters(edit rows, 8, 0x00ff_00ff)
   swap_quarters(edit rows, 4, 0x0f0f_0f0f)
