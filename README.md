@@ -83,6 +83,7 @@ The proofs for a board say that nothing goes wrong, and not that anything happen
 - **That a caught resident really reappears** when its two cubes rejoin, and how soon. The tests cut a handover at each tick and rejoin by each pair of edges, cut handovers in a block that's electing, drive a board to full rooms and full memories, and split a board of 32,768 cubes.
 - **That every group does settle,** on shaken blocks of up to 36 cubes and on that full board, and which cube then leads.
 - That guests are let in up to the limits and no further, that a cube is at most 450 bytes, how residents walk, the pictures, and that the same calls give the same screens.
+- That the example above builds and runs in a project of its own.
 
 Checked at run time: the number of a cube that you pass, and the indexes and sums that draw a screen.
 
