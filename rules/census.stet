@@ -284,7 +284,7 @@ proof fn pair_balances(before: Network, after: Network, a: Serial, b: Serial) {
   end_hears(before, after, a, b)
   end_hears(before, after, b, a)
   end_sends(before, after, a, b)
-  end_sends(before, after, b, a)
+  end_sends(before, after, b, a)  // The step below needs both ends to hear and to send.
   handover.tick_is_sound(
     before.end(a, b),
     before.end(b, a),
