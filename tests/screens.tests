@@ -225,3 +225,24 @@ fn film(seed: u32) -> List<Screen> {
 }
 
 test "the same calls give the same screens" (seed: u32) { expect film(seed) == film(seed) }
+
+// Shakes a 3 by 3 block for 10,000 ticks, and hashes every screen at every tick.
+fn digest_of_shaken_block(ticks_per_move: Int) -> u64 {
+  var rng = random.new(ticks_per_move), board = block(3, 3), digest: u64 = 0
+  for _ in 0..10_000 {
+    if rng.below(ticks_per_move) == 0 { shake(edit board, edit rng) }
+    board.tick()
+    for cube in serials(board) {
+      for row in board.screen(cube).rows { digest = digest *% 0x100_0000_01b3 +% u64(row) }
+    }
+  }
+
+  digest
+}
+
+// These were recorded before there were errands, and mustn't change while nobody has one.
+test digest_of_shaken_block {
+  3   => 0xde0c_8df9_bc4e_0005
+  40  => 0x0f68_18de_e23f_f606
+  500 => 0x17fd_5b9e_2f04_d8b5
+}
