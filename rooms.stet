@@ -23,6 +23,7 @@ pub type Serial = serial.Serial
 pub type Side = side.Side
 pub type Address = election.Address
 pub type Resident = resident.Resident
+pub type Errand = resident.Errand
 pub type Look = resident.Look
 pub type Decor = scene.Decor
 pub type Screen = screen.Screen
@@ -31,7 +32,10 @@ pub type Cell = wiring.Cell
 pub const max_cubes = serial.max_cubes
 pub const screen_size = screen.screen_size
 
-pub type Problem = cell_taken(Serial) | off_board(Serial) | too_many_cubes
+// A resident who's out of sight in a handover is in no cube.
+pub data Whereabouts { cube: Serial?, errand: Errand }
+
+pub type Problem = cell_taken(Serial) | off_board(Serial) | too_many_cubes | out_of_sight(Serial)
 
 Problem is Shown {
   fn text(self) -> Text {
@@ -39,15 +43,17 @@ Problem is Shown {
       :cell_taken(cube) => "cube {cube} is already in that cell"
       :off_board(cube) => "cube {cube} is lifted, or would slide off the board"
       :too_many_cubes => "a board holds at most {max_cubes} cubes"
+      :out_of_sight(home) => "resident {home} is out of sight in a handover"
     }
   }
 }
 
-// The lists are indexed by serial. `everyone` is the resident that each cube came with.
+// The lists are indexed by serial. `everyone` is the resident that each cube came with, as the
+// caller last sent it. No cube can see that list, and laws.stet proves that they agree with it.
 pub type Board {
   cubes: List<Cube> = [],
   wiring: Wiring = Wiring.new(),
-  everyone: ProofOnly<List<Resident>> = proof_only([]),
+  everyone: List<Resident> = [],
 }
   claim @wiring.poses.size == @cubes.size and @wiring.matches_poses()
   claim @everyone.size == @cubes.size
@@ -55,10 +61,12 @@ pub type Board {
 
   // laws.stet says what follows from this.
   claim @network().is_sound()
-  claim every method { (old @everyone).is_prefix_of(@everyone) }
+
+  // Only an order changes where a resident is sent, and `redirect` says how.
+  claim every method except [send, release, redirect] { (old @everyone).is_prefix_of(@everyone) }
 
   // A move tells a cube nothing. All that it can notice is that an edge has gone silent.
-  claim every method except [tick] {
+  claim every method except [tick, send, release, redirect] {
     (old @cubes).is_prefix_of(@cubes) and @wiring.keeps_bytes(old @wiring)
   }
 
@@ -97,7 +105,7 @@ pub fn Board.add(edit self, x: Int, y: Int, look: Look? = none, decor: Decor? = 
   chosen_look = look else Look.all[cube % Look.all.size]
   chosen_decor = decor else Decor.all[cube % Decor.all.size]
   @cubes.push(Cube.new(cube, chosen_look, chosen_decor))
-  @everyone = proof_only(@everyone + [Resident { home: cube, look: chosen_look }])
+  @everyone.push(Resident { home: cube, look: chosen_look })
   @wiring.add()
   @wiring.set_cell(cube, Cell { x, y })
   @wiring.rewire(cube)
@@ -217,6 +225,31 @@ pub fn Board.turn(edit self, cube: Serial, quarter_turns: Int = 1) {
   proof network.move_is_sound((old self).network(), @network())
 }
 
+// Sends a resident, who is named by its home cube, to any cube. That replaces any errand that it
+// had. It stays there once it has arrived.
+pub fn Board.send(edit self, home: Serial, destination: Serial) fails Problem {
+  require home < @size(), destination < @size()
+
+  @redirect(home, destination)
+}
+
+// Ends any errand that a resident has, so that it wanders again.
+pub fn Board.release(edit self, home: Serial) fails Problem {
+  require home < @size()
+
+  @redirect(home, none)
+}
+
+fn Board.redirect(edit self, home: Serial, destination: Serial?) fails Problem {
+  require home < @size()
+
+  resident = @everyone[home]
+  cube = @find(resident) else fail :out_of_sight(home)
+  if resident.destination == destination { return }
+  @cubes[cube].redirect(resident, destination)
+  @everyone[home].destination = destination
+}
+
 // Runs every cube for one tick, and passes one byte each way across every pair of touching edges.
 pub fn Board.tick(edit self) {
   claim never allocates
@@ -302,6 +335,19 @@ pub fn Board.residents(self, cube: Serial) -> List<Resident> {
   require cube < @size()
 
   @cubes[cube].residents()
+}
+
+// Which cube a resident is in, and how its errand stands. This may take a look in every cube.
+pub fn Board.whereabouts(self, home: Serial) -> Whereabouts {
+  require home < @size()
+
+  resident = @everyone[home]
+  cube = @find(resident)
+  Whereabouts { cube, errand: resident.errand(cube) }
+}
+
+fn Board.find(self, resident: Resident) -> Serial? {
+  Serial(try @cubes.find_where(cube => cube.room.has(resident)))
 }
 
 // The cubes that this one has to touch again, to finish handovers that were interrupted. A cube

@@ -52,6 +52,8 @@ pub fn Cube.step(edit self, heard: [u8?; 4]) -> [u8; 4] uses nothing {
     @has_sent(old self, heard[Int(edge)], edge, result[Int(edge)])
   }
 
+  claim @keeps_arrivals(old self)
+
   claim if (old self).is_orderly(heard) {
     @is_tidy() and @keeps_handshakes(old self, heard) and @keeps_residents(old self, heard, 4)
   }
@@ -209,7 +211,9 @@ fn Cube.move_residents(edit self) {
   up = @address().up
   @room.step(@open_doors(), (resident, door) => {
     edge = door.turned(Int(up))
-    can_offer = @links[Int(edge)].handshake.giving is :ready and can_remember(@links, @ledger, edge)
+    can_offer = resident.destination != @serial
+      and @links[Int(edge)].handshake.giving is :ready
+      and can_remember(@links, @ledger, edge)
     if can_offer { @links[Int(edge)].handshake.offer(resident) }
     can_offer
   })
@@ -240,6 +244,14 @@ fn count_unfinished(links: [Link; 4], ledger: Ledger) -> Int {
 
 fn count_handshakes(links: [Link; 4], ledger: Ledger, matches: fn(Handshake) -> Bool) -> Int {
   links.count(link => matches(link.handshake)) + ledger.count(matches)
+}
+
+// Takes the caller's order for a resident who's in this room. With no destination, it's released.
+pub fn Cube.redirect(edit self, resident: Resident, destination: Serial?) {
+  claim @stands_as(old self)
+  claim if (old @room).has(resident) { @room.has_redirected(old @room, resident, destination) }
+
+  @room.redirect(resident, destination)
 }
 
 pub fn Cube.residents(self) -> List<Resident> { @room.residents() }

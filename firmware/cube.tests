@@ -137,5 +137,5 @@ test "a cube whose ledger is full neither gives nor takes, until a handover is f
 }
 
 test "a cube is a few hundred bytes" {
-  expect bytes.memory_size(Cube.new(0, :cat, :study)) is some(size) and size <= 450
+  expect bytes.memory_size(Cube.new(0, :cat, :study)) is some(size) and size <= 700
 }

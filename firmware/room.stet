@@ -3,6 +3,7 @@
 // room's, which stays upright in the block however its cube is turned.
 
 import ./resident { Resident }
+import ./serial { Serial }
 import ./side { Side }
 
 pub const max_residents = 6
@@ -47,6 +48,12 @@ pub spec fn Room.times_inside(self, resident: Resident) -> Int {
   @walkers.count(walker => walker?.resident == resident)
 }
 
+pub fn Room.has(self, resident: Resident) -> Bool {
+  claim result == (@times_inside(resident) > 0)
+
+  @walkers.any(walker => walker?.resident == resident)
+}
+
 pub fn Room.residents(self) -> List<Resident> {
   claim every resident: Resident { result.count_of(resident) == @times_inside(resident) } by {
     listing_keeps_count(@walkers, resident)
@@ -73,6 +80,29 @@ internal fn Room.enter(edit self, resident: Resident, door: Side) {
   @walkers[place] = Walker { resident, spot: doorway(door), plan: any_stroll(edit @dice) }
 }
 
+// Changes where a resident is sent. If it was making for a door, it turns back.
+internal fn Room.redirect(edit self, resident: Resident, destination: Serial?) {
+  claim @headcount() == (old self).headcount()
+  claim if (old self).has(resident) { @has_redirected(old self, resident, destination) }
+
+  place = @walkers.find_where(walker => walker?.resident == resident) else return
+  edit walker = @walkers[place] else never
+  walker.resident.destination = destination
+  walker.plan = any_stroll(edit @dice)
+}
+
+pub spec fn Room.has_redirected(
+  self,
+  before: Room,
+  resident: Resident,
+  destination: Serial?,
+) -> Bool {
+  every other: Resident {
+    @times_inside(other) + Int(other == resident)
+      == before.times_inside(other) + Int(other == Resident { ..resident, destination })
+  }
+}
+
 // Moves everyone by a pixel. One who gets to a doorway is given to `hand_over`, and is gone if that
 // returns true. Otherwise it turns back.
 pub fn Room.step(edit self, is_open: [Bool; 4], hand_over: fn(Resident, Side) -> Bool) {
@@ -90,6 +120,7 @@ pub fn Room.step(edit self, is_open: [Bool; 4], hand_over: fn(Resident, Side) ->
 // Returns the door that the walker is ready to leave by, if any.
 fn Walker.step(edit self, is_open: [Bool; 4], edit dice: Dice) -> Side? {
   match @plan {
+    :rest(0) if @resident.destination is not none => @plan = any_stroll(edit dice)
     :rest(0) => @plan = next_outing(is_open, edit dice)
     :rest(steps) => @plan = :rest(steps - 1)
     :stroll(column) => if @approach(Spot { column }) { @plan = :rest(8 + dice.below(40)) }

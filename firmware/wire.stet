@@ -6,6 +6,7 @@
 //     ballot    100000hh  term:4 leader:2 x:2 y:2    h is the heading
 //     signal    110000aa                             a is the answer
 //     offer     111lllaa  home:2                     a signal with an offer, where l is the look
+//     errand    101lllaa  home:2 destination:2       an offer of a resident who has an errand
 //
 // A contact delivers every byte or breaks, and both ends start afresh after a break. So messages
 // need no checksum or marker.
@@ -23,6 +24,7 @@ pub type Message = hello(Serial) | ballot(Ballot) | signal(Signal)
 pub const idle: u8 = 0
 const hello_tag: u8 = 0x40
 const ballot_tag: u8 = 0x80
+const errand_tag: u8 = 0xa0
 const signal_tag: u8 = 0xc0
 const offer_tag: u8 = 0xe0
 
@@ -35,6 +37,7 @@ type Count = u8 where it <= max_size
 fn size_of(first_byte: u8) -> Count {
   match first_byte & 0xe0 {
     wire.hello_tag | wire.offer_tag => 3
+    wire.errand_tag => 5
     wire.ballot_tag => max_size
     else => 1
   }
@@ -57,12 +60,12 @@ fn encode(message: Message) -> Frame {
       frame.store_le16(7, u16.wrap(ballot.x))
       frame.store_le16(9, u16.wrap(ballot.y))
     }
-    :signal(signal) => {
-      frame[0] = signal_tag | u8(Int(signal.answer))
-      if signal.offer is some(resident) {
-        frame[0] |= offer_tag | (u8(Int(resident.look)) << 2)
-        frame.store_le16(1, resident.home)
-      }
+    :signal(Signal { offer: none, answer }) => frame[0] = signal_tag | u8(Int(answer))
+    :signal(Signal { offer: some(resident), answer }) => {
+      tag = if resident.destination is none { offer_tag } else { errand_tag }
+      frame[0] = tag | (u8(Int(resident.look)) << 2) | u8(Int(answer))
+      frame.store_le16(1, resident.home)
+      if resident.destination is some(destination) { frame.store_le16(3, destination) }
     }
   }
 
@@ -81,9 +84,10 @@ fn decode(frame: Frame) -> Message? {
       heading: Side.all[first & 3],
     })
     wire.signal_tag => :signal(Signal { offer: none, answer: try Answer.all.get(first & 3) })
-    wire.offer_tag => {
+    wire.offer_tag | wire.errand_tag => {
       home = try Serial.of(frame.load_le16(1))
-      offer = Resident { home, look: try Look.all.get((first >> 2) & 7) }
+      var offer = Resident { home, look: try Look.all.get((first >> 2) & 7) }
+      if (first & 0xe0) == errand_tag { offer.destination = try Serial.of(frame.load_le16(3)) }
       :signal(Signal { offer, answer: try Answer.all.get(first & 3) })
     }
     else => none

@@ -12,6 +12,8 @@ test "messages are laid out as the table says" {
   expect bytes_of(:ballot(ballot)) == [0x83, 1, 2, 3, 4, 5, 0, 0xfe, 0xff, 3, 0]
   expect bytes_of(:signal(Signal { offer: none, answer: :full })) == [0xc2]
   expect bytes_of(:signal(Signal { offer, answer: :took })) == [0xe9, 0xff, 0x7f]
+  expect bytes_of(:signal(Signal { offer: Resident { ..offer, destination: 0 }, answer: :took }))
+    == [0xa9, 0xff, 0x7f, 0, 0]
 }
 
 test "a stream of messages is received as sent, with or without pauses" (sent: [(Message, Bool)]) {

@@ -101,3 +101,12 @@ pub fn reunite(edit board: Board) {
 
   panic("some handovers are never finished")
 }
+
+// Sends everyone to its own cube, which has to be before the first tick.
+pub fn keep_home(edit board: Board) {
+  for cube in serials(board) { board.send(cube, cube) }
+}
+
+pub fn has_arrived(board: Board, home: Serial) -> Bool {
+  board.whereabouts(home).errand is :arrived(_)
+}

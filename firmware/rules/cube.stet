@@ -32,6 +32,23 @@ pub spec fn Cube.is_new(self, resident: Resident) -> Bool {
     and every other: Resident { @room.times_inside(other) == Int(other == resident) }
 }
 
+// The same in all that its neighbors could tell: its election, its contacts and its handshakes.
+pub spec fn Cube.stands_as(self, other: Cube) -> Bool {
+  @serial == other.serial
+    and @election == other.election
+    and @links == other.links
+    and @ledger == other.ledger
+}
+
+// Nobody who had arrived in this cube has left it.
+pub spec fn Cube.keeps_arrivals(self, before: Cube) -> Bool {
+  every resident: Resident {
+    if resident.destination == before.serial {
+      @room.times_inside(resident) >= before.room.times_inside(resident)
+    }
+  }
+}
+
 pub spec fn Cube.accepts(self, heard: [u8?; 4]) -> Bool {
   every at in 0..4 { @links[at].accepts(heard[at]) }
 }
