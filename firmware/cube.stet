@@ -270,10 +270,10 @@ pub fn Cube.screen(self) -> Screen uses nothing {
   claim never allocates
 
   scene = Scene {
+    serial: @serial,
     decor: @decor,
     is_open: @open_doors(),
     address: @address(),
-    is_leader: @address().leader == @serial,
     is_awaiting: @ledger.count(_ => true) > 0,
     clock: @clock,
   }

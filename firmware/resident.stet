@@ -13,3 +13,5 @@ pub fn Resident.errand(self, cube: Serial?) -> Errand {
   destination = @destination else return :wandering
   if destination == cube { :arrived(destination) } else { :on_its_way(destination) }
 }
+
+pub fn Resident.is_traveling_in(self, cube: Serial) -> Bool { @errand(cube) is :on_its_way(_) }

@@ -3,6 +3,7 @@
 import ./election { Address }
 import ./room { Room, Walker, ladder_column }
 import ./screen { Screen, Sprite, read_sheet, screen_size }
+import ./serial { Serial }
 import ./side { Side }
 
 // These are in the order of art/rooms.txt.
@@ -24,6 +25,7 @@ const minus = signs[1][0]
 const comma = signs[1][1]
 const crown = signs[1][2]
 const query = signs[1][3]
+const parcel = signs[2][0]
 
 const floor_row = 30
 const lintel_row = 16
@@ -31,10 +33,10 @@ const sign_row = 2
 
 // All that a screen shows, apart from the residents.
 pub data Scene {
+  serial: Serial,
   decor: Decor,
   is_open: [Bool; 4],
   address: Address,
-  is_leader: Bool,
   is_awaiting: Bool,
   clock: u8,
 }
@@ -53,7 +55,7 @@ pub fn Scene.draw(self, room: Room) -> Screen {
   }
 
   for place in room.walkers {
-    if place is some(walker) { draw_walker(edit screen, walker, room, @clock) }
+    if place is some(walker) { @draw_walker(edit screen, walker, room) }
   }
 
   @draw_shell(edit screen)
@@ -64,7 +66,7 @@ pub fn Scene.draw(self, room: Room) -> Screen {
 fn Scene.draw_signs(self, edit screen: Screen) {
   Address { x, y, .. } = @address
   var left = 2
-  if @is_leader {
+  if @address.leader == @serial {
     write(edit screen, edit left, crown)
   } else if -9 <= x <= 9 and -9 <= y <= 9 {
     write_number(edit screen, edit left, x)
@@ -112,12 +114,18 @@ fn Scene.unless_open(self, door: Side, pixels: u32) -> u32 {
   if @is_open[Int(door)] { 0 } else { pixels }
 }
 
-fn draw_walker(edit screen: Screen, walker: Walker, room: Room, clock: u8) {
-  (pose, faces_left) = pose_of(walker, room, clock)
+// A traveler carries a parcel on its head.
+fn Scene.draw_walker(self, edit screen: Screen, walker: Walker, room: Room) {
+  (pose, faces_left) = pose_of(walker, room, @clock)
   look = Int(walker.resident.look)
   sprite = if faces_left { facing_left[look][Int(pose)] } else { facing_right[look][Int(pose)] }
   top = floor_row - Int(walker.spot.height) - sprite.rows.size
-  screen.draw_in_front(sprite, Int(walker.spot.column) - sprite.width / 2, top)
+  column = Int(walker.spot.column)
+  screen.draw_in_front(sprite, column - sprite.width / 2, top)
+  if walker.resident.is_traveling_in(@serial) {
+    head = top + (sprite.rows.find_where(row => row != 0) else panic("no pose is blank"))
+    screen.draw_in_front(parcel, column - parcel.width / 2, head - parcel.rows.size - 1)
+  }
 }
 
 // Returns the pose, and whether it faces left. One who's resting waves to any company.

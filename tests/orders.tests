@@ -1,4 +1,3 @@
-import random
 import ../rooms { Board, Problem, Resident, Screen, Serial, Whereabouts }
 import ./helpers { block, has_arrived, keep_home, run, serials, settle, shake }
 

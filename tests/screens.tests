@@ -246,3 +246,37 @@ test digest_of_shaken_block {
   40  => 0x0f68_18de_e23f_f606
   500 => 0x17fd_5b9e_2f04_d8b5
 }
+
+test "a traveler carries a parcel, and nobody else does" {
+  var board = Board.new()
+  _ = board.add(0, 0, each(Look.all))
+  _ = board.add(5, 0)
+  parcel = [0b11111, 0b10101, 0b10101, 0b11111]
+  var home = copy board
+  home.send(0, 0)
+  board.send(0, 1)
+  expect shows(board.screen(0), parcel) and not shows(home.screen(0), parcel)
+
+  // It's carried along, and put down with the errand.
+  for _ in 0..300 {
+    board.tick()
+    home.tick()
+    expect shows(board.screen(0), parcel) and not shows(home.screen(0), parcel)
+  }
+
+  board.release(0)
+  expect not shows(board.screen(0), parcel)
+}
+
+// Whether a picture that's five pixels wide is anywhere on the screen.
+fn shows(screen: Screen, rows: [Int]) -> Bool {
+  for top in 0..=32 - rows.size {
+    for shift in 0..=27 {
+      if screen.rows[top..top + rows.size].map(row => Int((row >> shift) & 31)) == rows {
+        return true
+      }
+    }
+  }
+
+  false
+}

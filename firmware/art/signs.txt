@@ -12,3 +12,9 @@ minus, comma, crown, query
 .. . ####### ...
 .. # ....... .#.
 .. # ....... ...
+
+parcel
+#####
+#.#.#
+#.#.#
+#####
