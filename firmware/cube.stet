@@ -2,7 +2,9 @@
 
 part rules/cube
 
+import arrays
 import ./election { Address, Election }
+import ./guide { Guide, Surroundings }
 import ./handshake { Handshake, Signal }
 import ./ledger { Ledger, max_unfinished }
 import ./link { Link }
@@ -24,6 +26,7 @@ pub type Cube {
   pub readonly room: Room,
   decor: Decor,
   clock: u8 = 0,  // Counts ticks, round and round.
+  guide: Guide,
 }
   // There's a place in the room for everyone who may be turned back, and a place in the ledger for
   // every handshake that may be cut off.
@@ -32,7 +35,14 @@ pub type Cube {
 
 pub fn Cube.new(serial: Serial, look: Look, decor: Decor) -> Cube uses nothing {
   room = Room.new(Resident { home: serial, look })
-  Cube { serial, election: Election.new(serial), links: [Link.new(serial); 4], room, decor }
+  Cube {
+    serial,
+    election: Election.new(serial),
+    links: [Link.new(serial); 4],
+    room,
+    decor,
+    guide: Guide.new(serial),
+  }
 }
 
 // Runs one tick. Takes the byte that arrived at each edge, and returns the byte to send from each,
@@ -61,7 +71,11 @@ pub fn Cube.step(edit self, heard: [u8?; 4]) -> [u8; 4] uses nothing {
   @listen(heard)
   spec listened = self
   @clock +%= 1
-  if @clock % ticks_per_step == 0 { @move_residents() }
+  if @clock % ticks_per_step == 0 {
+    if @guide.is_awake { @guide_travelers() }
+    @move_residents()
+  }
+
   spec moved = self
   sent = @speak()
   proof if (old self).is_orderly(heard) {
@@ -125,7 +139,10 @@ fn Cube.speak(edit self) -> [u8; 4] {
   }
 
   var sent = [u8(0); 4]
-  for edge in Side.all { sent[Int(edge)] = @links[Int(edge)].send(@election, edge) }
+  for edge in Side.all {
+    sent[Int(edge)] = @links[Int(edge)].send(@election, edit @guide, edge)
+  }
+
   sent
 }
 
@@ -138,7 +155,11 @@ fn Cube.lose_contact(edit self, edge: Side) {
   }
 
   edit link = @links[Int(edge)]
-  if link.peer is some(peer) { @ledger.suspend(peer, link.handshake) }
+  if link.peer is some(peer) {
+    @ledger.suspend(peer, link.handshake)
+    @guide.lose_contact(edge)
+  }
+
   link = Link.new(@serial)
   if @election.lose_contact(edge, @serial) { @announce() }
 }
@@ -147,7 +168,11 @@ fn Cube.handle(edit self, message: Message, edge: Side) {
   match message {
     :hello(peer) => @greet(peer, edge)
     :ballot(ballot) => if @election.consider(ballot, edge) { @announce() }
-    :signal(signal) => @hear_signal(signal, edge)
+    :signal(signal) => {
+      @hear_signal(signal, edge)
+      if signal.offer?.destination is not none { @guide.wake() }
+    }
+    :note(note) => @guide.hear(note, edge, @room, @surroundings())
   }
 }
 
@@ -197,6 +222,17 @@ fn Cube.hear_signal(edit self, signal: Signal, edge: Side) {
   door = edge.seen_with(@address().up)
   if entrants.guest is some(resident) { @room.enter(resident, door) }
   if entrants.turned_back is some(resident) { @room.enter(resident, door) }
+}
+
+fn Cube.guide_travelers(edit self) {
+  up = @address().up
+  @guide.step(@room, @surroundings(), @clock)
+  @room.steer(resident => (try @guide.exit(resident.home)).seen_with(up))
+}
+
+fn Cube.surroundings(self) -> Surroundings {
+  is_open = arrays.map(@links, link => link.peer is not none)
+  Surroundings { serial: @serial, parent: @election.parent, is_open }
 }
 
 fn Cube.move_residents(edit self) {
@@ -252,6 +288,7 @@ pub fn Cube.redirect(edit self, resident: Resident, destination: Serial?) {
   claim if (old @room).has(resident) { @room.has_redirected(old @room, resident, destination) }
 
   @room.redirect(resident, destination)
+  @guide.start(resident.home)
 }
 
 pub fn Cube.residents(self) -> List<Resident> { @room.residents() }

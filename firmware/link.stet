@@ -3,6 +3,7 @@
 part rules/link
 
 import ./election { Ballot, Election }
+import ./guide { Guide }
 import ./handshake { Handshake, Signal }
 import ./resident { Resident }
 import ./serial { Serial }
@@ -26,22 +27,23 @@ pub fn Link.receive(edit self, byte: u8) -> Message? {
 }
 
 // A message is put together just as its turn comes, so there's no queue, and no stale news in one.
-pub fn Link.send(edit self, election: Election, edge: Side) -> u8 {
+pub fn Link.send(edit self, election: Election, edit guide: Guide, edge: Side) -> u8 {
   claim @keeps_stand(old self) and @receiver == old @receiver
   claim @has_sent(old @transmitter, old @owes_ballot, election.ballot(edge), result)
 
-  if not @transmitter.is_busy() and @next_message(election, edge) is some(message) {
+  if not @transmitter.is_busy() and @next_message(election, edit guide, edge) is some(message) {
     @transmitter = Transmitter.new(message)
   }
 
   @transmitter.next_byte()
 }
 
-// Signals go first, since a resident may be out of sight until one arrives.
-fn Link.next_message(edit self, election: Election, edge: Side) -> Message? {
+// Signals go first, since a resident may be out of sight until one arrives. Notes go last, so
+// that no number of errands can hold up an election.
+fn Link.next_message(edit self, election: Election, edit guide: Guide, edge: Side) -> Message? {
   if @peer is none { return none }
   if @handshake.next_signal() is some(signal) { return :signal(signal) }
-  if not @owes_ballot { return none }
+  if not @owes_ballot { return :note(try guide.next_note(edge, election.parent)) }
   @owes_ballot = false
   :ballot(election.ballot(edge))
 }

@@ -2,6 +2,7 @@
 // a door in each wall, and a ladder to hatches in the ceiling and the floor. Sides here are the
 // room's, which stays upright in the block however its cube is turned.
 
+import ./dice { Dice }
 import ./resident { Resident }
 import ./serial { Serial }
 import ./side { Side }
@@ -24,14 +25,6 @@ table doorway(door: Side) -> Spot {
 pub type Plan = stroll(i8) | rest(u8) | leave(Side)
 pub data Walker { resident: Resident, spot: Spot, plan: Plan, faces_left: Bool = false }
 
-// A linear congruential generator, since a cube has only four bytes to spare for its whims.
-type Dice { state: u32 }
-
-fn Dice.below(edit self, limit: u8) -> u8 {
-  @state = @state *% 1_664_525 +% 1_013_904_223
-  u8(((@state >> 16) * limit) >> 16)
-}
-
 pub type Room { pub readonly walkers: [Walker?; max_residents], dice: Dice }
 
 pub fn Room.new(resident: Resident) -> Room {
@@ -39,7 +32,7 @@ pub fn Room.new(resident: Resident) -> Room {
 
   var walkers: [Walker?; max_residents] = [none; max_residents]
   walkers[0] = Walker { resident, spot: Spot { column: 15 }, plan: :rest(0) }
-  Room { walkers, dice: Dice { state: u32(resident.home) *% 0x9e37_79b9 } }
+  Room { walkers, dice: Dice.new(resident.home) }
 }
 
 pub fn Room.headcount(self) -> Int { @walkers.count(walker => walker is not none) }
@@ -52,6 +45,12 @@ pub fn Room.has(self, resident: Resident) -> Bool {
   claim result == (@times_inside(resident) > 0)
 
   @walkers.any(walker => walker?.resident == resident)
+}
+
+// Where a resident is going, if it's here and on its way. `cube` is this room's own.
+internal fn Room.destination_of(self, home: Serial, cube: Serial) -> Serial? {
+  walker = try (try @walkers.first_where(place => place?.resident.home == home))
+  if walker.resident.errand(cube) is :on_its_way(destination) { destination } else { none }
 }
 
 pub fn Room.residents(self) -> List<Resident> {
@@ -100,6 +99,19 @@ pub spec fn Room.has_redirected(
   every other: Resident {
     @times_inside(other) + Int(other == resident)
       == before.times_inside(other) + Int(other == Resident { ..resident, destination })
+  }
+}
+
+// Has each resident with an errand make for the door that it's given, or else stay in.
+internal fn Room.steer(edit self, door_for: fn(Resident) -> Side?) {
+  for edit place in @walkers {
+    edit walker = place else continue
+    if walker.resident.destination is none { continue }
+    if door_for(walker.resident) is some(door) {
+      walker.plan = :leave(door)
+    } else if walker.plan is :leave(_) {
+      walker.plan = any_stroll(edit @dice)
+    }
   }
 }
 

@@ -2,6 +2,7 @@
 // are little-endian.
 //
 //     idle      00000000
+//     call      0010000u  cube:2 luck:2 x:2 y:2      u is set if it's going up to a parent
 //     hello     01000000  serial:2
 //     ballot    100000hh  term:4 leader:2 x:2 y:2    h is the heading
 //     signal    110000aa                             a is the answer
@@ -14,14 +15,17 @@
 part rules/wire
 
 import ./election { Ballot }
+import ./guide { Call, Note }
 import ./handshake { Answer, Signal }
+import ./offset { Offset, Span }
 import ./resident { Look, Resident }
 import ./serial { Serial }
 import ./side { Side }
 
-pub type Message = hello(Serial) | ballot(Ballot) | signal(Signal)
+pub type Message = hello(Serial) | ballot(Ballot) | signal(Signal) | note(Note)
 
 pub const idle: u8 = 0
+const call_tag: u8 = 0x20
 const hello_tag: u8 = 0x40
 const ballot_tag: u8 = 0x80
 const errand_tag: u8 = 0xa0
@@ -38,6 +42,7 @@ fn size_of(first_byte: u8) -> Count {
   match first_byte & 0xe0 {
     wire.hello_tag | wire.offer_tag => 3
     wire.errand_tag => 5
+    wire.call_tag => 9
     wire.ballot_tag => max_size
     else => 1
   }
@@ -67,9 +72,25 @@ fn encode(message: Message) -> Frame {
       frame.store_le16(1, resident.home)
       if resident.destination is some(destination) { frame.store_le16(3, destination) }
     }
+    :note(:up(call) | :down(call)) => {
+      frame[0] = call_tag | u8(message is :note(:up(_)))
+      frame.store_le16(1, call.cube)
+      frame.store_le16(3, call.luck)
+      store_offset(edit frame, call.offset)
+    }
   }
 
   frame
+}
+
+fn store_offset(edit frame: Frame, offset: Offset) {
+  frame.store_le16(5, u16.wrap(offset.x))
+  frame.store_le16(7, u16.wrap(offset.y))
+}
+
+fn load_offset(frame: Frame) -> Offset? {
+  x = try Span.of(i16.wrap(frame.load_le16(5)))
+  Offset { x, y: try Span.of(i16.wrap(frame.load_le16(7))) }
 }
 
 fn decode(frame: Frame) -> Message? {
@@ -89,6 +110,11 @@ fn decode(frame: Frame) -> Message? {
       var offer = Resident { home, look: try Look.all.get((first >> 2) & 7) }
       if (first & 0xe0) == errand_tag { offer.destination = try Serial.of(frame.load_le16(3)) }
       :signal(Signal { offer, answer: try Answer.all.get(first & 3) })
+    }
+    wire.call_tag => {
+      cube = try Serial.of(frame.load_le16(1))
+      call = Call { cube, luck: frame.load_le16(3), offset: try load_offset(frame) }
+      :note(if (first & 1) == 1 { :up(call) } else { :down(call) })
     }
     else => none
   }

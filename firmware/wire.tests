@@ -14,6 +14,10 @@ test "messages are laid out as the table says" {
   expect bytes_of(:signal(Signal { offer, answer: :took })) == [0xe9, 0xff, 0x7f]
   expect bytes_of(:signal(Signal { offer: Resident { ..offer, destination: 0 }, answer: :took }))
     == [0xa9, 0xff, 0x7f, 0, 0]
+
+  call = Call { cube: 7, luck: 0x0908, offset: Offset { x: -2, y: 3 } }
+  expect bytes_of(:note(:up(call))) == [0x21, 7, 0, 8, 9, 0xfe, 0xff, 3, 0]
+  expect bytes_of(:note(:down(call)))[0] == 0x20
 }
 
 test "a stream of messages is received as sent, with or without pauses" (sent: [(Message, Bool)]) {

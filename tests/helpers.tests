@@ -110,3 +110,33 @@ pub fn keep_home(edit board: Board) {
 pub fn has_arrived(board: Board, home: Serial) -> Bool {
   board.whereabouts(home).errand is :arrived(_)
 }
+
+// Runs until a traveler has arrived, and returns the cubes that it was in on the way. One that
+// turned it back isn't listed.
+pub fn follow(edit board: Board, home: Serial, max_ticks: Int) -> List<Serial> {
+  var path = List<Serial>()
+  for ticks in 0..=max_ticks {
+    if ticks > 0 { board.tick() }
+    if board.whereabouts(home).cube is some(cube) and path.last() != cube { path.push(cube) }
+    if has_arrived(board, home) { return path }
+  }
+
+  panic("resident {home} hasn't arrived, and went through {path}")
+}
+
+// Gives an order at the first tick when the resident is in sight.
+pub fn send_when_seen(edit board: Board, home: Serial, destination: Serial) {
+  for _ in 0..100 {
+    if board.whereabouts(home).cube is not none { break }
+    board.tick()
+  }
+
+  board.send(home, destination)
+}
+
+// The fewest doors between two cubes of a filled rectangle.
+pub fn doors_between(board: Board, a: Serial, b: Serial) -> Int {
+  here = board.cell(a) else panic("cube {a} is lifted")
+  there = board.cell(b) else panic("cube {b} is lifted")
+  (here.x - there.x).abs() + (here.y - there.y).abs()
+}

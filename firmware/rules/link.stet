@@ -90,6 +90,7 @@ pub spec fn Link.may_begin(self, message: Message?, owed: Bool, ballot: Ballot) 
   match message {
     none => @owes_ballot == owed
     some(:hello(_)) => false
+    some(:note(_)) => @peer is not none and @owes_ballot == owed
     some(:ballot(sent)) => @peer is not none and sent == ballot and owed and not @owes_ballot
     some(:signal(sent)) => @peer is not none
       and sent == Signal { offer: @handshake.offered(), answer: @handshake.answer }

@@ -1,0 +1,130 @@
+// How a cube finds the way for its travelers, and helps other cubes to.
+//
+// A traveler's cube calls out for the destination, which answers with where it is. Calls and
+// answers spread through the whole group, but only between a cube and its parent in the election.
+// Those contacts form a tree, so a cube hears each call once, and needn't remember it.
+//
+// Any number of travelers may be calling, and a cube has no room for a queue. So each call draws a
+// lot, and of two that are waiting at an edge, the unlucky one is dropped. Its traveler just calls
+// again. That gives everyone the same chance, however far away, and nothing has to time out when a
+// destination isn't there.
+//
+// All of this is only advice. If it's lost or out of date, a traveler is late, and nothing worse.
+
+import ./dice { Dice }
+import ./offset { Offset, just_behind, unknown }
+import ./room { Room, max_residents }
+import ./route { Route }
+import ./serial { Serial }
+import ./side { Side }
+
+// A traveler who knows the way still calls now and then, in case its destination has been moved.
+const ticks_per_call = 32
+const ticks_per_check = 128
+
+// A call for a cube, or with a known offset, that cube's answer.
+pub data Call { cube: Serial, luck: u16, offset: Offset }
+
+// A cube doesn't know its children, so it sends a call `down` to every neighbor but its parent.
+pub type Note = up(Call) | down(Call)
+
+// What the guide has to know of its cube. Sides are the cube's own.
+internal data Surroundings { serial: Serial, parent: Side?, is_open: [Bool; 4] }
+
+pub type Guide {
+  routes: [Route?; max_residents] = [none; max_residents],
+  calls: [Call?; 4] = [none; 4],  // The one that's waiting at each edge.
+  dice: Dice,
+
+  // A cube that has never heard of an errand spends no time on them.
+  pub readonly is_awake: Bool = false,
+}
+
+internal fn Guide.new(serial: Serial) -> Guide { Guide { dice: Dice.new(serial) } }
+
+internal fn Guide.wake(edit self) { @is_awake = true }
+
+// Begins a resident's route afresh.
+internal fn Guide.start(edit self, home: Serial) {
+  @wake()
+  place = @place_of(home) else @routes.find_where(route => route is none) else return
+  @routes[place] = Route.new(home)
+}
+
+fn Guide.place_of(self, home: Serial) -> Int? { @routes.find_where(route => route?.home == home) }
+
+// The edge that a traveler should make for, if that's known.
+internal fn Guide.exit(self, home: Serial) -> Side? { @routes[try @place_of(home)]?.exit }
+
+// The cube may have been moved or turned, so all its offsets are in doubt.
+internal fn Guide.lose_contact(edit self, edge: Side) {
+  @calls[Int(edge)] = none
+  for edit place in @routes {
+    if place is some(route) { place = Route.new(route.home) }
+  }
+}
+
+// Keeps a route for just the travelers who are in the room, and calls for their destinations.
+internal fn Guide.step(edit self, room: Room, around: Surroundings, clock: u8) {
+  for edit place in @routes {
+    if place is some(route) and room.destination_of(route.home, around.serial) is none {
+      place = none
+    }
+  }
+
+  for place in room.walkers {
+    walker = place else continue
+    :on_its_way(destination) = walker.resident.errand(around.serial) else continue
+    home = walker.resident.home
+    if @place_of(home) is none { @start(home) }
+    if clock % (if @exit(home) is none { ticks_per_call } else { ticks_per_check }) == 0 {
+      @pass_on(Call { cube: destination, luck: @dice.roll(), offset: unknown }, none, around)
+    }
+  }
+}
+
+internal fn Guide.hear(edit self, note: Note, edge: Side, room: Room, around: Surroundings) {
+  @wake()
+  match note {
+    :up(call) => @hear_call(call, edge, room, around)
+    :down(call) => if edge == around.parent { @hear_call(call, edge, room, around) }
+  }
+}
+
+fn Guide.hear_call(edit self, call: Call, edge: Side, room: Room, around: Surroundings) {
+  offset = call.offset.received_at(edge)
+  if offset != unknown {
+    for edit place in @routes {
+      edit route = place else continue
+      if room.destination_of(route.home, around.serial) == call.cube {
+        route.hear_answer(offset, around.is_open)
+      }
+    }
+  } else if call.cube == around.serial {
+    // A call that was lucky enough to get here has an answer that's likely to get back.
+    for side in Side.all { @post(Call { ..call, offset: just_behind }, side, around) }
+    return
+  }
+
+  @pass_on(Call { ..call, offset }, edge, around)
+}
+
+fn Guide.pass_on(edit self, call: Call, source: Side?, around: Surroundings) {
+  for edge in Side.all {
+    if edge != source {
+      @post(Call { ..call, offset: call.offset.sent_through(edge) }, edge, around)
+    }
+  }
+}
+
+fn Guide.post(edit self, call: Call, edge: Side, around: Surroundings) {
+  is_beaten = @calls[Int(edge)] is some(waiting) and waiting.luck > call.luck
+  if around.is_open[Int(edge)] and not is_beaten { @calls[Int(edge)] = call }
+}
+
+// Returns what to send through an edge that has nothing more urgent.
+internal fn Guide.next_note(edit self, edge: Side, parent: Side?) -> Note? {
+  if not @is_awake { return none }
+  call = try @calls[Int(edge)].take()
+  if edge == parent { :up(call) } else { :down(call) }
+}

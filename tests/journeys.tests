@@ -1,0 +1,106 @@
+import random
+import ../rooms { Board, Serial, Side, Whereabouts }
+import ./helpers {
+  block, census, doors_between, follow, has_arrived, keep_home, run, send_when_seen, serials,
+  settle,
+}
+
+test "a traveler crosses a block by four doors, and stays until it's released" {
+  var board = block(3, 3)
+  if each(false, true) {
+    for cube in serials(board) { board.turn(cube, cube) }
+  }
+
+  keep_home(edit board)
+  expect serials(board).all(home => has_arrived(board, home))
+  settle(edit board)
+  board.send(0, 8)
+  expect follow(edit board, 0, 900).size == 1 + 4
+  for _ in 0..10_000 {
+    board.tick()
+    expect board.whereabouts(0) == Whereabouts { cube: 8, errand: :arrived(8) }
+  }
+
+  board.release(0)
+  expect board.whereabouts(0).errand == :wandering
+  for _ in 0..10_000 {
+    if board.whereabouts(0).cube == 8 { board.tick() }
+  }
+
+  expect board.whereabouts(0).cube != 8
+}
+
+test "everyone can be sent home at once" {
+  (side, max_ticks) = each((3, 5000), (6, 30_000))
+  var board = block(side, side), unsent = serials(board)
+  run(edit board, 3000)
+  for _ in 0..max_ticks {
+    for home in unsent {
+      if board.whereabouts(home).cube is not none { board.send(home, home) }
+    }
+
+    unsent.retain(home => board.whereabouts(home).errand == :wandering)
+    if serials(board).all(home => has_arrived(board, home)) { break }
+    board.tick()
+  }
+
+  for cube in serials(board) {
+    expect board.residents(cube).map(resident => resident.home) == [cube]
+  }
+}
+
+test "in a rectangle, the only traveler takes a shortest way, whoever leads" (seed: u32) {
+  var rng = random.new(seed), board = block(1 + rng.below(5), 1 + rng.below(4))
+  keep_home(edit board)
+  home = Serial(rng.below(board.size()))
+  for _ in 0..3 {
+    for _ in 0..3 { board.turn(Serial(rng.below(board.size())), rng.below(4)) }
+    settle(edit board)
+    addresses = serials(board).map(cube => board.address(cube))
+
+    // An order that's given and then replaced mustn't lead it astray.
+    send_when_seen(edit board, home, Serial(rng.below(board.size())))
+    run(edit board, rng.below(200))
+    destination = Serial(rng.below(board.size()))
+    send_when_seen(edit board, home, destination)
+    path = follow(edit board, home, 1500)
+    expect path.size == 1 + doors_between(board, path[0], destination)
+    expect board.is_settled(0) and serials(board).map(cube => board.address(cube)) == addresses
+  }
+}
+
+test "a traveler waits for a lifted destination, and sets off by itself once it's back" {
+  var board = block(3, 1)
+  keep_home(edit board)
+  board.lift(2)
+  board.send(0, 2)
+  board.send(1, 0)
+  run(edit board, 5000)
+  expect has_arrived(board, 1) and board.whereabouts(0).errand == :on_its_way(2)
+  board.place(2, -1, 0)
+  _ = follow(edit board, 0, 2000)
+}
+
+test "an errand outlasts a handover that's cut at any tick" {
+  var board = block(2, 1)
+  board.send(1, 1)
+  board.send(0, 1)
+  while board.whereabouts(0).cube is not none { board.tick() }
+  ticks_in = each(0..20)
+  run(edit board, ticks_in)
+  board.lift(1)
+  run(edit board, 500)
+  if ticks_in < 5 {
+    expect board.send(0, 0) fails :out_of_sight(0)
+    expect board.release(0) fails :out_of_sight(0)
+    expect board.whereabouts(0) == Whereabouts { cube: none, errand: :on_its_way(1) }
+  } else {
+    expect board.whereabouts(0) == Whereabouts { cube: 1, errand: :arrived(1) }
+  }
+
+  side = each(Side.all)
+  board.turn(1, each(0..4))
+  board.place(1, side.dx, side.dy)
+  _ = follow(edit board, 0, 500)
+  expect census(board) == [0, 1] and board.residents(1).any(resident => resident.home == 0)
+}
