@@ -226,7 +226,8 @@ fn Cube.hear_signal(edit self, signal: Signal, edge: Side) {
 
 fn Cube.guide_travelers(edit self) {
   up = @address().up
-  @guide.step(@room, @surroundings(), @clock)
+  @guide.tidy(@room, @serial, home => @links.any(link => link.handshake.offered()?.home == home))
+  @guide.call_out(@room, @surroundings(), @clock)
   @room.steer(resident => (try @guide.exit(resident.home)).seen_with(up))
 }
 
@@ -250,7 +251,11 @@ fn Cube.move_residents(edit self) {
     can_offer = resident.destination != @serial
       and @links[Int(edge)].handshake.giving is :ready
       and can_remember(@links, @ledger, edge)
-    if can_offer { @links[Int(edge)].handshake.offer(resident) }
+    if can_offer {
+      @links[Int(edge)].handshake.offer(resident)
+      @guide.see_off(resident.home, edge)
+    }
+
     can_offer
   })
 }

@@ -14,7 +14,7 @@
 import ./dice { Dice }
 import ./offset { Offset, just_behind, unknown }
 import ./room { Room, max_residents }
-import ./route { Route }
+import ./route { Luggage, Route }
 import ./serial { Serial }
 import ./side { Side }
 
@@ -26,7 +26,7 @@ const ticks_per_check = 128
 pub data Call { cube: Serial, luck: u16, offset: Offset }
 
 // A cube doesn't know its children, so it sends a call `down` to every neighbor but its parent.
-pub type Note = up(Call) | down(Call)
+pub type Note = up(Call) | down(Call) | luggage(Luggage)
 
 // What the guide has to know of its cube. Sides are the cube's own.
 internal data Surroundings { serial: Serial, parent: Side?, is_open: [Bool; 4] }
@@ -47,37 +47,53 @@ internal fn Guide.wake(edit self) { @is_awake = true }
 // Begins a resident's route afresh.
 internal fn Guide.start(edit self, home: Serial) {
   @wake()
-  place = @place_of(home) else @routes.find_where(route => route is none) else return
-  @routes[place] = Route.new(home)
+  @keep(Route.new(home))
 }
 
-fn Guide.place_of(self, home: Serial) -> Int? { @routes.find_where(route => route?.home == home) }
+// Routes of those who have just left may take up every place. Then this one is begun afresh later.
+fn Guide.keep(edit self, route: Route) {
+  place = @place_of(route.home()) else @routes.find_where(each => each is none) else return
+  @routes[place] = route
+}
+
+fn Guide.place_of(self, home: Serial) -> Int? { @routes.find_where(route => route?.home() == home) }
 
 // The edge that a traveler should make for, if that's known.
-internal fn Guide.exit(self, home: Serial) -> Side? { @routes[try @place_of(home)]?.exit }
+internal fn Guide.exit(self, home: Serial) -> Side? { @routes[try @place_of(home)]?.exit() }
+
+// Notes that a resident is being offered at this edge.
+internal fn Guide.see_off(edit self, home: Serial, edge: Side) {
+  if edit @routes[@place_of(home) else return] is some(route) { route.cross(edge) }
+}
 
 // The cube may have been moved or turned, so all its offsets are in doubt.
 internal fn Guide.lose_contact(edit self, edge: Side) {
   @calls[Int(edge)] = none
   for edit place in @routes {
-    if place is some(route) { place = Route.new(route.home) }
+    if place is some(route) { place = Route.new(route.home()) }
   }
 }
 
-// Keeps a route for just the travelers who are in the room, and calls for their destinations.
-internal fn Guide.step(edit self, room: Room, around: Surroundings, clock: u8) {
+// Forgets the routes of those who are neither traveling here, nor on offer and may come back.
+internal fn Guide.tidy(edit self, room: Room, serial: Serial, is_on_offer: fn(Serial) -> Bool) {
   for edit place in @routes {
-    if place is some(route) and room.destination_of(route.home, around.serial) is none {
-      place = none
-    }
+    route = place else continue
+    is_here = room.destination_of(route.home(), serial) is not none
+    if not (is_here or route.is_crossing() or is_on_offer(route.home())) { place = none }
   }
+}
 
+// Calls for the destinations of the travelers in the room.
+internal fn Guide.call_out(edit self, room: Room, around: Surroundings, clock: u8) {
   for place in room.walkers {
     walker = place else continue
     :on_its_way(destination) = walker.resident.errand(around.serial) else continue
     home = walker.resident.home
-    if @place_of(home) is none { @start(home) }
-    if clock % (if @exit(home) is none { ticks_per_call } else { ticks_per_check }) == 0 {
+
+    // If a guest has walked in and had a rest, and still has no luggage, then that was lost.
+    if @place_of(home) is none and walker.plan == :rest(0) { @start(home) }
+    route = @routes[@place_of(home) else continue] else continue
+    if clock % (if route.needs_answer() { ticks_per_call } else { ticks_per_check }) == 0 {
       @pass_on(Call { cube: destination, luck: @dice.roll(), offset: unknown }, none, around)
     }
   }
@@ -88,6 +104,14 @@ internal fn Guide.hear(edit self, note: Note, edge: Side, room: Room, around: Su
   match note {
     :up(call) => @hear_call(call, edge, room, around)
     :down(call) => if edge == around.parent { @hear_call(call, edge, room, around) }
+
+    // If the guest has a route already, it has been given a new order since it came in.
+    :luggage(luggage) => {
+      is_here = room.destination_of(luggage.home, around.serial) is not none
+      if is_here and @place_of(luggage.home) is none {
+        @keep(Route.unpack(luggage, edge, around.is_open))
+      }
+    }
   }
 }
 
@@ -96,8 +120,8 @@ fn Guide.hear_call(edit self, call: Call, edge: Side, room: Room, around: Surrou
   if offset != unknown {
     for edit place in @routes {
       edit route = place else continue
-      if room.destination_of(route.home, around.serial) == call.cube {
-        route.hear_answer(offset, around.is_open)
+      if room.destination_of(route.home(), around.serial) == call.cube {
+        route.hear_answer(offset, edge, around.is_open)
       }
     }
   } else if call.cube == around.serial {
@@ -125,6 +149,10 @@ fn Guide.post(edit self, call: Call, edge: Side, around: Surroundings) {
 // Returns what to send through an edge that has nothing more urgent.
 internal fn Guide.next_note(edit self, edge: Side, parent: Side?) -> Note? {
   if not @is_awake { return none }
+  for edit place in @routes {
+    if edit place is some(route) and route.pack(edge) is some(luggage) { return :luggage(luggage) }
+  }
+
   call = try @calls[Int(edge)].take()
   if edge == parent { :up(call) } else { :down(call) }
 }

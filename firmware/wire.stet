@@ -4,6 +4,7 @@
 //     idle      00000000
 //     call      0010000u  cube:2 luck:2 x:2 y:2      u is set if it's going up to a parent
 //     hello     01000000  serial:2
+//     luggage   01100000  home:2 closest:2 x:2 y:2 strays:2
 //     ballot    100000hh  term:4 leader:2 x:2 y:2    h is the heading
 //     signal    110000aa                             a is the answer
 //     offer     111lllaa  home:2                     a signal with an offer, where l is the look
@@ -19,6 +20,7 @@ import ./guide { Call, Note }
 import ./handshake { Answer, Signal }
 import ./offset { Offset, Span }
 import ./resident { Look, Resident }
+import ./route { Luggage }
 import ./serial { Serial }
 import ./side { Side }
 
@@ -27,6 +29,7 @@ pub type Message = hello(Serial) | ballot(Ballot) | signal(Signal) | note(Note)
 pub const idle: u8 = 0
 const call_tag: u8 = 0x20
 const hello_tag: u8 = 0x40
+const luggage_tag: u8 = 0x60
 const ballot_tag: u8 = 0x80
 const errand_tag: u8 = 0xa0
 const signal_tag: u8 = 0xc0
@@ -43,7 +46,7 @@ fn size_of(first_byte: u8) -> Count {
     wire.hello_tag | wire.offer_tag => 3
     wire.errand_tag => 5
     wire.call_tag => 9
-    wire.ballot_tag => max_size
+    wire.ballot_tag | wire.luggage_tag => max_size
     else => 1
   }
 }
@@ -77,6 +80,13 @@ fn encode(message: Message) -> Frame {
       frame.store_le16(1, call.cube)
       frame.store_le16(3, call.luck)
       store_offset(edit frame, call.offset)
+    }
+    :note(:luggage(luggage)) => {
+      frame[0] = luggage_tag
+      frame.store_le16(1, luggage.home)
+      frame.store_le16(3, luggage.closest)
+      store_offset(edit frame, luggage.offset)
+      frame.store_le16(9, luggage.strays)
     }
   }
 
@@ -116,6 +126,12 @@ fn decode(frame: Frame) -> Message? {
       call = Call { cube, luck: frame.load_le16(3), offset: try load_offset(frame) }
       :note(if (first & 1) == 1 { :up(call) } else { :down(call) })
     }
+    wire.luggage_tag => :note(:luggage(Luggage {
+      home: try Serial.of(frame.load_le16(1)),
+      closest: frame.load_le16(3),
+      offset: try load_offset(frame),
+      strays: frame.load_le16(9),
+    }))
     else => none
   }
 }

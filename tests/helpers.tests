@@ -1,6 +1,6 @@
 // These tests use the package as a caller does.
 import random { Rng }
-import ../rooms { Board, Serial }
+import ../rooms { Board, Serial, Side }
 
 pub fn serials(board: Board) -> List<Serial> {
   List.filled_by(board.size(), index => Serial(index))
@@ -139,4 +139,50 @@ pub fn doors_between(board: Board, a: Serial, b: Serial) -> Int {
   here = board.cell(a) else panic("cube {a} is lifted")
   there = board.cell(b) else panic("cube {b} is lifted")
   (here.x - there.x).abs() + (here.y - there.y).abs()
+}
+
+// Adds a cube wherever the picture has a #, numbering them from the bottom left, row by row.
+pub fn shape(picture: Str) -> Board {
+  var board = Board.new()
+  for y, line in picture.lines().reversed() {
+    for x, pixel in line.bytes {
+      if pixel == '#' {
+        _ = board.add(x, y) catch _ { panic("the cells are all different") }
+      }
+    }
+  }
+
+  board
+}
+
+// Grows a group at random, with its cubes turned every way. It's apt to have holes and dead ends.
+pub fn sprawl(size: Int, edit rng: Rng) -> Board {
+  var board = block(1, 1)
+  while board.size() < size {
+    from = board.cell(Serial(rng.below(board.size()))) else panic("no cube is lifted")
+    side = Side.all[rng.below(4)]
+    (x, y) = (from.x + side.dx, from.y + side.dy)
+    touches = Side.all.count(next => board.cube_at(x + next.dx, y + next.dy) is not none)
+    if touches > 1 and rng.chance(0.9) { continue }
+    cube = board.add(x, y) catch _ { continue }
+    board.turn(cube, rng.below(4))
+  }
+
+  board
+}
+
+// Runs until nobody is on its way, and expects that no room is ever overfull.
+pub fn expect_all_arrive(edit board: Board, max_ticks: Int) {
+  var travelers = serials(board)
+  for ticks in 0..=max_ticks {
+    if ticks % 10 == 0 {
+      travelers.retain(home => board.whereabouts(home).errand is :on_its_way(_))
+      if travelers.is_empty() { return }
+    }
+
+    board.tick()
+    expect serials(board).all(cube => board.residents(cube).size <= 6)
+  }
+
+  panic("residents {travelers} haven't arrived")
 }

@@ -1,8 +1,8 @@
 import random
 import ../rooms { Board, Serial, Side, Whereabouts }
 import ./helpers {
-  block, census, doors_between, follow, has_arrived, keep_home, run, send_when_seen, serials,
-  settle,
+  block, census, expect_all_arrive, shape, sprawl, doors_between, follow, has_arrived, keep_home,
+  run, send_when_seen, serials, settle,
 }
 
 test "a traveler crosses a block by four doors, and stays until it's released" {
@@ -103,4 +103,67 @@ test "an errand outlasts a handover that's cut at any tick" {
   board.place(1, side.dx, side.dy)
   _ = follow(edit board, 0, 500)
   expect census(board) == [0, 1] and board.residents(1).any(resident => resident.home == 0)
+}
+
+test "a traveler gets round a U, even if its destination is moved and turned on the way" {
+  var board = Board.new()
+  for (x, y) in [(0, 2), (0, 1), (0, 0), (1, 0), (2, 0), (2, 1), (2, 2)] { _ = board.add(x, y) }
+  keep_home(edit board)
+  settle(edit board)
+  board.send(0, 6)
+  var undisturbed = copy board
+  expect follow(edit undisturbed, 0, 3000) == [0, 1, 2, 3, 4, 5, 6]
+
+  while board.whereabouts(0).cube != 3 { board.tick() }
+  board.place(6, -1, 2)
+  board.turn(6)
+  _ = follow(edit board, 0, 3000)
+}
+
+test "a traveler takes no wrong turn in a spiral, inward or outward" {
+  var board = shape("""
+    #######
+    #.....#
+    #.###.#
+    #.#...#
+    #.#####
+    """)
+  keep_home(edit board)
+  middle = board.cube_at(4, 2) else panic("the spiral ends there")
+  for destination in [middle, 0] {
+    board.send(0, destination)
+    expect follow(edit board, 0, 4000).size == board.size()
+  }
+}
+
+test "a traveler goes straight again once it's round a hole" {
+  var board = shape("""
+    ########
+    ########
+    #.######
+    ########
+    """)
+  keep_home(edit board)
+  settle(edit board)
+  home = board.cube_at(0, 1) else panic("it's left of the hole")
+  board.send(home, board.cube_at(7, 1) else panic("it's on the far side"))
+  expect follow(edit board, home, 1500).size == 1 + 7 + 2
+}
+
+test "in a group of any shape, everyone can have an errand at once" (seed: u32) {
+  var rng = random.new(seed), board = sprawl(2 + rng.below(24), edit rng)
+  var destinations = serials(board)
+  rng.shuffle(edit destinations)
+  for home, destination in destinations { board.send(Serial(home), destination) }
+  expect_all_arrive(edit board, 10_000)
+}
+
+test "travelers who call in vain all along a row don't drown out the one at its end" {
+  var board = block(40, 1)
+  board.lift(39)
+  for home in serials(board) {
+    board.send(home, if home == 0 { 38 } else { 39 })
+  }
+
+  expect follow(edit board, 0, 15_000).size == 39
 }
