@@ -275,8 +275,9 @@ fn can_remember(links: [Link; 4], ledger: Ledger, edge: Side) -> Bool {
   links[Int(edge)].handshake.is_unfinished() or count_unfinished(links, ledger) < max_unfinished
 }
 
+// The offers that may be turned back, which a trade can't be.
 fn count_offers(links: [Link; 4], ledger: Ledger) -> Int {
-  count_handshakes(links, ledger, handshake => handshake.offered() is not none)
+  count_handshakes(links, ledger, handshake => handshake.giving is :offering(_))
 }
 
 fn count_unfinished(links: [Link; 4], ledger: Ledger) -> Int {

@@ -7,11 +7,16 @@
 //
 // A signal says how things stand and not what just happened, so hearing it twice does no harm.
 // After a break, each cube just repeats its signal. proved.stet has the proof.
+//
+// If two offers cross, and either resident has an errand, the cubes trade: each takes the other's
+// resident into the place that it was keeping for its own. That's how full rooms are unjammed. Both
+// cubes come to the same decision, so neither resident is turned back.
 
 import ./resident { Resident }
 
 // A cube is `unsure` until it has heard that no answer to an earlier offer is still standing.
-pub type Giving = unsure | ready | offering(Resident)
+// It's `trading` if it has given the place of the resident on offer to a guest.
+pub type Giving = unsure | ready | offering(Resident) | trading(Resident)
 pub type Answer = silent | took | full
 pub data Signal { offer: Resident?, answer: Answer }
 
@@ -35,7 +40,7 @@ pub fn Handshake.offer(edit self, resident: Resident) {
 }
 
 pub fn Handshake.offered(self) -> Resident? {
-  if @giving is :offering(resident) { resident } else { none }
+  if @giving is :offering(resident) | :trading(resident) { resident } else { none }
 }
 
 // Returns the signal to send, unless the other cube has already been sent it.
@@ -46,9 +51,27 @@ pub fn Handshake.next_signal(edit self) -> Signal? {
 }
 
 pub fn Handshake.hear(edit self, signal: Signal, has_room: Bool) -> Entrants {
-  claim result.guest == if has_room and old @answer is :silent { signal.offer } else { none }
+  spec has_place = has_room or (old self).is_trade(signal)
 
-  Entrants { guest: @hear_offer(signal.offer, has_room), turned_back: @hear_answer(signal.answer) }
+  claim result.guest == if has_place and old @answer is :silent { signal.offer } else { none }
+
+  is_trade = @is_trade(signal)
+  if is_trade and @giving is :offering(resident) { @giving = :trading(resident) }
+  guest = @hear_offer(signal.offer, has_room or is_trade)
+  Entrants { guest, turned_back: @hear_answer(signal.answer) }
+}
+
+// Whether the signal brings a new offer, which has crossed with one of ours that it doesn't refuse.
+pub fn Handshake.is_trade(self, signal: Signal) -> Bool {
+  @giving is :offering(ours)
+    and signal.offer is some(theirs)
+    and @answer is :silent
+    and signal.answer is not :full
+    and may_trade(ours, theirs)
+}
+
+pub fn may_trade(one: Resident, other: Resident) -> Bool {
+  one.destination is not none or other.destination is not none
 }
 
 fn Handshake.hear_offer(edit self, offer: Resident?, has_room: Bool) -> Resident? {
@@ -60,12 +83,13 @@ fn Handshake.hear_offer(edit self, offer: Resident?, has_room: Bool) -> Resident
 }
 
 fn Handshake.hear_answer(edit self, answer: Answer) -> Resident? {
-  :offering(resident) = @giving else {
+  resident = @offered() else {
     @giving = if answer is :silent { :ready } else { :unsure }
     return none
   }
 
-  if answer is :silent { return none }
+  // No cube refuses its half of a trade. If one did, there would be no place to come back to.
+  if answer is :silent or (answer is :full and @giving is :trading(_)) { return none }
   @giving = :unsure
   @has_news = true
   if answer is :full { resident } else { none }
@@ -83,7 +107,7 @@ pub fn Handshake.interrupt(edit self) {
 }
 
 // Whether forgetting this handshake could lose a resident, or make two of one.
-pub fn Handshake.is_unfinished(self) -> Bool { @giving is :offering(_) or @answer is :took }
+pub fn Handshake.is_unfinished(self) -> Bool { @offered() is not none or @answer is :took }
 
 // The handshake as a break leaves it.
 pub spec fn Handshake.interrupted(self) -> Handshake {
@@ -109,7 +133,7 @@ pub spec fn Handshake.follows(self, before: Handshake, signal: Signal?) -> Bool 
 // How many times the resident comes into the cube as that happens, less the times that it leaves.
 pub spec fn Handshake.gain(self, before: Handshake, signal: Signal?, resident: Resident) -> Int {
   is_guest = signal?.offer == resident and before.answer is :silent and @answer is :took
-  is_turned_back = signal?.answer == :full and before.offered() == resident
+  is_turned_back = signal?.answer == :full and before.giving == :offering(resident)
   is_offered = before.offered() is none and @offered() == resident
   Int(is_guest) + Int(is_turned_back) - Int(is_offered)
 }

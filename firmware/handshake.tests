@@ -37,3 +37,42 @@ test "an offer that's repeated because its answer was lost isn't taken twice" {
   expect tell(edit taker, edit giver) == Entrants {}
   expect giver.offered() is none
 }
+
+const traveler = Resident { home: 8, look: :lady, destination: 3 }
+
+fn offering_both(one: Resident, other: Resident) -> (Handshake, Handshake) {
+  var first = Handshake.new(), second = Handshake.new()
+  _ = tell(edit first, edit second)
+  _ = tell(edit second, edit first)
+  first.offer(one)
+  second.offer(other)
+  (first, second)
+}
+
+test "two full rooms trade a traveler for anyone, even if a break comes between their answers" {
+  (one, other) = each((traveler, cat), (cat, traveler))
+  var (first, second) = offering_both(one, other)
+  expect tell(edit first, edit second, has_room: false) == Entrants { guest: one }
+  if each(false, true) {
+    first.interrupt()
+    second.interrupt()
+    expect tell(edit first, edit second, has_room: false) == Entrants {}
+  }
+
+  expect tell(edit second, edit first, has_room: false) == Entrants { guest: other }
+  expect tell(edit first, edit second, has_room: false) == Entrants {}
+  expect first.offered() is none and second.offered() is none
+}
+
+test "two residents with no errand aren't traded" {
+  var (first, second) = offering_both(cat, Resident { home: 9, look: :robot })
+  expect tell(edit first, edit second, has_room: false) == Entrants {}
+  expect tell(edit second, edit first, has_room: false) == Entrants { turned_back: cat }
+}
+
+test "an offer that comes with a refusal isn't a trade" {
+  var (giver, taker) = offering_cat()
+  _ = tell(edit giver, edit taker, has_room: false)
+  taker.offer(traveler)
+  expect tell(edit taker, edit giver, has_room: false) == Entrants { turned_back: cat }
+}

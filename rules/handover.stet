@@ -1,6 +1,6 @@
 // What keeps the handshake between two cubes sound.
 
-import ../firmware/handshake { Handshake, Signal }
+import ../firmware/handshake { Handshake, Signal, may_trade }
 import ../firmware/resident { Resident }
 
 // One of two cubes, with the signal that it has sent and the other hasn't heard yet.
@@ -22,11 +22,31 @@ pub spec fn is_sound(giver: End, taker: End) -> Bool {
     :ready => is_clear and (taker.in_flight is none or taker.in_flight?.answer == :silent)
     :unsure => (sent_offer is none or answer is not :silent)
       and (taker.in_flight?.answer != :silent or is_clear)
-    :offering(resident) => (sent_offer is none or sent_offer == resident)
+    :offering(resident) | :trading(resident) => (sent_offer is none or sent_offer == resident)
       and (not is_withdrawing or answer is :silent)
       and (taker.in_flight is none
         or taker.in_flight?.answer == :silent
         or taker.in_flight?.answer == answer)
+      and keeps_bargain(resident, giver, taker)
+  }
+}
+
+// If either cube trades, so does the other. `resident` is the one that the giver has on offer.
+spec fn keeps_bargain(resident: Resident, giver: End, taker: End) -> Bool {
+  sent = giver.in_flight
+  would_trade = taker.handshake.answer is :silent
+    and taker.handshake.giving is :offering(other)
+    and may_trade(resident, other)
+  if giver.handshake.giving is :trading(_) {
+    taker.handshake.answer is :took
+      or (would_trade
+        and giver.handshake.answer is :took
+        and (sent?.answer != :took or sent?.offer is not none))
+  } else {
+    not (would_trade
+      and giver.handshake.answer is :full
+      and sent?.offer is not none
+      and sent?.answer == :silent)
   }
 }
 
