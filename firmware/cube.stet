@@ -170,7 +170,9 @@ fn Cube.handle(edit self, message: Message, edge: Side) {
     :ballot(ballot) => if @election.consider(ballot, edge) { @announce() }
     :signal(signal) => {
       @hear_signal(signal, edge)
-      if signal.offer?.destination is not none { @guide.wake() }
+      if signal.offer?.destination is not none {
+        @guide.hear_knock(edge, is_refused: @links[Int(edge)].handshake.answer is :full)
+      }
     }
     :note(note) => @guide.hear(note, edge, @room, @surroundings())
   }
@@ -225,10 +227,9 @@ fn Cube.hear_signal(edit self, signal: Signal, edge: Side) {
 }
 
 fn Cube.guide_travelers(edit self) {
-  up = @address().up
   @guide.tidy(@room, @serial, home => @links.any(link => link.handshake.offered()?.home == home))
   @guide.call_out(@room, @surroundings(), @clock)
-  @room.steer(resident => (try @guide.exit(resident.home)).seen_with(up))
+  @guide.direct(edit @room, @serial, @address().up)
 }
 
 fn Cube.surroundings(self) -> Surroundings {
@@ -251,11 +252,8 @@ fn Cube.move_residents(edit self) {
     can_offer = resident.destination != @serial
       and @links[Int(edge)].handshake.giving is :ready
       and can_remember(@links, @ledger, edge)
-    if can_offer {
-      @links[Int(edge)].handshake.offer(resident)
-      @guide.see_off(resident.home, edge)
-    }
-
+      and @guide.sees_off(resident.home, edge, @links[Int(edge)].receiver.is_receiving_offer())
+    if can_offer { @links[Int(edge)].handshake.offer(resident) }
     can_offer
   })
 }

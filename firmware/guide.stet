@@ -22,6 +22,10 @@ import ./side { Side }
 const ticks_per_call = 32
 const ticks_per_check = 128
 
+// These are averages. Chance keeps two cubes from undoing each other's moves forever.
+const steps_per_knock = 16
+const knocks_to_give_way = 8
+
 // A call for a cube, or with a known offset, that cube's answer.
 pub data Call { cube: Serial, luck: u16, offset: Offset }
 
@@ -33,7 +37,8 @@ internal data Surroundings { serial: Serial, parent: Side?, is_open: [Bool; 4] }
 
 pub type Guide {
   routes: [Route?; max_residents] = [none; max_residents],
-  calls: [Call?; 4] = [none; 4],  // The one that's waiting at each edge.
+  calls: [Call?; 4] = [none; 4],        // The one that's waiting at each edge.
+  has_refused: [Bool; 4] = [false; 4],  // Whether a traveler was just turned back there.
   dice: Dice,
 
   // A cube that has never heard of an errand spends no time on them.
@@ -42,11 +47,15 @@ pub type Guide {
 
 internal fn Guide.new(serial: Serial) -> Guide { Guide { dice: Dice.new(serial) } }
 
-internal fn Guide.wake(edit self) { @is_awake = true }
+// A resident with an errand has been offered at this edge.
+internal fn Guide.hear_knock(edit self, edge: Side, is_refused: Bool) {
+  @is_awake = true
+  @has_refused[Int(edge)] = is_refused
+}
 
 // Begins a resident's route afresh.
 internal fn Guide.start(edit self, home: Serial) {
-  @wake()
+  @is_awake = true
   @keep(Route.new(home))
 }
 
@@ -58,12 +67,32 @@ fn Guide.keep(edit self, route: Route) {
 
 fn Guide.place_of(self, home: Serial) -> Int? { @routes.find_where(route => route?.home() == home) }
 
-// The edge that a traveler should make for, if that's known.
-internal fn Guide.exit(self, home: Serial) -> Side? { @routes[try @place_of(home)]?.exit() }
+fn Guide.route(self, home: Serial) -> Route? { @routes[try @place_of(home)] }
 
-// Notes that a resident is being offered at this edge.
-internal fn Guide.see_off(edit self, home: Serial, edge: Side) {
-  if edit @routes[@place_of(home) else return] is some(route) { route.cross(edge) }
+// Whether a resident in a doorway should be offered now. One who has been turned back there waits a
+// while, unless it `is_met` by an offer from the other side, which it can be traded for.
+internal fn Guide.sees_off(edit self, home: Serial, edge: Side, is_met: Bool) -> Bool {
+  edit route = @routes[@place_of(home) else return true] else return true
+  if route.has_knocked_at(edge) and not is_met and @dice.below(steps_per_knock) > 0 { return false }
+  route.cross(edge)
+  true
+}
+
+// Points the travelers at their doors, and makes room for any who are waiting outside.
+internal fn Guide.direct(edit self, edit room: Room, serial: Serial, up: Side) {
+  room.steer(resident => (try @route(resident.home)?.exit()).seen_with(up))
+  for edge in Side.all {
+    if not replace(edit @has_refused[Int(edge)], false) { continue }
+    door = edge.seen_with(up)
+    room.give_way(door, resident => resident.destination is none)
+
+    // A traveler who's held up is likely to be leaving soon, so it's slower to go out of its way.
+    if @dice.below(knocks_to_give_way) == 0 {
+      room.give_way(door, resident => {
+        resident.is_traveling_in(serial) and @route(resident.home)?.is_held_up() == true
+      })
+    }
+  }
 }
 
 // The cube may have been moved or turned, so all its offsets are in doubt.
@@ -92,7 +121,7 @@ internal fn Guide.call_out(edit self, room: Room, around: Surroundings, clock: u
 
     // If a guest has walked in and had a rest, and still has no luggage, then that was lost.
     if @place_of(home) is none and walker.plan == :rest(0) { @start(home) }
-    route = @routes[@place_of(home) else continue] else continue
+    route = @route(home) else continue
     if clock % (if route.needs_answer() { ticks_per_call } else { ticks_per_check }) == 0 {
       @pass_on(Call { cube: destination, luck: @dice.roll(), offset: unknown }, none, around)
     }
@@ -100,7 +129,7 @@ internal fn Guide.call_out(edit self, room: Room, around: Surroundings, clock: u
 }
 
 internal fn Guide.hear(edit self, note: Note, edge: Side, room: Room, around: Surroundings) {
-  @wake()
+  @is_awake = true
   match note {
     :up(call) => @hear_call(call, edge, room, around)
     :down(call) => if edge == around.parent { @hear_call(call, edge, room, around) }

@@ -21,8 +21,9 @@ table doorway(door: Side) -> Spot {
   :left   => Spot { column: -2 }
 }
 
-// A stroll holds the column that it leads to, and a rest the steps that it has left.
-pub type Plan = stroll(i8) | rest(u8) | leave(Side)
+// A stroll holds the column that it leads to, and a rest the steps that it has left. One who gives
+// way leaves for the sake of a traveler who's waiting outside that door.
+pub type Plan = stroll(i8) | rest(u8) | leave(Side) | give_way(Side)
 pub data Walker { resident: Resident, spot: Spot, plan: Plan, faces_left: Bool = false }
 
 pub type Room { pub readonly walkers: [Walker?; max_residents], dice: Dice }
@@ -106,11 +107,27 @@ pub spec fn Room.has_redirected(
 internal fn Room.steer(edit self, door_for: fn(Resident) -> Side?) {
   for edit place in @walkers {
     edit walker = place else continue
-    if walker.resident.destination is none { continue }
+    if walker.resident.destination is none or walker.plan is :give_way(_) { continue }
     if door_for(walker.resident) is some(door) {
       walker.plan = :leave(door)
     } else if walker.plan is :leave(_) {
       walker.plan = any_stroll(edit @dice)
+    }
+  }
+}
+
+// Sends the first walker who's willing out by this door, unless someone is making for it already.
+internal fn Room.give_way(edit self, door: Side, is_willing: fn(Resident) -> Bool) {
+  if @walkers.any(walker => walker?.plan == :leave(door) or walker?.plan == :give_way(door)) {
+    return
+  }
+
+  for edit place in @walkers {
+    if edit place is some(walker)
+        and walker.plan is not :give_way(_)
+        and is_willing(walker.resident) {
+      walker.plan = :give_way(door)
+      return
     }
   }
 }
@@ -136,8 +153,8 @@ fn Walker.step(edit self, is_open: [Bool; 4], edit dice: Dice) -> Side? {
     :rest(0) => @plan = next_outing(is_open, edit dice)
     :rest(steps) => @plan = :rest(steps - 1)
     :stroll(column) => if @approach(Spot { column }) { @plan = :rest(8 + dice.below(40)) }
-    :leave(door) if not is_open[Int(door)] => @plan = any_stroll(edit dice)
-    :leave(door) => if @approach(doorway(door)) { return door }
+    :leave(door) | :give_way(door) if not is_open[Int(door)] => @plan = any_stroll(edit dice)
+    :leave(door) | :give_way(door) => if @approach(doorway(door)) { return door }
   }
 
   none

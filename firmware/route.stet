@@ -61,7 +61,17 @@ internal fn Route.hear_answer(edit self, offset: Offset, edge: Side, is_open: [B
 }
 
 // The traveler has been offered to the neighbor at this edge.
-internal fn Route.cross(edit self, edge: Side) { @stage = :crossing(edge) }
+internal fn Route.cross(edit self, edge: Side) {
+  // Giving way to another traveler isn't a reason to begin a detour.
+  if edge != @exit() and @luggage.strays == 0 { @luggage.closest = u16.max_value() }
+  @stage = :crossing(edge)
+}
+
+internal fn Route.has_knocked_at(self, edge: Side) -> Bool {
+  @stage == :crossing(edge) or @stage == :knocking(edge)
+}
+
+internal fn Route.is_held_up(self) -> Bool { @stage is not :walking(_) }
 
 internal fn Route.is_crossing(self) -> Bool { @stage is :crossing(_) }
 

@@ -162,6 +162,10 @@ pub fn Receiver.new() -> Receiver { Receiver {} }
 
 pub fn Receiver.is_receiving_ballot(self) -> Bool { is_ballot(@frame) }
 
+pub fn Receiver.is_receiving_offer(self) -> Bool {
+  (@frame[0] & 0xe0) is wire.offer_tag | wire.errand_tag
+}
+
 // Returns the message that this byte completes, if any.
 pub fn Receiver.push(edit self, byte: u8) -> Message? {
   claim if (old self).accepts(byte) { garbled never called }

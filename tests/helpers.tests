@@ -186,3 +186,30 @@ pub fn expect_all_arrive(edit board: Board, max_ticks: Int) {
 
   panic("residents {travelers} haven't arrived")
 }
+
+// Adds cubes one at a time to the left of cell (0, 0), sends their residents to the given cubes,
+// and takes the new cubes away again. Returns those residents.
+pub fn lodge(edit board: Board, hosts: [Serial]) -> List<Serial> {
+  var lodgers = List<Serial>()
+  for host in hosts {
+    lodger = board.add(-1, 0)
+    board.send(lodger, host)
+    _ = follow(edit board, lodger, 10_000)
+    run(edit board, 30)
+    board.lift(lodger)
+    lodgers.push(lodger)
+  }
+
+  lodgers
+}
+
+// Keeps everyone home, and adds lodgers until every room is full. The farthest rooms from cell
+// (0, 0) have to have the highest numbers.
+pub fn pack(edit board: Board) {
+  keep_home(edit board)
+  _ = lodge(edit board, serials(board).reversed().flat_map(cube => List.filled(5, cube)))
+}
+
+pub fn homes_in(board: Board, cube: Serial) -> List<Serial> {
+  board.residents(cube).map(resident => resident.home)
+}
