@@ -229,7 +229,14 @@ fn Cube.hear_signal(edit self, signal: Signal, edge: Side) {
 fn Cube.guide_travelers(edit self) {
   @guide.tidy(@room, @serial, home => @links.any(link => link.handshake.offered()?.home == home))
   @guide.call_out(@room, @surroundings(), @clock)
-  @guide.direct(edit @room, @serial, @address().up)
+  @guide.direct(edit @room, @serial, @address().up, @is_shut())
+}
+
+// Whether nobody can come in until an order is given or a cube is brought back.
+fn Cube.is_shut(self) -> Bool {
+  arrivals = @room.walkers.count(walker => walker?.resident.destination == @serial)
+  arrivals + @ledger.count(keeps_place) >= max_residents
+    or @ledger.count(_ => true) >= max_unfinished
 }
 
 fn Cube.surroundings(self) -> Surroundings {
@@ -273,9 +280,11 @@ fn can_remember(links: [Link; 4], ledger: Ledger, edge: Side) -> Bool {
   links[Int(edge)].handshake.is_unfinished() or count_unfinished(links, ledger) < max_unfinished
 }
 
-// The offers that may be turned back, which a trade can't be.
+// An offer may be turned back, but a trade can't be.
+fn keeps_place(handshake: Handshake) -> Bool { handshake.giving is :offering(_) }
+
 fn count_offers(links: [Link; 4], ledger: Ledger) -> Int {
-  count_handshakes(links, ledger, handshake => handshake.giving is :offering(_))
+  count_handshakes(links, ledger, keeps_place)
 }
 
 fn count_unfinished(links: [Link; 4], ledger: Ledger) -> Int {

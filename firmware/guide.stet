@@ -30,15 +30,19 @@ const knocks_to_give_way = 8
 pub data Call { cube: Serial, luck: u16, offset: Offset }
 
 // A cube doesn't know its children, so it sends a call `down` to every neighbor but its parent.
-pub type Note = up(Call) | down(Call) | luggage(Luggage)
+// It says that it's `shut` to a traveler who would wait for it in vain.
+pub type Note = up(Call) | down(Call) | luggage(Luggage) | shut
+
+// What's still to be done about a traveler who was turned back at an edge.
+type Refusal = cleared | to_weigh | to_explain
 
 // What the guide has to know of its cube. Sides are the cube's own.
 internal data Surroundings { serial: Serial, parent: Side?, is_open: [Bool; 4] }
 
 pub type Guide {
   routes: [Route?; max_residents] = [none; max_residents],
-  calls: [Call?; 4] = [none; 4],        // The one that's waiting at each edge.
-  has_refused: [Bool; 4] = [false; 4],  // Whether a traveler was just turned back there.
+  calls: [Call?; 4] = [none; 4],  // The one that's waiting at each edge.
+  refusals: [Refusal; 4] = [:cleared; 4],
   dice: Dice,
 
   // A cube that has never heard of an errand spends no time on them.
@@ -50,7 +54,7 @@ internal fn Guide.new(serial: Serial) -> Guide { Guide { dice: Dice.new(serial) 
 // A resident with an errand has been offered at this edge.
 internal fn Guide.hear_knock(edit self, edge: Side, is_refused: Bool) {
   @is_awake = true
-  @has_refused[Int(edge)] = is_refused
+  if is_refused { @refusals[Int(edge)] = :to_weigh }
 }
 
 // Begins a resident's route afresh.
@@ -79,10 +83,12 @@ internal fn Guide.sees_off(edit self, home: Serial, edge: Side, is_met: Bool) ->
 }
 
 // Points the travelers at their doors, and makes room for any who are waiting outside.
-internal fn Guide.direct(edit self, edit room: Room, serial: Serial, up: Side) {
+internal fn Guide.direct(edit self, edit room: Room, serial: Serial, up: Side, is_shut: Bool) {
   room.steer(resident => (try @route(resident.home)?.exit()).seen_with(up))
   for edge in Side.all {
-    if not replace(edit @has_refused[Int(edge)], false) { continue }
+    if @refusals[Int(edge)] is not :to_weigh { continue }
+    @refusals[Int(edge)] = if is_shut { :to_explain } else { :cleared }
+    if is_shut { continue }
     door = edge.seen_with(up)
     room.give_way(door, resident => resident.destination is none)
 
@@ -98,6 +104,7 @@ internal fn Guide.direct(edit self, edit room: Room, serial: Serial, up: Side) {
 // The cube may have been moved or turned, so all its offsets are in doubt.
 internal fn Guide.lose_contact(edit self, edge: Side) {
   @calls[Int(edge)] = none
+  @refusals[Int(edge)] = :cleared
   for edit place in @routes {
     if place is some(route) { place = Route.new(route.home()) }
   }
@@ -133,6 +140,9 @@ internal fn Guide.hear(edit self, note: Note, edge: Side, room: Room, around: Su
   match note {
     :up(call) => @hear_call(call, edge, room, around)
     :down(call) => if edge == around.parent { @hear_call(call, edge, room, around) }
+    :shut => for edit place in @routes {
+      if edit place is some(route) { route.hear_shut(edge, around.is_open) }
+    }
 
     // If the guest has a route already, it has been given a new order since it came in.
     :luggage(luggage) => {
@@ -178,6 +188,11 @@ fn Guide.post(edit self, call: Call, edge: Side, around: Surroundings) {
 // Returns what to send through an edge that has nothing more urgent.
 internal fn Guide.next_note(edit self, edge: Side, parent: Side?) -> Note? {
   if not @is_awake { return none }
+  if @refusals[Int(edge)] is :to_explain {
+    @refusals[Int(edge)] = :cleared
+    return :shut
+  }
+
   for edit place in @routes {
     if edit place is some(route) and route.pack(edge) is some(luggage) { return :luggage(luggage) }
   }

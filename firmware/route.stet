@@ -4,17 +4,27 @@
 // It goes straight toward its destination while it can, which in a rectangle is a shortest way. At
 // a dead end it makes a detour, until it's closer than it has been before. On a detour it goes the
 // way that the destination's answers come from.
+//
+// Answers pass through rooms that are shut, so once it has met one of those, it follows the wall
+// instead, with the shut rooms as part of it. If the destination can be reached at all, a lap of
+// that wall has a closer room. A move or an opened room can leave it on the wrong wall, so it gives
+// up after a while, and then tries twice as long with its other hand.
 
 import ./offset { Offset, unknown }
 import ./serial { Serial }
 import ./side { Side }
 
+// The most is enough for a lap of the longest wall.
+pub const max_setbacks = 14
+pub type Setbacks = u8 where it <= max_setbacks
+
 // What one cube tells the next about a traveler's route, just after it has offered the traveler.
 pub data Luggage {
   home: Serial,
   offset: Offset = unknown,
-  closest: u16 = 0,  // The least distance that it has been at.
-  strays: u16 = 0,   // How many doors it has gone through since then.
+  closest: u16 = 0,        // The least distance that it has been at.
+  strays: u16 = 0,         // How many doors it has gone through since then.
+  setbacks: Setbacks = 0,  // One for its first shut room, and one for each time it has given up.
 }
 
 // A traveler is `crossing` until its luggage is sent, and then `knocking` until it's let in.
@@ -30,9 +40,13 @@ internal fn Route.unpack(luggage: Luggage, edge: Side, is_open: [Bool; 4]) -> Ro
   if route.luggage.offset == unknown { return route }
   if route.luggage.offset.distance() < luggage.closest {
     route.set_out()
-    route.head_for(route.straight_on(is_open))
+    route.choose(is_open)
+  } else if luggage.strays < route.patience() {
+    route.luggage.strays = luggage.strays + 1
+    if route.follows_walls() { route.follow_wall(edge, is_open) }
   } else {
-    route.luggage.strays = 1
+    route.lose_way()
+    route.luggage.setbacks = min(luggage.setbacks + 1, max_setbacks)
   }
 
   route
@@ -48,16 +62,35 @@ internal fn Route.exit(self) -> Side? {
 }
 
 // Whether it can't get much farther without hearing from its destination.
-internal fn Route.needs_answer(self) -> Bool { @stage is :waiting or @luggage.strays > 0 }
+internal fn Route.needs_answer(self) -> Bool {
+  @stage is :waiting or (@luggage.strays > 0 and not @follows_walls())
+}
 
 // The destination has said where it is, in an answer that came in at this edge.
 internal fn Route.hear_answer(edit self, offset: Offset, edge: Side, is_open: [Bool; 4]) {
   if offset != @luggage.offset {
     @luggage.offset = offset
     @set_out()
+    @choose(is_open)
   }
 
-  @head_for(@straight_on(is_open) else edge)
+  if not @follows_walls() { @head_for(@straight_on(is_open) else edge) }
+}
+
+// The room at this edge has turned a traveler back, and can't make way.
+internal fn Route.hear_shut(edit self, edge: Side, is_open: [Bool; 4]) {
+  if @exit() != edge { return }
+
+  // There's no way round the destination itself.
+  if @luggage.offset.sent_through(edge) == unknown { return @lose_way() }
+  if not @follows_walls() {
+    @luggage.setbacks = 1
+    @set_out()
+    @choose(is_open)
+  }
+
+  if @exit() == edge { @follow_wall(edge, is_open) }
+  if @exit() == edge { @lose_way() }
 }
 
 // The traveler has been offered to the neighbor at this edge.
@@ -87,8 +120,43 @@ fn Route.set_out(edit self) {
   @luggage.strays = 0
 }
 
-fn Route.head_for(edit self, edge: Side?) {
-  if edge is some(side) and side != @exit() { @stage = :walking(side) }
+// It strolls until the next answer comes, and then sets out again.
+fn Route.lose_way(edit self) {
+  @luggage.offset = unknown
+  @stage = :waiting
+}
+
+// Chooses a door in the closest room so far.
+fn Route.choose(edit self, is_open: [Bool; 4]) {
+  if @straight_on(is_open) is some(edge) {
+    @head_for(edge)
+  } else if @follows_walls() {
+    @follow_wall(@luggage.offset.sides()[0], is_open)
+  }
+}
+
+fn Route.follows_walls(self) -> Bool { @luggage.setbacks > 0 }
+
+// How many doors a detour may take.
+fn Route.patience(self) -> u16 {
+  if @follows_walls() {
+    u16.max_value() >> (max_setbacks - @luggage.setbacks)
+  } else {
+    u16.max_value()
+  }
+}
+
+// Takes the next door round from this side, which may be the same one.
+fn Route.follow_wall(edit self, from: Side, is_open: [Bool; 4]) {
+  hand = if @luggage.setbacks % 2 == 0 { 1 } else { -1 }
+  for turns in 1..=4 {
+    edge = from.turned(turns * hand)
+    if is_open[Int(edge)] { return @head_for(edge) }
+  }
+}
+
+fn Route.head_for(edit self, edge: Side) {
+  if edge != @exit() { @stage = :walking(edge) }
 }
 
 // On a detour, a door that leads closer may only lead back into the dead end.

@@ -2,9 +2,10 @@
 // are little-endian.
 //
 //     idle      00000000
+//     shut      00000001
 //     call      0010000u  cube:2 luck:2 x:2 y:2      u is set if it's going up to a parent
 //     hello     01000000  serial:2
-//     luggage   01100000  home:2 closest:2 x:2 y:2 strays:2
+//     luggage   0110ssss  home:2 closest:2 x:2 y:2 strays:2    s is the setbacks
 //     ballot    100000hh  term:4 leader:2 x:2 y:2    h is the heading
 //     signal    110000aa                             a is the answer
 //     offer     111lllaa  home:2                     a signal with an offer, where l is the look
@@ -20,13 +21,14 @@ import ./guide { Call, Note }
 import ./handshake { Answer, Signal }
 import ./offset { Offset, Span }
 import ./resident { Look, Resident }
-import ./route { Luggage }
+import ./route { Luggage, Setbacks }
 import ./serial { Serial }
 import ./side { Side }
 
 pub type Message = hello(Serial) | ballot(Ballot) | signal(Signal) | note(Note)
 
 pub const idle: u8 = 0
+const shut_tag: u8 = 0x01
 const call_tag: u8 = 0x20
 const hello_tag: u8 = 0x40
 const luggage_tag: u8 = 0x60
@@ -82,12 +84,13 @@ fn encode(message: Message) -> Frame {
       store_offset(edit frame, call.offset)
     }
     :note(:luggage(luggage)) => {
-      frame[0] = luggage_tag
+      frame[0] = luggage_tag | luggage.setbacks
       frame.store_le16(1, luggage.home)
       frame.store_le16(3, luggage.closest)
       store_offset(edit frame, luggage.offset)
       frame.store_le16(9, luggage.strays)
     }
+    :note(:shut) => frame[0] = shut_tag
   }
 
   frame
@@ -131,7 +134,9 @@ fn decode(frame: Frame) -> Message? {
       closest: frame.load_le16(3),
       offset: try load_offset(frame),
       strays: frame.load_le16(9),
+      setbacks: try Setbacks.of(first & 15),
     }))
+    _ if first == shut_tag => :note(:shut)
     else => none
   }
 }

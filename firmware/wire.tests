@@ -19,8 +19,9 @@ test "messages are laid out as the table says" {
   expect bytes_of(:note(:up(call))) == [0x21, 7, 0, 8, 9, 0xfe, 0xff, 3, 0]
   expect bytes_of(:note(:down(call)))[0] == 0x20
 
-  luggage = Luggage { home: 1, offset: call.offset, closest: 4, strays: 0x0605 }
-  expect bytes_of(:note(:luggage(luggage))) == [0x60, 1, 0, 4, 0, 0xfe, 0xff, 3, 0, 5, 6]
+  luggage = Luggage { home: 1, offset: call.offset, closest: 4, strays: 0x0605, setbacks: 14 }
+  expect bytes_of(:note(:luggage(luggage))) == [0x6e, 1, 0, 4, 0, 0xfe, 0xff, 3, 0, 5, 6]
+  expect bytes_of(:note(:shut)) == [0x01]
 }
 
 test "a stream of messages is received as sent, with or without pauses" (sent: [(Message, Bool)]) {

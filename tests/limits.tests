@@ -1,6 +1,6 @@
 // Drives a cube to the limits of its room and of its memory, using only a caller's moves.
 import ../rooms { Board, Serial }
-import ./helpers { block, census, reunite, run_checking, serials }
+import ./helpers { block, census, follow, reunite, run_checking, serials }
 
 // Every cube in these tests has a free cell on its right.
 fn bring_beside(edit board: Board, host: Serial, visitor: Serial) {
@@ -119,4 +119,27 @@ test "a resident who's turned back after a break finds its place kept in a room 
   expect board.residents(0).size == 6 and board.residents(0).any(resident => resident.home == 0)
   reunite(edit board)
   expect census(board) == serials(board)
+}
+
+test "a traveler goes round a room that's shut by unfinished handovers, or else waits for it" {
+  var board = block(1, 1)
+  strangers = if each(false, true) {
+    List.filled_by(12, _ => strand_answer(edit board, 0))
+  } else {
+    List.filled_by(6, _ => strand_offer(edit board, 0))
+  }
+
+  left = board.add(-1, 0)
+  right = board.add(1, 0)
+  board.send(left, right)
+  board.send(right, right)
+  run_checking(edit board, 1000)
+  expect board.whereabouts(left).errand == :on_its_way(right)
+
+  var bridged = copy board
+  for x in -1..=1 { _ = bridged.add(x, 1) }
+  expect not follow(edit bridged, left, 2000).has(0)
+
+  board.place(strangers[0], 0, -1)
+  expect follow(edit board, left, 2000).has(0)
 }
