@@ -3,7 +3,8 @@
 //
 // It goes straight toward its destination while it can, which in a rectangle is a shortest way. At
 // a dead end it makes a detour, until it's closer than it has been before. On a detour it goes the
-// way that the destination's answers come from.
+// way that the destination's answers come from. Those are slow to come while many are calling, so
+// it doesn't wait for one in a corridor.
 //
 // Answers pass through rooms that are shut, so once it has met one of those, it follows the wall
 // instead, with the shut rooms as part of it. If the destination can be reached at all, a lap of
@@ -22,9 +23,10 @@ pub type Setbacks = u8 where it <= max_setbacks
 pub data Luggage {
   home: Serial,
   offset: Offset = unknown,
-  closest: u16 = 0,        // The least distance that it has been at.
-  strays: u16 = 0,         // How many doors it has gone through since then.
+  closest: u16 = 0,  // The least distance that it has been at.
+  strays: u16 = 0,  // How many doors it has gone through since then.
   setbacks: Setbacks = 0,  // One for its first shut room, and one for each time it has given up.
+  is_giving_way: Bool = false,  // Whether it's leaving by a door that it didn't choose.
 }
 
 // A traveler is `crossing` until its luggage is sent, and then `knocking` until it's let in.
@@ -36,14 +38,18 @@ internal fn Route.new(home: Serial) -> Route { Route { luggage: Luggage { home }
 
 // Carries on with the route of a traveler who has come in at this edge.
 internal fn Route.unpack(luggage: Luggage, edge: Side, is_open: [Bool; 4]) -> Route {
-  var route = Route { luggage: Luggage { ..luggage, offset: luggage.offset.received_at(edge) } }
-  if route.luggage.offset == unknown { return route }
-  if route.luggage.offset.distance() < luggage.closest {
+  offset = luggage.offset.received_at(edge)
+  var route = Route { luggage: Luggage { ..luggage, offset, is_giving_way: false } }
+  if offset == unknown { return route }
+
+  // Giving way to another traveler isn't a reason to begin a detour.
+  if offset.distance() < luggage.closest or (luggage.is_giving_way and luggage.strays == 0) {
     route.set_out()
     route.choose(is_open)
   } else if luggage.strays < route.patience() {
     route.luggage.strays = luggage.strays + 1
-    if route.follows_walls() { route.follow_wall(edge, is_open) }
+    goes_on = is_open.count(each => each) == 2 and not luggage.is_giving_way
+    if goes_on or route.follows_walls() { route.follow_wall(edge, is_open) }
   } else {
     route.lose_way()
     route.luggage.setbacks = min(luggage.setbacks + 1, max_setbacks)
@@ -95,8 +101,7 @@ internal fn Route.hear_shut(edit self, edge: Side, is_open: [Bool; 4]) {
 
 // The traveler has been offered to the neighbor at this edge.
 internal fn Route.cross(edit self, edge: Side) {
-  // Giving way to another traveler isn't a reason to begin a detour.
-  if edge != @exit() and @luggage.strays == 0 { @luggage.closest = u16.max_value() }
+  if edge != @exit() { @luggage.is_giving_way = true }
   @stage = :crossing(edge)
 }
 
@@ -156,6 +161,7 @@ fn Route.follow_wall(edit self, from: Side, is_open: [Bool; 4]) {
 }
 
 fn Route.head_for(edit self, edge: Side) {
+  @luggage.is_giving_way = false
   if edge != @exit() { @stage = :walking(edge) }
 }
 

@@ -5,7 +5,8 @@
 //     shut      00000001
 //     call      0010000u  cube:2 luck:2 x:2 y:2      u is set if it's going up to a parent
 //     hello     01000000  serial:2
-//     luggage   0110ssss  home:2 closest:2 x:2 y:2 strays:2    s is the setbacks
+//     luggage   011gssss  home:2 closest:2 x:2 y:2   g is set if it's giving way, and s is the setbacks
+//                         strays:2
 //     ballot    100000hh  term:4 leader:2 x:2 y:2    h is the heading
 //     signal    110000aa                             a is the answer
 //     offer     111lllaa  home:2                     a signal with an offer, where l is the look
@@ -84,7 +85,7 @@ fn encode(message: Message) -> Frame {
       store_offset(edit frame, call.offset)
     }
     :note(:luggage(luggage)) => {
-      frame[0] = luggage_tag | luggage.setbacks
+      frame[0] = luggage_tag | (u8(luggage.is_giving_way) << 4) | luggage.setbacks
       frame.store_le16(1, luggage.home)
       frame.store_le16(3, luggage.closest)
       store_offset(edit frame, luggage.offset)
@@ -135,6 +136,7 @@ fn decode(frame: Frame) -> Message? {
       offset: try load_offset(frame),
       strays: frame.load_le16(9),
       setbacks: try Setbacks.of(first & 15),
+      is_giving_way: (first & 16) != 0,
     }))
     _ if first == shut_tag => :note(:shut)
     else => none

@@ -21,6 +21,7 @@ test "messages are laid out as the table says" {
 
   luggage = Luggage { home: 1, offset: call.offset, closest: 4, strays: 0x0605, setbacks: 14 }
   expect bytes_of(:note(:luggage(luggage))) == [0x6e, 1, 0, 4, 0, 0xfe, 0xff, 3, 0, 5, 6]
+  expect bytes_of(:note(:luggage(Luggage { home: 1, is_giving_way: true })))[0] == 0x70
   expect bytes_of(:note(:shut)) == [0x01]
 }
 

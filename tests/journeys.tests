@@ -167,3 +167,17 @@ test "travelers who call in vain all along a row don't drown out the one at its 
 
   expect follow(edit board, 0, 15_000).size == 39
 }
+
+test "a crowd gets round a long U without waiting for the way in every room" {
+  var board = block(3, 1)
+  for y in 1..=30 {
+    for x in [0, 2] { _ = board.add(x, y) }
+  }
+
+  // Each is sent across the gap.
+  for home in serials(board)[3..] {
+    board.send(home, if home % 2 == 1 { home + 1 } else { home - 1 })
+  }
+
+  expect_all_arrive(edit board, 15_000)
+}
