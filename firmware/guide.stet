@@ -76,8 +76,12 @@ fn Guide.route(self, home: Serial) -> Route? { @routes[try @place_of(home)] }
 // Whether a resident in a doorway should be offered now. One who has been turned back there waits a
 // while, unless it `is_met` by an offer from the other side, which it can be traded for.
 internal fn Guide.sees_off(edit self, home: Serial, edge: Side, is_met: Bool) -> Bool {
+  // If the first in line always went, one who comes and goes could keep the others waiting for
+  // good.
+  rivals = u8(@routes.count(route => route?.has_knocked_at(edge) == true))
+  odds = if is_met { rivals } else { steps_per_knock }
   edit route = @routes[@place_of(home) else return true] else return true
-  if route.has_knocked_at(edge) and not is_met and @dice.below(steps_per_knock) > 0 { return false }
+  if route.has_knocked_at(edge) and @dice.below(odds) > 0 { return false }
   route.cross(edge)
   true
 }

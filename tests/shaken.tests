@@ -1,0 +1,125 @@
+// Errands are given at random while the cubes are shaken, and compared with a plain list of orders.
+import random { Rng }
+import ../rooms { Board, Serial, Side }
+import ./helpers { block, census, has_arrived, pack, reunite, run, serials, shake }
+
+type Orders { destinations: List<Serial?>, has_arrived: List<Bool> }
+
+fn Orders.of(board: Board) -> Orders {
+  var destinations = List<Serial?>.filled(board.size(), none)
+  for cube in serials(board) {
+    for resident in board.residents(cube) { destinations[resident.home] = resident.destination }
+  }
+
+  Orders { destinations, has_arrived: List.filled(board.size(), false) }
+}
+
+// Sends someone to one of the first few cubes, or releases it.
+fn Orders.give(edit self, edit board: Board, edit rng: Rng, cubes: Int) {
+  home = Serial(rng.below(board.size()))
+  is_in_sight = census(board).has(home)
+  destination: Serial? = if rng.chance(0.2) { none } else { Serial(rng.below(cubes)) }
+  (if destination is some(cube) { board.send(home, cube) } else { board.release(home) }) catch e {
+    expect e == :out_of_sight(home) and not is_in_sight
+    return
+  }
+
+  expect is_in_sight
+  @destinations[home] = destination
+  @has_arrived[home] = false
+}
+
+// Runs while expecting that everyone has the errand that it was given, and stays once it's there.
+fn Orders.watch(edit self, edit board: Board, ticks: Int) {
+  for _ in 0..ticks {
+    board.tick()
+    var places = List<Serial?>.filled(board.size(), none)
+    for cube in serials(board) {
+      residents = board.residents(cube)
+      expect residents.size <= 6
+      for resident in residents {
+        expect places[resident.home] is none
+          and resident.destination == @destinations[resident.home]
+        places[resident.home] = cube
+      }
+    }
+
+    for home, cube in places {
+      is_there = cube is not none and cube == @destinations[home]
+      expect is_there or not @has_arrived[home]
+      @has_arrived[home] = is_there
+    }
+  }
+}
+
+// Whether a traveler could walk to its destination through rooms that aren't shut.
+fn has_way(board: Board, home: Serial) -> Bool {
+  whereabouts = board.whereabouts(home)
+  :on_its_way(destination) = whereabouts.errand else return false
+  var reached: List<Serial> = [whereabouts.cube else return true], next = 0
+  while next < reached.size {
+    cell = board.cell(reached[next]) else return false
+    next += 1
+    for side in Side.all {
+      cube = board.cube_at(cell.x + side.dx, cell.y + side.dy) else continue
+      if board.residents(cube).count(each => each.destination == cube) < 6 {
+        reached.push_unique(cube)
+      }
+    }
+  }
+
+  reached.has(destination)
+}
+
+fn expect_errands_end(edit board: Board, edit orders: Orders) {
+  for _ in 0..200 {
+    if not serials(board).any(home => has_way(board, home)) { return }
+    orders.watch(edit board, 50)
+  }
+
+  panic("residents {serials(board).filter(home => has_way(board, home))} haven't arrived")
+}
+
+test "no move drops or alters an errand, and all end once the cubes are left alone" (seed: u32) {
+  var rng = random.new(seed), board = block(3, 3), orders = Orders.of(board)
+  for _ in 0..30 {
+    orders.give(edit board, edit rng, 9)
+    shake(edit board, edit rng)
+    orders.watch(edit board, rng.below(1 << rng.below(9)))
+  }
+
+  reunite(edit board)
+  expect census(board) == serials(board)
+  for cube in serials(board) { board.place(cube, cube % 3, cube / 3) }
+  expect_errands_end(edit board, edit orders)
+}
+
+fn shake_full_rooms(seed: u32) {
+  var rng = random.new(seed), board = block(2, 2)
+  pack(edit board)
+  var orders = Orders.of(board)
+  for _ in 0..40 {
+    orders.give(edit board, edit rng, 5)  // Cube 4 is lifted.
+
+    // Turning a cube cuts its handovers, and at once rejoins the same cubes by other edges.
+    for _ in 0..30 {
+      if census(board).size < board.size() - 1 { break }
+      orders.watch(edit board, 1)
+    }
+
+    orders.watch(edit board, rng.below(8))
+    board.turn(Serial(rng.below(4)), 1 + rng.below(3))
+    orders.watch(edit board, rng.below(40))
+  }
+
+  expect_errands_end(edit board, edit orders)
+  reunite(edit board)
+  expect census(board) == serials(board)
+}
+
+test "in full rooms, trades that are cut short lose nobody and jam nothing" (seed: u32) {
+  shake_full_rooms(seed)
+}
+
+// Two who were shut out of their destination once took a room's last place by turns, for good.
+test "travelers who can't arrive don't keep a place from one who can" { shake_full_rooms(8220) }
