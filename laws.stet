@@ -16,6 +16,8 @@ pub proof fn nobody_is_doubled(board: Board, a: Serial, b: Serial) {
   }
 
   prove every resident: Resident { board.network().is_counted(resident) }
+  prove every one in board.residents(a) { board.network().is_only_at(one, :inside(a)) }
+  prove every other in board.residents(b) { board.network().is_only_at(other, :inside(b)) }
 }
 
 // The resident that a cube came with is active in some cube, or else is on offer from a cube that
@@ -46,6 +48,22 @@ pub proof fn nobody_is_lost(board: Board, home: Serial) {
   }
 }
 
+// An active resident has the very errand that the caller last gave it, and `whereabouts` says so,
+// and where it is. `nobody_is_lost` says the same of the errand of one who's on offer.
+pub proof fn errands_are_kept(board: Board, cube: Serial, resident: Resident) {
+  require cube < board.size(), board.residents(cube).has(resident)
+
+  claim resident.home < board.size() and resident == board.everyone[resident.home]
+  claim board.whereabouts(resident.home).cube == cube
+  claim board.whereabouts(resident.home).errand == match resident.destination {
+    none => Errand.wandering
+    some(destination) if destination == cube => :arrived(cube)
+    some(destination) => :on_its_way(destination)
+  }
+
+  prove board.network().is_counted(resident)
+}
+
 // The cubes of a settled group all name one of them as leader. They take the same way on the board
 // for up, and each one's address is its true offset from the leader, as seen with that way up.
 pub proof fn settled_group_agrees(board: Board, cube: Serial, member: Serial) {
@@ -67,6 +85,37 @@ pub proof fn settled_group_agrees(board: Board, cube: Serial, member: Serial) {
   }
 
   network.settled_group_agrees(board.network(), board.group(cube), member)
+}
+
+// An order changes where one resident is sent, and nothing about any other. No cube but the one
+// that it's in can tell, and that one keeps its address and all that it had to say to its
+// neighbors.
+spec fn Board.has_redirected(self, before: Board, home: Serial, destination: Serial?) -> Bool {
+  require home < before.size()
+
+  before.whereabouts(home).cube is some(cube)
+    and @network().is_order_of(before.network(), cube, before.everyone[home], destination)
+    and every each: Serial {
+      if each < before.size() {
+        @address(each) == before.address(each)
+          and @network().is_calm(each) == before.network().is_calm(each)
+      }
+    }
+}
+
+proof fn arrivals_stay(before: Board, after: Board, cube: Serial) {
+  require after.network().is_tick_of(before.network())
+
+  claim if cube < before.size() {
+    every resident in before.residents(cube) {
+      if resident.destination == cube { after.residents(cube).has(resident) }
+    }
+  }
+
+  if cube < before.size() {
+    prove before.cubes[cube].serial == cube
+    prove after.cubes[cube].keeps_arrivals(before.cubes[cube])
+  }
 }
 
 // The giver has the taker at an edge, or else awaits it.

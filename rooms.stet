@@ -89,13 +89,15 @@ pub fn Board.add(edit self, x: Int, y: Int, look: Look? = none, decor: Decor? = 
     identical(self, old self)
   }
 
-  // The number that's returned is the new cube's, and its resident looks as the caller chose.
+  // The number that's returned is the new cube's, and its resident looks as the caller chose, and
+  // has no errand.
   claim if succeeds {
     resident = @everyone[result]
     result == (old self).size()
       and @size() == result + 1
       and @residents(result).has(resident)
       and (look is none or look == resident.look)
+      and resident.destination is none
   }
 
   if @cube_at(x, y) is some(other) { fail :cell_taken(other) }
@@ -230,6 +232,13 @@ pub fn Board.turn(edit self, cube: Serial, quarter_turns: Int = 1) {
 pub fn Board.send(edit self, home: Serial, destination: Serial) fails Problem {
   require home < @size(), destination < @size()
 
+  claim fails == ((old self).whereabouts(home).cube is none)
+  claim if succeeds {
+    @has_redirected(old self, home, destination)
+  } else {
+    identical(self, old self)
+  }
+
   @redirect(home, destination)
 }
 
@@ -237,17 +246,28 @@ pub fn Board.send(edit self, home: Serial, destination: Serial) fails Problem {
 pub fn Board.release(edit self, home: Serial) fails Problem {
   require home < @size()
 
+  claim fails == ((old self).whereabouts(home).cube is none)
+  claim if succeeds { @has_redirected(old self, home, none) } else { identical(self, old self) }
+
   @redirect(home, none)
 }
 
 fn Board.redirect(edit self, home: Serial, destination: Serial?) fails Problem {
   require home < @size()
 
+  claim fails == ((old self).whereabouts(home).cube is none)
+  claim if succeeds {
+    @has_redirected(old self, home, destination)
+  } else {
+    identical(self, old self)
+  }
+
   resident = @everyone[home]
   cube = @find(resident) else fail :out_of_sight(home)
   if resident.destination == destination { return }
   @cubes[cube].redirect(resident, destination)
   @everyone[home].destination = destination
+  proof network.order_is_sound((old self).network(), @network(), cube, resident, destination)
 }
 
 // Runs every cube for one tick, and passes one byte each way across every pair of touching edges.
@@ -274,6 +294,17 @@ pub fn Board.tick(edit self) {
     }
   } by {
     group_stays_settled(old self, self, cube)
+  }
+
+  // A resident who has arrived stays.
+  claim every cube: Serial {
+    if cube < @size() {
+      every resident in (old self).residents(cube) {
+        if resident.destination == cube { @residents(cube).has(resident) }
+      }
+    }
+  } by {
+    arrivals_stay(old self, self, cube)
   }
 
   for index in 0..@cubes.size {
@@ -341,12 +372,19 @@ pub fn Board.residents(self, cube: Serial) -> List<Resident> {
 pub fn Board.whereabouts(self, home: Serial) -> Whereabouts {
   require home < @size()
 
+  claim if result.cube is some(cube) { cube < @size() and @residents(cube).has(@everyone[home]) }
+
   resident = @everyone[home]
   cube = @find(resident)
   Whereabouts { cube, errand: resident.errand(cube) }
 }
 
 fn Board.find(self, resident: Resident) -> Serial? {
+  claim match result {
+    some(cube) => cube < @size() and @cubes[cube].room.has(resident)
+    none => every cube in @cubes { not cube.room.has(resident) }
+  }
+
   Serial(try @cubes.find_where(cube => cube.room.has(resident)))
 }
 

@@ -88,11 +88,13 @@ pub fn Cube.step(edit self, heard: [u8?; 4]) -> [u8; 4] uses nothing {
 
 fn Cube.listen(edit self, heard: [u8?; 4]) {
   claim @keeps_election(old self, heard) and @has_received(old self, heard, 4)
+  claim @keeps_arrivals(old self)
   claim if (old self).is_orderly(heard) { @has_listened(old self, heard, 4) }
   claim if old @election.term < u32.max_value() { election.out_of_terms never called }
 
   for done, edge in Side.all {
     invariant @has_voted(old self, heard, done) and @has_received(old self, heard, done)
+    invariant @keeps_arrivals(old self)
     invariant if heard.all(byte => byte is none) {
       @election.address.up == old @election.address.up
     }
@@ -114,7 +116,7 @@ fn Cube.listen_at(edit self, edge: Side, heard: u8?) {
   spec is_expected = (old self).is_tidy() and (old self).expects(was.message(heard), Int(edge))
 
   claim @keeps_other_links(old self, edge) and @has_voted_at(old self, edge, heard)
-  claim @links[Int(edge)].has_received(was, heard)
+  claim @links[Int(edge)].has_received(was, heard) and @keeps_arrivals(old self)
   claim @links[Int(edge)].transmitter == was.transmitter_after(heard, @serial)
   claim @links[Int(edge)].owes_ballot
     == (was.owes_ballot or heard is none or @election != old @election)
@@ -227,6 +229,10 @@ fn Cube.hear_signal(edit self, signal: Signal, edge: Side) {
 }
 
 fn Cube.guide_travelers(edit self) {
+  claim every resident: Resident {
+    @room.times_inside(resident) == (old @room).times_inside(resident)
+  }
+
   @guide.tidy(@room, @serial, home => @links.any(link => link.handshake.offered()?.home == home))
   @guide.call_out(@room, @surroundings(), @clock)
   @guide.direct(edit @room, @serial, @address().up, @is_shut())
@@ -252,6 +258,7 @@ fn Cube.move_residents(edit self) {
   }
 
   claim every at in 0..4 { @links[at].may_have_offered((old @links)[at]) }
+  claim @keeps_arrivals(old self)
 
   up = @address().up
   @room.step(@open_doors(), (resident, door) => {

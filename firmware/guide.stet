@@ -88,8 +88,12 @@ internal fn Guide.sees_off(edit self, home: Serial, edge: Side, is_met: Bool) ->
 
 // Points the travelers at their doors, and makes room for any who are waiting outside.
 internal fn Guide.direct(edit self, edit room: Room, serial: Serial, up: Side, is_shut: Bool) {
+  claim room.has_same_residents(old room)
+
   room.steer(resident => (try @route(resident.home)?.exit()).seen_with(up))
   for edge in Side.all {
+    invariant room.has_same_residents(old room)
+
     if @refusals[Int(edge)] is not :to_weigh { continue }
     @refusals[Int(edge)] = if is_shut { :to_explain } else { :cleared }
     if is_shut { continue }

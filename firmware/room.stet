@@ -42,6 +42,10 @@ pub spec fn Room.times_inside(self, resident: Resident) -> Int {
   @walkers.count(walker => walker?.resident == resident)
 }
 
+pub spec fn Room.has_same_residents(self, other: Room) -> Bool {
+  every at in 0..max_residents { @walkers[at]?.resident == other.walkers[at]?.resident }
+}
+
 pub fn Room.has(self, resident: Resident) -> Bool {
   claim result == (@times_inside(resident) > 0)
 
@@ -105,6 +109,8 @@ pub spec fn Room.has_redirected(
 
 // Has each resident with an errand make for the door that it's given, or else stay in.
 internal fn Room.steer(edit self, door_for: fn(Resident) -> Side?) {
+  claim @has_same_residents(old self)
+
   for edit place in @walkers {
     edit walker = place else continue
     if walker.resident.destination is none or walker.plan is :give_way(_) { continue }
@@ -118,6 +124,8 @@ internal fn Room.steer(edit self, door_for: fn(Resident) -> Side?) {
 
 // Sends the first walker who's willing out by this door, unless someone is making for it already.
 internal fn Room.give_way(edit self, door: Side, is_willing: fn(Resident) -> Bool) {
+  claim @has_same_residents(old self)
+
   if @walkers.any(walker => walker?.plan == :leave(door) or walker?.plan == :give_way(door)) {
     return
   }

@@ -347,3 +347,37 @@ proof fn move_counts_everyone(before: Network, after: Network) {
     }
   }
 }
+
+// The resident with its new errand takes the place of the same one with its old errand.
+proof fn order_counts_everyone(
+  before: Network,
+  after: Network,
+  cube: Serial,
+  resident: Resident,
+  destination: Serial?,
+) {
+  require before.is_in_order(), before.counts_everyone(), after.stands_as(before)
+  require after.is_order_of(before, cube, resident, destination)
+
+  claim after.counts_everyone()
+
+  order_keeps_contacts(before, after)
+  prove every a: Serial {
+    every b: Serial { after.end(a, b) == before.end(a, b) }
+  }
+
+  sent = Resident { ..resident, destination }
+  prove before.is_counted(resident) and before.times_inside(resident, cube) > 0
+  prove before.is_only_at(resident, :inside(cube))
+  prove every other: Resident { after.is_counted(other) } by {
+    prove before.is_counted(other)
+    prove every place: Place {
+      if before.is_only_at(other, place) {
+        after.is_only_at(
+          other,
+          if other == sent { :inside(cube) } else if other == resident { :unborn } else { place },
+        )
+      }
+    }
+  }
+}

@@ -169,3 +169,13 @@ pub proof fn move_keeps_order(before: Network, after: Network) {
     move_keeps_messages(before, after, near)
   }
 }
+
+proof fn order_keeps_contacts(before: Network, after: Network) {
+  require before.is_in_order(), after.stands_as(before)
+
+  claim after.is_in_order()
+  claim every near: Contact { after.in_flight(near) == before.in_flight(near) }
+
+  prove every near: Contact { after.in_flight(near) == before.in_flight(near) }
+  prove every near: Contact { after.is_in_order_at(near) } by { prove before.is_in_order_at(near) }
+}

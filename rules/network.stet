@@ -1,5 +1,5 @@
-// A board as its proofs see it, and what a tick and a move do to it. Each part proves one thing,
-// and builds on those above it:
+// A board as its proofs see it, and what a tick, a move and an order do to it. Each part proves one
+// thing, and builds on those above it:
 //
 //     contacts   a cube hears just what the facing cube sent
 //     pairs      the handshake between any two cubes is sound
@@ -92,6 +92,33 @@ pub spec fn Network.is_move_of(self, before: Network) -> Bool {
     }
 }
 
+// All that an order does. `resident` is as it was before, and is active in `cube`.
+pub spec fn Network.is_order_of(
+  self,
+  before: Network,
+  cube: Serial,
+  resident: Resident,
+  destination: Serial?,
+) -> Bool {
+  @cubes.size == before.cubes.size
+    and cube < @cubes.size
+    and identical(@wiring, before.wiring)
+    and resident.home < before.everyone.size
+    and @everyone
+      == before.everyone.with_item_at(resident.home, Resident { ..resident, destination })
+    and (every index, each in @cubes { index == cube or each == before.cubes[index] })
+    and @cubes[cube].stands_as(before.cubes[cube])
+    and before.cubes[cube].room.has(resident)
+    and @cubes[cube].room.has_redirected(before.cubes[cube].room, resident, destination)
+}
+
+// The same in all but who is in the rooms, and what they're doing.
+spec fn Network.stands_as(self, other: Network) -> Bool {
+  @cubes.size == other.cubes.size
+    and identical(@wiring, other.wiring)
+    and every index, cube in @cubes { cube.stands_as(other.cubes[index]) }
+}
+
 // What every board keeps true, whatever is done to it.
 pub spec fn Network.is_sound(self) -> Bool {
   @is_in_order() and @counts_everyone() and @votes_truly()
@@ -113,6 +140,24 @@ pub proof fn move_is_sound(before: Network, after: Network) {
   move_keeps_order(before, after)
   move_counts_everyone(before, after)
   move_votes_truly(before, after)
+}
+
+pub proof fn order_is_sound(
+  before: Network,
+  after: Network,
+  cube: Serial,
+  resident: Resident,
+  destination: Serial?,
+) {
+  require before.is_sound(), after.is_order_of(before, cube, resident, destination)
+
+  claim after.is_sound()
+
+  prove after.stands_as(before)
+
+  order_keeps_contacts(before, after)
+  order_counts_everyone(before, after, cube, resident, destination)
+  order_votes_truly(before, after)
 }
 
 pub proof fn tick_is_sound(before: Network, after: Network) {

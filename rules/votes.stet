@@ -162,3 +162,11 @@ proof fn move_votes_truly(before: Network, after: Network) {
 
   claim after.votes_truly()
 }
+
+proof fn order_votes_truly(before: Network, after: Network) {
+  require before.is_in_order(), after.stands_as(before), before.votes_truly()
+
+  claim after.votes_truly()
+
+  order_keeps_contacts(before, after)
+}

@@ -115,6 +115,7 @@ pub spec fn Cube.keeps_rules(self, before: Cube, heard: [u8?; 4]) -> Bool {
     and @keeps_election(before, heard)
     and @keeps_handshakes(before, heard)
     and @keeps_residents(before, heard, 4)
+    and @keeps_arrivals(before)
 }
 
 pub spec fn Cube.has_stepped(self, before: Cube, heard: [u8?; 4], sent: [u8; 4]) -> Bool {
