@@ -112,10 +112,7 @@ proof fn arrivals_stay(before: Board, after: Board, cube: Serial) {
     }
   }
 
-  if cube < before.size() {
-    prove before.cubes[cube].serial == cube
-    prove after.cubes[cube].keeps_arrivals(before.cubes[cube])
-  }
+  if cube < before.size() { prove before.cubes[cube].serial == cube }
 }
 
 // The giver has the taker at an edge, or else awaits it.

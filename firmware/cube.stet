@@ -94,7 +94,6 @@ fn Cube.listen(edit self, heard: [u8?; 4]) {
 
   for done, edge in Side.all {
     invariant @has_voted(old self, heard, done) and @has_received(old self, heard, done)
-    invariant @keeps_arrivals(old self)
     invariant if heard.all(byte => byte is none) {
       @election.address.up == old @election.address.up
     }

@@ -92,8 +92,6 @@ internal fn Guide.direct(edit self, edit room: Room, serial: Serial, up: Side, i
 
   room.steer(resident => (try @route(resident.home)?.exit()).seen_with(up))
   for edge in Side.all {
-    invariant room.has_same_residents(old room)
-
     if @refusals[Int(edge)] is not :to_weigh { continue }
     @refusals[Int(edge)] = if is_shut { :to_explain } else { :cleared }
     if is_shut { continue }

@@ -177,5 +177,4 @@ proof fn order_keeps_contacts(before: Network, after: Network) {
   claim every near: Contact { after.in_flight(near) == before.in_flight(near) }
 
   prove every near: Contact { after.in_flight(near) == before.in_flight(near) }
-  prove every near: Contact { after.is_in_order_at(near) } by { prove before.is_in_order_at(near) }
 }

@@ -153,8 +153,6 @@ pub proof fn order_is_sound(
 
   claim after.is_sound()
 
-  prove after.stands_as(before)
-
   order_keeps_contacts(before, after)
   order_counts_everyone(before, after, cube, resident, destination)
   order_votes_truly(before, after)

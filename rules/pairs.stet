@@ -67,7 +67,6 @@ proof fn end_sends(before: Network, after: Network, cube: Serial, peer: Serial) 
   if after.signal_sent(cube, peer) is not none {
     signal_needs_contact(after, cube, peer)
     if after.edge_to(peer, cube) is some(near) and after.wiring.far_end(near) is some(far) {
-      prove after.has_ticked_at(before, near)
       tick_carries(before, after, far, near)
       prove before.is_in_order_at(near) and after.is_in_order_at(far) and after.is_in_order_at(near)
     }

@@ -98,14 +98,10 @@ proof fn tick_votes_at(
 
   claim after.votes_at(near, next)
 
-  prove after.has_ticked_at(before, near)
-
   if before.wiring.far_end(near) is some(far) {
     prove before.votes_at(near, depths)
       and before.is_in_order_at(near)
       and before.is_in_order_at(far)
-    prove next.of(near.cube) == after.next_depth(before, depths, near.cube)
-    prove next.of(far.cube) == after.next_depth(before, depths, far.cube)
     tick_carries(before, after, far, near)
     hears_what_was_sent(before, near)
     edge_votes(before, after, near)
