@@ -4,6 +4,8 @@
 import rooms { Board, Screen, Serial, screen_size }
 
 const cubes: List<Serial> = [0, 1, 2, 3]
+const bedroom: Serial = 2
+const cat: Serial = 3  // A resident is named by its home cube.
 const columns = 4
 const floors = 2
 
@@ -36,6 +38,12 @@ fn tell_story(is_playing: Bool) {
 
   push_together(edit board)
   run(edit board, 40, "Together again, and out they come.", is_playing)
+
+  // An order is refused while its resident is between two cubes.
+  while board.whereabouts(cat).cube is none { board.tick() }
+  board.send(cat, bedroom)
+  run(edit board, 30, "The cat is sent to bed, and sets off with a parcel.", is_playing)
+  run(edit board, 300, "It puts the parcel down when it gets there, and stays.", is_playing)
 }
 
 fn push_together(edit board: Board) {
@@ -61,7 +69,16 @@ fn run(edit board: Board, ticks: Int, caption: Str, is_playing: Bool) {
   }
 
   if not is_playing {
-    Console.print("{caption} Residents in sight: {headcount(board)}.\n{picture(board)}")
+    Console.print("{caption} Residents in sight: {headcount(board)}.")
+    Console.print("{news_of_cat(board)}{picture(board)}")
+  }
+}
+
+fn news_of_cat(board: Board) -> Text {
+  match board.whereabouts(cat).errand {
+    :wandering => ""
+    :on_its_way(cube) => "The cat is on its way to cube {cube}.\n"
+    :arrived(cube) => "The cat has arrived in cube {cube}.\n"
   }
 }
 
