@@ -42,7 +42,7 @@ fn tell_story(is_playing: Bool) {
   // An order is refused while its resident is between two cubes.
   while board.whereabouts(cat).cube is none { board.tick() }
   board.send(cat, bedroom)
-  run(edit board, 30, "The cat is sent to bed, and sets off with a parcel.", is_playing)
+  run(edit board, 60, "The cat is sent to bed, and sets off with a parcel.", is_playing)
   run(edit board, 300, "It puts the parcel down when it gets there, and stays.", is_playing)
 }
 

@@ -54,8 +54,13 @@ pub fn Scene.draw(self, room: Room) -> Screen {
     draw_ladder(edit screen, floor_row - 4)
   }
 
-  for place in room.walkers {
-    if place is some(walker) { @draw_walker(edit screen, walker, room) }
+  // Travelers go in front, so that nobody else hides their parcels.
+  for has_parcel in [false, true] {
+    for place in room.walkers {
+      if place is some(walker) and walker.resident.is_traveling_in(@serial) == has_parcel {
+        @draw_walker(edit screen, walker, room)
+      }
+    }
   }
 
   @draw_shell(edit screen)

@@ -1,6 +1,6 @@
 import random
 import ../rooms { Board, Decor, Look, Screen, Serial, Side }
-import ./helpers { block, run, serials, settle, shake }
+import ./helpers { block, lodge, run, serials, settle, shake }
 
 fn picture(screen: Screen, columns: Int = 32, rows: Int = 32) -> Text {
   lines = List.filled_by(rows, row => {
@@ -247,11 +247,12 @@ test digest_of_shaken_block {
   500 => 0x17fd_5b9e_2f04_d8b5
 }
 
+const parcel = [0b11111, 0b10101, 0b10101, 0b11111]
+
 test "a traveler carries a parcel, and nobody else does" {
   var board = Board.new()
   _ = board.add(0, 0, each(Look.all))
   _ = board.add(5, 0)
-  parcel = [0b11111, 0b10101, 0b10101, 0b11111]
   var home = copy board
   home.send(0, 0)
   board.send(0, 1)
@@ -266,6 +267,18 @@ test "a traveler carries a parcel, and nobody else does" {
 
   board.release(0)
   expect not shows(board.screen(0), parcel)
+}
+
+test "a traveler's parcel isn't hidden by others in the room" {
+  var board = Board.new()
+  _ = board.add(0, 0, :cat)
+  board.send(0, 0)
+  lodgers = lodge(edit board, [0, 0, 0])
+  board.send(0, lodgers[0])
+  for _ in 0..500 {
+    board.tick()
+    expect shows(board.screen(0), parcel)
+  }
 }
 
 // Whether a picture that's five pixels wide is anywhere on the screen.
