@@ -54,14 +54,17 @@ pub fn Scene.draw(self, room: Room) -> Screen {
     draw_ladder(edit screen, floor_row - 4)
   }
 
-  // Travelers go in front, so that nobody else hides their parcels.
-  for has_parcel in [false, true] {
-    for place in room.walkers {
-      if place is some(walker) and walker.resident.is_traveling_in(@serial) == has_parcel {
-        @draw_walker(edit screen, walker, room)
-      }
+  var has_travelers = false
+  for place in room.walkers {
+    walker = place else continue
+    if walker.resident.is_traveling_in(@serial) {
+      has_travelers = true
+    } else {
+      draw_walker(edit screen, walker, room, @clock, has_parcel: false)
     }
   }
+
+  if has_travelers { @draw_travelers(edit screen, room) }
 
   @draw_shell(edit screen)
   screen
@@ -119,15 +122,23 @@ fn Scene.unless_open(self, door: Side, pixels: u32) -> u32 {
   if @is_open[Int(door)] { 0 } else { pixels }
 }
 
-// A traveler carries a parcel on its head.
-fn Scene.draw_walker(self, edit screen: Screen, walker: Walker, room: Room) {
-  (pose, faces_left) = pose_of(walker, room, @clock)
+// They go in front, so that nobody else hides their parcels.
+fn Scene.draw_travelers(self, edit screen: Screen, room: Room) {
+  for place in room.walkers {
+    if place is some(walker) and walker.resident.is_traveling_in(@serial) {
+      draw_walker(edit screen, walker, room, @clock, has_parcel: true)
+    }
+  }
+}
+
+fn draw_walker(edit screen: Screen, walker: Walker, room: Room, clock: u8, has_parcel: Bool) {
+  (pose, faces_left) = pose_of(walker, room, clock)
   look = Int(walker.resident.look)
   sprite = if faces_left { facing_left[look][Int(pose)] } else { facing_right[look][Int(pose)] }
   top = floor_row - Int(walker.spot.height) - sprite.rows.size
   column = Int(walker.spot.column)
   screen.draw_in_front(sprite, column - sprite.width / 2, top)
-  if walker.resident.is_traveling_in(@serial) {
+  if has_parcel {
     head = top + (sprite.rows.find_where(row => row != 0) else panic("no pose is blank"))
     screen.draw_in_front(parcel, column - parcel.width / 2, head - parcel.rows.size - 1)
   }
@@ -142,7 +153,7 @@ fn pose_of(walker: Walker, room: Room, clock: u8) -> (Pose, Bool) {
   }
 
   for place in room.walkers {
-    if place is some(other) and other.resident != walker.resident {
+    if place is some(other) and other.resident.home != walker.resident.home {
       return (if (clock & 8) == 0 { :waving } else { :standing }, other.spot.column < spot.column)
     }
   }
