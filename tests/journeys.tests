@@ -181,3 +181,34 @@ test "a crowd gets round a long U without waiting for the way in every room" {
 
   expect_all_arrive(edit board, 15_000)
 }
+
+test "a traveler who's sent back just as it comes into a room doesn't go on by its old route" {
+  var board = block(4, 1)
+  keep_home(edit board)
+  settle(edit board)
+  board.send(0, 3)
+  while board.whereabouts(0).cube != 1 { board.tick() }
+  run(edit board, each(0..15))
+  board.send(0, 0)
+  expect follow(edit board, 0, 150) == [1, 0]
+}
+
+test "a traveler soon turns round if its destination is moved behind it" {
+  var board = block(12, 1)
+  keep_home(edit board)
+  board.send(0, 11)
+  while board.whereabouts(0).cube != 2 { board.tick() }
+  board.place(11, -1, 0)
+  expect not follow(edit board, 0, 1000).has(6)
+}
+
+test "a traveler goes on, though the leader is taken away or its own cube is turned at any tick" {
+  var board = block(4, 2)
+  keep_home(edit board)
+  settle(edit board)
+  board.send(5, 3)
+  while board.whereabouts(5).cube != 6 { board.tick() }
+  run(edit board, each(0..15))
+  if each(false, true) { board.lift(0) } else { board.turn(6) }
+  expect follow(edit board, 5, 600).size == 1 + 2
+}
