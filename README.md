@@ -1,6 +1,6 @@
 # Little Rooms That Join
 
-A Stet package of toy cubes. Each shows one room on a 32 by 32 one-bit screen, and comes with one resident. Push some together and they become an apartment block: they find their neighbors, elect a leader, agree on where each one is and which way is up, and open their doors so that the residents can go visiting. All that a cube ever learns comes from one byte per touching edge each tick, and its state is 448 bytes.
+A Stet package of toy cubes. Each shows one room on a 32 by 32 one-bit screen, and comes with one resident. Push some together and they become an apartment block: they find their neighbors, elect a leader, agree on where each one is and which way is up, and open their doors so that the residents can go visiting, or run your errands. All that a cube ever learns comes from one byte per touching edge each tick, and its state is 640 bytes.
 
 Add it to your program with `stet add PATH toys/rooms`, and then:
 
@@ -16,6 +16,11 @@ fn main() {
 
   address = board.address(attic)
   Console.print("The attic is at {address.x},{address.y} from cube {address.leader}.")
+
+  // A resident is named by its home cube. It can't be given an order while it's between two cubes.
+  while board.whereabouts(attic).cube is none { board.tick() }
+  board.send(attic, kitchen)
+  while board.whereabouts(attic).errand is :on_its_way(_) { board.tick() }
 
   for cube in [attic, kitchen] {
     screen = board.screen(cube)
@@ -40,26 +45,44 @@ A `Board` is a grid of cells, where x grows to the right and y upward. Cubes are
 | `slide(cubes, dx, dy)` | Moves several cubes as one piece, keeping the contacts among them. |
 | `tick()` | Runs every cube once. About 30 ticks a second looks right. |
 | `screen(cube)` | The screen as seen on the board: 32 `rows` of a u32 each, with the leftmost pixel in the top bit. |
-| `residents(cube)` | Who is active in the cube. |
+| `residents(cube)` | Who is active in the cube: the `home`, `look` and any `destination` of each. |
+| `send(home, cube)` | Sends the resident of cube `home` to any cube, in place of any errand that it had. It stays once it has arrived. |
+| `release(home)` | Ends its errand, so that it wanders again. |
+| `whereabouts(home)` | The `cube` that it's in, if any, and its `errand`: `:wandering`, `:on_its_way(cube)` or `:arrived(cube)`. |
 | `awaited(cube)` | The cubes that it has to touch again to finish an interrupted handover. |
 | `address(cube)` | What the cube believes: its leader, its offset from it, and which of its own sides is up. |
 | `group(cube)`, `is_settled(cube)` | The cubes that it's joined to, and whether their election is over. |
 | `size()`, `cube_at(x, y)`, `cell(cube)`, `top(cube)` | How many cubes there are, where they really are, and how they're turned. |
 
-A move that's refused fails with a `Problem` and changes nothing. Passing the number of a cube that was never added panics.
+A move or an order that's refused fails with a `Problem` and changes nothing. An order is refused while its resident is out of sight in a handover. Passing the number of a cube that was never added panics.
 
-On a screen, a crown marks the leader, and the other cubes show their offset from it. A question mark means that the cube is awaiting another. The pictures are plain text, in firmware/art/.
+On a screen, a crown marks the leader, and the other cubes show their offset from it. A question mark means that the cube is awaiting another. A resident with a parcel is on its way somewhere. The pictures are plain text, in firmware/art/.
 
 ## How it works
 - **The election** (firmware/election.stet). A cube follows the best ballot that it has heard, and works out its place from the neighbor that brought it. If it loses that neighbor, it stands for leader in a newer term. News takes about 12 ticks to cross each cube.
-- **A handover** (firmware/handshake.stet) is an offer, an answer, and the withdrawal of each. The resident is usually out of sight for three ticks. If the contact breaks, the cubes keep their halves of the handshake, and carry on when any two of their edges meet.
+- **A handover** (firmware/handshake.stet) is an offer, an answer, and the withdrawal of each. The resident is usually out of sight for three ticks, or five if it has an errand. If the contact breaks, the cubes keep their halves of the handshake, and carry on when any two of their edges meet.
+- **An errand** (firmware/guide.stet, firmware/route.stet) is handed over as part of its resident. The traveler's cube calls out for the destination along the election's tree, and that answers with where it is. The traveler goes straight toward it, follows the answers out of a dead end, and follows the wall round a room that's shut.
+- **A jam** is cleared by a trade. Someone in the full room comes to the door, and the two change places in one handshake, which needs no free place.
 - **The bytes** are laid out in firmware/wire.stet, and wiring.stet carries them from edge to edge.
 
-A tick takes about 45 ns for each cube and a screen about 150 ns, so the largest board ticks in 1.5 ms. bench/main.stet measures that.
+A tick takes about 50 ns for each cube and a screen about 150 ns, so the largest board ticks in 1.7 ms. bench/main.stet measures that. A cube that has ever heard of an errand takes about twice as long to tick. `send`, `release` and `whereabouts` search the cubes, which takes up to 0.3 ms on the largest board.
+
+## How long an errand takes
+A traveler takes about 75 ticks to cross a room. Before it sets off, a call has to reach the destination and come back, at about 10 ticks a cube each way. Calls follow the tree, so on a large board even a short errand may begin with a long pause. The pause also grows with the number who are calling, including any whose destination isn't there.
+
+| Errand | Ticks | At 30 ticks a second |
+|-|-:|-:|
+| Corner to corner of a 3 by 3 block | 400 | 13 seconds |
+| Corner to corner of the largest board, as 256 by 128 | 36,000 | 20 minutes |
+| End to end of a row of 2,048 | 188,000 | 1¾ hours |
+| Everyone to a random cube at once, in a 6 by 6 block | 1,600 | 1 minute |
+| The same in a 32 by 32 block | 38,000 | 21 minutes |
+
+slow/across_full_board.stet measures the second, which takes two minutes when it's run flat out. A row of all 32,768 cubes should take about 3 million ticks, but that hasn't been run.
 
 ## Limits
 - A board holds 32,768 cubes, since an offset is sent in 16 bits.
-- A room has six places, and turns guests back when they're taken. A resident who's being handed out keeps its place until the answer comes.
+- A room has six places, and turns guests back when they're taken. A resident who's being handed out keeps its place until the answer comes, or until it's traded.
 - A cube remembers 12 unfinished handovers. With that many, nobody enters or leaves it until it meets one of the cubes that it awaits.
 - A term is 32 bits, and running out of them panics. That takes billions of breaks in one group: decades of nonstop shaking at 30 ticks a second, but about four hours for four cubes that are run as fast as they'll go.
 
@@ -67,13 +90,16 @@ A tick takes about 45 ns for each cube and a screen about 150 ns, so the largest
 Proved for every board, after any sequence of calls (laws.stet, and the claims in rooms.stet):
 - **Nobody is doubled.** A resident is never active in two cubes, or twice in one.
 - **Nobody is lost.** Each cube's resident keeps its look, and is either active in some cube, or on offer from a cube that remembers it to one that hasn't taken it.
-- **A settled group agrees.** Once `is_settled` is true, the group's cubes name one of themselves as leader and take the same way for up, and each address is that cube's true offset from the leader. Ticks then leave the group settled, and change none of its addresses.
+- **Only your calls change where a resident is sent.** Active or on offer, it has the destination that you last gave it, and none if it's new or released. For one who's active, `whereabouts` gives its cube and that errand.
+- **A resident who has arrived stays.** No tick or move takes it out of its destination, and nor does an order for anyone else.
+- **An order does what it says.** It's refused just when the resident is in no cube, and then nothing changes. Otherwise it changes that one resident's destination, and no cube but the one that it's in. It changes no address, and unsettles no group.
+- **A settled group agrees.** Once `is_settled` is true, the group's cubes name one of themselves as leader and take the same way for up, and each address is that cube's true offset from the leader. Ticks then leave the group settled, and change none of its addresses, whatever errands are under way.
 - **A cube learns only from its edges.** Its next state comes from its own state and the bytes that have arrived. An edge hears just the byte that the facing edge sent in the tick before, and contacts are mutual and match the cells and turns. A move changes no cube, and only drops the bytes of the contacts that it breaks.
 - **A move does what it says,** to the cells and turns. It's refused just when a cell is taken, a sliding cube is lifted or would leave the board, or the board is full, and then nothing changes. `add` returns the new cube's number, and gives its resident the look that you chose.
 - **A tick always ends,** and can only panic when a cube has used all 32 bits of its term. So no message is garbled, and a room and a cube's memory always have the place that was kept.
 
 Proved of the parts alone:
-- Two bare handshakes that have rejoined and exchanged two signals each have the resident active exactly once, whatever delays and breaks came before (proved.stet).
+- Two bare handshakes that have rejoined and exchanged two signals each have the resident active exactly once, whatever delays, breaks and trades came before (proved.stet).
 - A cube follows a ballot exactly when it has a newer term, or the same term and a lower leader. It begins a new term exactly when it loses its parent, and standing alone takes it back to term 0. Both keep its idea of up (firmware/election.stet).
 - Turning a screen puts every pixel where a clockwise turn takes it (firmware/screen.stet).
 
@@ -82,7 +108,9 @@ The compiler also checks that a cube uses no port, such as a clock or random num
 The proofs for a board say that nothing goes wrong, and not that anything happens. These are only tested:
 - **That a caught resident really reappears** when its two cubes rejoin, and how soon. The tests cut a handover at each tick and rejoin by each pair of edges, cut handovers in a block that's electing, drive a board to full rooms and full memories, and split a board of 32,768 cubes.
 - **That every group does settle,** on shaken blocks of up to 36 cubes and on that full board, and which cube then leads.
-- That guests are let in up to the limits and no further, that a cube is at most 450 bytes, how residents walk, the pictures, and that the same calls give the same screens.
+- **That a traveler really arrives,** how soon, and that the only one in a rectangle takes a shortest way. The tests send everyone at once in random shapes, shake the cubes on the way, fill every place in rows and rings, and shut rooms. Which call gets through, and who gives way, is left to each cube's own dice, so there's no fixed bound on the wait.
+- That guests are let in up to the limits and no further, that a cube is at most 700 bytes, how residents walk, the pictures, and that the same calls give the same screens. Three recordings of a shaken block check that those are the screens from before there were errands.
+- What `whereabouts` says of the errand of a resident who's out of sight.
 - That the example above builds and runs in a project of its own.
 
 Checked at run time: the number of a cube that you pass, and the indexes and sums that draw a screen.
