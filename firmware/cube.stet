@@ -2,7 +2,6 @@
 
 part rules/cube
 
-import arrays
 import ./election { Address, Election }
 import ./guide { Guide, Surroundings }
 import ./handshake { Handshake, Signal }
@@ -245,7 +244,8 @@ fn Cube.is_shut(self) -> Bool {
 }
 
 fn Cube.surroundings(self) -> Surroundings {
-  is_open = arrays.map(@links, link => link.peer is not none)
+  var is_open = [false; 4]
+  for edge in Side.all { is_open[Int(edge)] = @neighbor(edge) is not none }
   Surroundings { serial: @serial, parent: @election.parent, is_open }
 }
 
