@@ -1,25 +1,26 @@
 # Notes
 
 ## Open questions
-- **Does a shut room excuse a traveler who could go round it?** The ticket can be read either way. It's built so that the traveler goes round, if there's a way.
-- **May a resident be made to leave a room that a traveler wants?** Nothing else can unjam rooms that are all full, so one who hasn't arrived may be. That can take another traveler a room out of its way.
+- **May a lock be refused for as long as a handover stays unfinished?** A resident who's being handed out may be turned back, and then it has to come in again (rule 2), which a locked room can't allow (rule 12). So it's built to refuse the lock until the cube has its answer. That's usually a few ticks, but if the two cubes were parted, it's until they touch again.
 
 ## Rules that must always hold
 1. A resident is never active in two cubes.
 2. Nobody is lost. A resident who's caught in an interrupted handover reappears when those two cubes rejoin.
-3. A group that's left alone settles. Its cubes then name the same leader, who is one of them, and agree on where each of them is and which way is up. Errands never unsettle it, or change an address.
-4. A cube learns about the others only from one byte per touching edge each tick. An order goes only to the cube that the resident is in, and tells it only the destination's number.
+3. A group that's left alone settles. Its cubes then name the same leader, who is one of them, and agree on where each of them is and which way is up. Errands, locking and unlocking never unsettle it, or change an address.
+4. A cube learns about the others only from one byte per touching edge each tick. An order goes only to the cube that the resident is in, and tells it only the destination's number. An order to lock or unlock goes only to that cube.
 5. A cube's state is at most 700 bytes, however many cubes there are and however long they run.
-6. The same calls always give the same screens. Until the first errand, those are the screens from before there were errands.
+6. The same calls always give the same screens. Until the first errand or lock, those are the screens from before there were locks or errands, and until the first lock, those from before there were locks.
 7. Only the caller changes where a resident is sent. No handover, break, turn or election drops its errand, alters it, or gives it to someone else.
 8. A resident who has arrived never leaves until it's released or sent elsewhere.
-9. In a group that's left alone, every traveler whose destination is in that group arrives, however many there are. Only a room that's shut for good, by residents who have arrived or by unfinished handovers, excuses one, who carries on when it opens.
+9. In a group that's left alone, every traveler whose destination is in that group arrives, however many there are. A room is shut by a lock, by residents who have arrived or by unfinished handovers. A traveler goes round a shut room if there's a way. It's only excused while there's none, or it can't leave the room that it's in, and it carries on when the room opens.
 10. In a settled, filled rectangle, the only traveler takes a shortest way, unless a room turns it back.
 11. A room has six places.
+12. While a room is locked, just the same residents are in it at every tick.
+13. Only the caller locks or unlocks a cube. No move, turn or election does.
 
 ## Other rules that a user would notice
 - Each cube comes with one resident.
-- A caught resident comes out in the room that it was heading for, or back in the one that it left if the other is full.
+- A caught resident comes out in the room that it was heading for, or back in the one that it left if the other is full or locked.
 - Two cubes rejoin by touching each other, at any edges. Being in one group isn't enough. If they never touch again, the resident stays between them.
 - A board needn't outlast 2^32 elections.
 - A resident with no errand picks an open door at random, and turns back if it shuts or is busy.
@@ -27,8 +28,12 @@
 - If its destination is moved or lifted on the way, a traveler heads for the old place until it hears of a new one, or can get no farther.
 - A traveler who's cut off by shut rooms paces along them, and keeps trying their doors.
 - A traveler who's turned back by a full room waits in the doorway and tries again. Someone in there who hasn't arrived comes to change places with it.
+- Anyone who hasn't arrived may be made to give way to a traveler, unless it's locked in. That can take another traveler a room out of its way.
 - Sending a resident to where it's already sent does nothing, so a program can repeat an order on every tick.
 - Releasing a resident who's out of sight is refused, even if it has no errand.
+- A lock is refused until the cube has heard that a resident it's handing out was taken, even if that resident is already in the next room.
+- A resident who's on its way into a room doesn't hold up the lock. It's turned back.
+- Those who are locked in stroll about and leave the doors alone, travelers too. A locked room's doors are still drawn open.
 - A contact that's broken and remade between two ticks still counts as broken. A move that leaves a cube as it was breaks nothing.
 - A cube can await another though nobody is missing, if they parted just after it let a guest in.
 - A lifted cube goes on running, alone. No cube is ever removed for good.
