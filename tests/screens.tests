@@ -1,4 +1,4 @@
-import random
+import random { Rng }
 import ../rooms { Board, Decor, Look, Screen, Serial, Side }
 import ./helpers { block, lodge, run, serials, settle, shake }
 
@@ -227,10 +227,11 @@ fn film(seed: u32) -> List<Screen> {
 test "the same calls give the same screens" (seed: u32) { expect film(seed) == film(seed) }
 
 // Shakes a 3 by 3 block for 10,000 ticks, and hashes every screen at every tick.
-fn digest_of_shaken_block(ticks_per_move: Int) -> u64 {
+fn digest_of_shaken_block(ticks_per_move: Int, ticks_per_order: Int? = none) -> u64 {
   var rng = random.new(ticks_per_move), board = block(3, 3), digest: u64 = 0
   for _ in 0..10_000 {
     if rng.below(ticks_per_move) == 0 { shake(edit board, edit rng) }
+    if ticks_per_order is some(odds) and rng.below(odds) == 0 { give_order(edit board, edit rng) }
     board.tick()
     for cube in serials(board) {
       for row in board.screen(cube).rows { digest = digest *% 0x100_0000_01b3 +% u64(row) }
@@ -240,11 +241,29 @@ fn digest_of_shaken_block(ticks_per_move: Int) -> u64 {
   digest
 }
 
+// Most are sent to cube 4, so that it fills up and shuts. An order may be refused.
+fn give_order(edit board: Board, edit rng: Rng) {
+  home = Serial(rng.below(9))
+  match rng.below(8) {
+    0 => board.release(home) catch _ {}
+    1 | 2 => board.send(home, Serial(rng.below(9))) catch _ {}
+    else => board.send(home, 4) catch _ {}
+  }
+}
+
 // These were recorded before there were errands, and mustn't change while nobody has one.
 test digest_of_shaken_block {
   3   => 0xde0c_8df9_bc4e_0005
   40  => 0x0f68_18de_e23f_f606
   500 => 0x17fd_5b9e_2f04_d8b5
+}
+
+// These were recorded before there were locks, and mustn't change while nothing is locked.
+test digest_of_shaken_block {
+  3, 10     => 0xf4df_61cf_8a59_dddd
+  40, 40    => 0x785b_391e_4239_0ee9
+  500, 20   => 0x5ad0_0af1_b2ba_f029
+  2000, 150 => 0xe6c7_7997_b605_f97b
 }
 
 const parcel = [0b11111, 0b10101, 0b10101, 0b11111]
