@@ -35,7 +35,12 @@ pub const screen_size = screen.screen_size
 // A resident who's out of sight in a handover is in no cube.
 pub data Whereabouts { cube: Serial?, errand: Errand }
 
-pub type Problem = cell_taken(Serial) | off_board(Serial) | too_many_cubes | out_of_sight(Serial)
+pub type Problem =
+  | cell_taken(Serial)
+  | off_board(Serial)
+  | too_many_cubes
+  | out_of_sight(Serial)
+  | handing_out(Serial)
 
 Problem is Shown {
   fn text(self) -> Text {
@@ -44,6 +49,7 @@ Problem is Shown {
       :off_board(cube) => "cube {cube} is lifted, or would slide off the board"
       :too_many_cubes => "a board holds at most {max_cubes} cubes"
       :out_of_sight(home) => "resident {home} is out of sight in a handover"
+      :handing_out(cube) => "cube {cube} is in the middle of handing a resident out"
     }
   }
 }
@@ -66,7 +72,7 @@ pub type Board {
   claim every method except [send, release, redirect] { (old @everyone).is_prefix_of(@everyone) }
 
   // A move tells a cube nothing. All that it can notice is that an edge has gone silent.
-  claim every method except [tick, send, release, redirect] {
+  claim every method except [tick, send, release, redirect, lock, unlock] {
     (old @cubes).is_prefix_of(@cubes) and @wiring.keeps_bytes(old @wiring)
   }
 
@@ -268,6 +274,26 @@ fn Board.redirect(edit self, home: Serial, destination: Serial?) fails Problem {
   @cubes[cube].redirect(resident, destination)
   @everyone[home].destination = destination
   proof network.order_is_sound((old self).network(), @network(), cube, resident, destination)
+}
+
+// Keeps everyone out of a room, and those who are in it in. It's refused while the cube is handing
+// a resident out and hasn't had its answer, since one who's turned back has to come in again.
+pub fn Board.lock(edit self, cube: Serial) fails Problem {
+  require cube < @size()
+
+  if not @cubes[cube].lock() { fail :handing_out(cube) }
+}
+
+pub fn Board.unlock(edit self, cube: Serial) {
+  require cube < @size()
+
+  @cubes[cube].unlock()
+}
+
+pub fn Board.is_locked(self, cube: Serial) -> Bool {
+  require cube < @size()
+
+  @cubes[cube].is_locked
 }
 
 // Runs every cube for one tick, and passes one byte each way across every pair of touching edges.

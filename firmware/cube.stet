@@ -25,6 +25,7 @@ pub type Cube {
   pub readonly room: Room,
   decor: Decor,
   clock: u8 = 0,  // Counts ticks, round and round.
+  pub readonly is_locked: Bool = false,
   guide: Guide,
 }
   // There's a place in the room for everyone who may be turned back, and a place in the ledger for
@@ -218,7 +219,9 @@ fn Cube.hear_signal(edit self, signal: Signal, edge: Side) {
 
   // A resident who's on offer keeps its place here, in case it's turned back.
   kept_places = count_offers(@links, @ledger)
-  has_room = @room.headcount() + kept_places < max_residents and can_remember(@links, @ledger, edge)
+  has_room = not @is_locked
+    and @room.headcount() + kept_places < max_residents
+    and can_remember(@links, @ledger, edge)
 
   entrants = @links[Int(edge)].handshake.hear(signal, has_room)
   door = edge.seen_with(@address().up)
@@ -260,7 +263,8 @@ fn Cube.move_residents(edit self) {
   claim @keeps_arrivals(old self)
 
   up = @address().up
-  @room.step(@open_doors(), (resident, door) => {
+  exits = if @is_locked { [false; 4] } else { @open_doors() }
+  @room.step(exits, (resident, door) => {
     edge = door.turned(Int(up))
     can_offer = resident.destination != @serial
       and @links[Int(edge)].handshake.giving is :ready
@@ -309,6 +313,18 @@ pub fn Cube.redirect(edit self, resident: Resident, destination: Serial?) {
   @room.redirect(resident, destination)
   @guide.start(resident.home)
 }
+
+// Whether anyone who's on offer may yet be turned back or traded, at an edge or in the ledger.
+pub fn Cube.is_handing_out(self) -> Bool { count_offers(@links, @ledger) > 0 }
+
+// Returns false, and stays unlocked, if it may still have to let someone in.
+pub fn Cube.lock(edit self) -> Bool {
+  if @is_handing_out() { return false }
+  @is_locked = true
+  true
+}
+
+pub fn Cube.unlock(edit self) { @is_locked = false }
 
 pub fn Cube.residents(self) -> List<Resident> { @room.residents() }
 

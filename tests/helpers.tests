@@ -1,6 +1,6 @@
 // These tests use the package as a caller does.
 import random { Rng }
-import ../rooms { Board, Serial, Side }
+import ../rooms { Board, Screen, Serial, Side }
 
 pub fn serials(board: Board) -> List<Serial> {
   List.filled_by(board.size(), index => Serial(index))
@@ -212,4 +212,16 @@ pub fn pack(edit board: Board) {
 
 pub fn homes_in(board: Board, cube: Serial) -> List<Serial> {
   board.residents(cube).map(resident => resident.home)
+}
+
+fn screens(board: Board) -> List<Screen> { serials(board).map(cube => board.screen(cube)) }
+
+// Expects that two boards can't be told apart, now or later.
+pub fn expect_alike(take one: Board, take other: Board) {
+  for _ in 0..400 {
+    expect screens(one) == screens(other)
+    expect serials(one).all(home => one.whereabouts(home) == other.whereabouts(home))
+    one.tick()
+    other.tick()
+  }
 }

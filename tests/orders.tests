@@ -1,17 +1,5 @@
 import ../rooms { Board, Problem, Resident, Screen, Serial, Whereabouts }
-import ./helpers { block, has_arrived, keep_home, run, serials, settle, shake }
-
-fn screens(board: Board) -> List<Screen> { serials(board).map(cube => board.screen(cube)) }
-
-// Expects that two boards can't be told apart, now or later.
-fn expect_alike(take one: Board, take other: Board) {
-  for _ in 0..400 {
-    expect screens(one) == screens(other)
-    expect serials(one).all(home => one.whereabouts(home) == other.whereabouts(home))
-    one.tick()
-    other.tick()
-  }
-}
+import ./helpers { block, expect_alike, has_arrived, keep_home, run, serials }
 
 test "an order replaces the last one, and a resident who's sent to where it is has arrived" {
   var board = block(2, 1)

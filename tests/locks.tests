@@ -1,0 +1,123 @@
+import ../rooms { Address, Board, Problem, Serial }
+import ./helpers { block, census, expect_alike, homes_in, keep_home, run, settle }
+
+// Runs while expecting that just these residents are in a cube.
+fn run_holding(edit board: Board, cube: Serial, homes: [Serial], ticks: Int) {
+  for _ in 0..ticks {
+    board.tick()
+    expect homes_in(board, cube) == homes
+  }
+}
+
+test "a locked room holds the same resident while its pair settles, until it's unlocked" {
+  var board = block(2, 1)
+  board.lock(1)
+  expect board.is_locked(1) and not board.is_locked(0)
+  run_holding(edit board, 1, [1], 10_000)
+  expect board.is_settled(0) and board.address(1) == Address { leader: 0, x: 1, y: 0, up: :top }
+
+  board.unlock(1)
+  expect not board.is_locked(1)
+  for _ in 0..10_000 {
+    board.tick()
+    if homes_in(board, 0).has(1) or homes_in(board, 1).has(0) { return }
+  }
+
+  panic("nobody changed rooms")
+}
+
+test "a lock outlasts a lift, a turn and a move, and one unlocking undoes two lockings" {
+  var board = block(2, 1)
+  keep_home(edit board)
+  settle(edit board)
+  board.lock(1)
+  once = board
+  board.lock(1)
+  expect_alike(board, once)
+
+  board.lift(1)
+  run(edit board, 100)
+  expect board.is_locked(1) and board.address(1).leader == 1
+  board.turn(1)
+  board.place(1, -1, 0)
+  run(edit board, 500)
+  expect board.is_locked(1) and board.address(1).leader == 0
+
+  board.unlock(1)
+  expect not board.is_locked(1)
+  unlocked = board
+  board.unlock(1)
+  expect not board.is_locked(1)
+  expect_alike(board, unlocked)
+}
+
+// A pair in which resident 0 has just left for cube 1, where resident 1 stays.
+fn pair_in_handover() -> Board {
+  var board = block(2, 1)
+  board.send(1, 1)
+  while board.whereabouts(0).cube is not none { board.tick() }
+  board
+}
+
+test "a lock is refused, and changes nothing, until the cube hears that its resident was taken" {
+  var board = pair_in_handover()
+  for _ in 0..4 {
+    before = board
+    expect board.lock(0) fails :handing_out(0)
+    expect not board.is_locked(0)
+    expect_alike(board, before)
+    board.tick()
+  }
+
+  board.lock(0)
+  run_holding(edit board, 0, [], 2000)
+  expect "{Problem.handing_out(0)}" == "cube 0 is in the middle of handing a resident out"
+}
+
+test "a resident who's on its way into a room that's then locked is turned back" {
+  var board = pair_in_handover()
+  run(edit board, each(0..3))
+  board.lock(1)
+  run_holding(edit board, 1, [1], 4)
+  expect homes_in(board, 0) == [0]
+}
+
+test "a resident who's caught between two cubes has a room to come out in, whatever is locked" {
+  var board = pair_in_handover()
+  board.lift(1)
+  run(edit board, 100)
+  board.lock(1)
+  expect board.lock(0) fails :handing_out(0)
+
+  board.place(1, 0, 1)
+  run_holding(edit board, 1, [1], 20)
+  expect homes_in(board, 0) == [0]
+  board.lock(0)
+}
+
+test "a cube that has let a guest in can be locked, and finishes that handover when it rejoins" {
+  var board = pair_in_handover()
+  run(edit board, 3)
+  board.lift(1)
+  board.tick()
+  expect board.awaited(1) == [0]
+  board.lock(1)
+
+  board.place(1, 0, 1)
+  run_holding(edit board, 1, [1, 0], 100)
+  board.lift(1)
+  board.tick()
+  expect census(board) == [0, 1] and board.awaited(0).is_empty() and board.awaited(1).is_empty()
+}
+
+test "a resident who's locked in at the very last moment turns back from the door" {
+  var board = block(2, 1), before = copy board
+  board.send(1, 1)
+  while board.whereabouts(0).cube == 0 {
+    before = copy board
+    board.tick()
+  }
+
+  before.lock(0)
+  run_holding(edit before, 0, [0], 500)
+}
