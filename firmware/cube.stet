@@ -236,13 +236,17 @@ fn Cube.guide_travelers(edit self) {
 
   @guide.tidy(@room, @serial, home => @links.any(link => link.handshake.offered()?.home == home))
   @guide.call_out(@room, @surroundings(), @clock)
-  @guide.direct(edit @room, @serial, @address().up, @is_shut())
+
+  // Those who are locked in stroll about, but their routes are kept up to date.
+  if not @is_locked { @guide.direct(edit @room, @address().up) }
+  @guide.answer_knocks(edit @room, @serial, @address().up, @is_shut())
 }
 
 // Whether nobody can come in until an order is given or a cube is brought back.
 fn Cube.is_shut(self) -> Bool {
   arrivals = @room.walkers.count(walker => walker?.resident.destination == @serial)
-  arrivals + @ledger.count(keeps_place) >= max_residents
+  @is_locked
+    or arrivals + @ledger.count(keeps_place) >= max_residents
     or @ledger.count(_ => true) >= max_unfinished
 }
 

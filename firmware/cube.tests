@@ -139,3 +139,22 @@ test "a cube whose ledger is full neither gives nor takes, until a handover is f
 test "a cube is a few hundred bytes" {
   expect bytes.memory_size(Cube.new(0, :cat, :study)) is some(size) and size <= 700
 }
+
+test "one who's locked in strolls about, and doesn't wait at the door even if it has an errand" {
+  var pair = Pair { west: Cube.new(0, :lady, :study), east: Cube.new(1, :cat, :study) }
+  pair.east.redirect(Resident { home: 1, look: :cat }, 1)
+  pair.west.redirect(Resident { home: 0, look: :lady }, each<Serial?>(none, 0, 1))
+  pair.run(each(0, 70))  // By then a traveler is making for the door.
+  expect pair.west.lock()
+  pair.run(40)
+
+  var visited = Set<i8>()
+  for _ in 0..4000 {
+    pair.run(1)
+    walker = pair.west.room.walkers[0] else panic("it has left")
+    expect 4 <= walker.spot.column <= 20
+    visited.add(walker.spot.column)
+  }
+
+  expect visited.size > 12
+}

@@ -86,11 +86,23 @@ internal fn Guide.sees_off(edit self, home: Serial, edge: Side, is_met: Bool) ->
   true
 }
 
-// Points the travelers at their doors, and makes room for any who are waiting outside.
-internal fn Guide.direct(edit self, edit room: Room, serial: Serial, up: Side, is_shut: Bool) {
+// Points the travelers at their doors.
+internal fn Guide.direct(self, edit room: Room, up: Side) {
   claim room.has_same_residents(old room)
 
   room.steer(resident => (try @route(resident.home)?.exit()).seen_with(up))
+}
+
+// Makes room for any travelers who are waiting outside, or else tells them that it's shut.
+internal fn Guide.answer_knocks(
+  edit self,
+  edit room: Room,
+  serial: Serial,
+  up: Side,
+  is_shut: Bool,
+) {
+  claim room.has_same_residents(old room)
+
   for edge in Side.all {
     if @refusals[Int(edge)] is not :to_weigh { continue }
     @refusals[Int(edge)] = if is_shut { :to_explain } else { :cleared }

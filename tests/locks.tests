@@ -1,5 +1,7 @@
-import ../rooms { Address, Board, Problem, Serial }
-import ./helpers { block, census, expect_alike, homes_in, keep_home, run, settle }
+import ../rooms { Address, Board, Problem, Serial, Whereabouts }
+import ./helpers {
+  block, census, expect_alike, follow, has_arrived, homes_in, keep_home, run, serials, settle,
+}
 
 // Runs while expecting that just these residents are in a cube.
 fn run_holding(edit board: Board, cube: Serial, homes: [Serial], ticks: Int) {
@@ -120,4 +122,73 @@ test "a resident who's locked in at the very last moment turns back from the doo
 
   before.lock(0)
   run_holding(edit before, 0, [0], 500)
+}
+
+test "a traveler goes round a locked room, and the block stays as it has settled" {
+  var board = block(3, 3)
+  keep_home(edit board)
+  settle(edit board)
+  addresses = serials(board).map(cube => board.address(cube))
+  home = Serial(each(3, 1, 5, 7))
+  board.lock(4)
+  board.send(home, 8 - home)
+  for _ in 0..3000 {
+    expect board.is_settled(0) and serials(board).map(cube => board.address(cube)) == addresses
+    run_holding(edit board, 4, [4], 1)
+  }
+
+  expect has_arrived(board, home)
+  board.unlock(4)
+  expect board.is_settled(0) and serials(board).map(cube => board.address(cube)) == addresses
+}
+
+test "a traveler who's locked out of the way or of its destination carries on once it's unlocked" {
+  var board = block(3, 1)
+  keep_home(edit board)
+  locked = Serial(each(1, 2))
+  board.lock(locked)
+  board.send(0, 2)
+  run_holding(edit board, locked, [locked], 5000)
+  expect board.whereabouts(0).errand == :on_its_way(2)
+  board.unlock(locked)
+  _ = follow(edit board, 0, 2000)
+}
+
+test "a traveler who's locked in keeps its errand, and carries on once it's unlocked" {
+  var board = block(2, 1)
+  keep_home(edit board)
+  board.lock(0)
+  board.send(0, 1)
+  for _ in 0..2000 {
+    board.tick()
+    expect board.whereabouts(0) == Whereabouts { cube: 0, errand: :on_its_way(1) }
+  }
+
+  board.unlock(0)
+  expect follow(edit board, 0, 1000) == [0, 1]
+}
+
+test "one who's locked in can be released, or sent to where it is" {
+  var board = block(2, 1)
+  keep_home(edit board)
+  board.lock(0)
+  board.release(0)
+  run_holding(edit board, 0, [0], 1000)
+  expect board.whereabouts(0).errand == :wandering
+  board.send(0, 0)
+  expect has_arrived(board, 0)
+}
+
+test "a traveler who's locked in on its way still takes a shortest way" {
+  var board = block(3, 3)
+  keep_home(edit board)
+  settle(edit board)
+  board.send(0, 8)
+  while board.whereabouts(0).cube is 0 | none { board.tick() }
+  cube = board.whereabouts(0).cube else panic("it has just come into sight")
+  run(edit board, each(0, 1, 5, 40))
+  board.lock(cube)
+  run_holding(edit board, cube, [cube, 0], 500)
+  board.unlock(cube)
+  expect follow(edit board, 0, 900).size == 1 + 3
 }
