@@ -351,6 +351,7 @@ pub fn Cube.screen(self) -> Screen uses nothing {
     is_open: @open_doors(),
     address: @address(),
     is_awaiting: @ledger.count(_ => true) > 0,
+    is_locked: @is_locked,
     clock: @clock,
   }
 

@@ -26,10 +26,12 @@ const comma = signs[1][1]
 const crown = signs[1][2]
 const query = signs[1][3]
 const parcel = signs[2][0]
+const padlock = signs[3][0]
 
 const floor_row = 30
 const lintel_row = 16
 const sign_row = 2
+const padlock_row = 8  // Below the other signs, and above the furniture and any parcel.
 
 // All that a screen shows, apart from the residents.
 pub data Scene {
@@ -38,6 +40,7 @@ pub data Scene {
   is_open: [Bool; 4],
   address: Address,
   is_awaiting: Bool,
+  is_locked: Bool,
   clock: u8,
 }
 
@@ -66,6 +69,8 @@ pub fn Scene.draw(self, room: Room) -> Screen {
 
   if has_travelers { @draw_travelers(edit screen, room) }
 
+  // This comes after the parcels, since the blank border of a high one would cut into it.
+  if @is_locked { screen.draw(padlock, 2, padlock_row) }
   @draw_shell(edit screen)
   screen
 }

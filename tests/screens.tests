@@ -1,6 +1,6 @@
 import random { Rng }
 import ../rooms { Board, Decor, Look, Screen, Serial, Side }
-import ./helpers { block, lodge, run, serials, settle, shake }
+import ./helpers { block, follow, keep_home, lodge, run, serials, settle, shake }
 
 fn picture(screen: Screen, columns: Int = 32, rows: Int = 32) -> Text {
   lines = List.filled_by(rows, row => {
@@ -311,4 +311,78 @@ fn shows(screen: Screen, rows: [Int]) -> Bool {
   }
 
   false
+}
+
+const padlock = [0b01110, 0b01010, 0b11111, 0b11011, 0b11111]
+
+test "only a locked cube shows a padlock, for as long as it's locked" {
+  var board = block(2, 1)
+  board.lock(1)
+  for _ in 0..300 {
+    expect shows(board.screen(1), padlock) and not shows(board.screen(0), padlock)
+    board.tick()
+  }
+
+  board.unlock(1)
+  expect not shows(board.screen(1), padlock)
+}
+
+test "a padlock is still shown after its cube is lifted, turned and moved" {
+  var board = block(2, 1)
+  keep_home(edit board)
+  settle(edit board)
+  board.lock(1)
+  board.lock(1)
+  board.lift(1)
+  run(edit board, 100)
+  board.turn(1)
+  expect shows(board.screen(1).turned(-1), padlock)
+  board.place(1, -1, 0)
+  run(edit board, 500)
+  expect shows(board.screen(1), padlock)
+}
+
+// Expects that a cube's padlock is whole, has only blank pixels behind it, and changes no others.
+fn expect_padlock_hides_nothing(board: Board, cube: Serial) {
+  var unlocked = copy board
+  unlocked.unlock(cube)
+  var expected = unlocked.screen(cube)
+  for index, pixels in padlock {
+    expect (expected.rows[8 + index] & (0b11111 << 25)) == 0
+    expected.rows[8 + index] |= u32(pixels) << 25
+  }
+
+  expect picture(board.screen(cube)) == picture(expected)
+}
+
+test "a padlock hides no crown or offset, in any decor" {
+  var board = block(1, 1)
+  for x in -3..=3 {
+    for y in -3..=3 {
+      if board.cube_at(x, y) is none { _ = board.add(x, y) }
+    }
+  }
+
+  for cube in serials(board) { board.lock(cube) }
+  settle(edit board)
+  for cube in serials(board) { expect_padlock_hides_nothing(board, cube) }
+}
+
+test "a padlock hides no question mark or parcel, even of a guest who's still at the door" {
+  side = each(Side.all)
+  var board = Board.new()
+  _ = board.add(0, 0)
+  _ = board.add(side.dx, side.dy, each(Look.all))
+  board.send(0, 0)
+  board.send(1, 0)
+  _ = follow(edit board, 1, 500)
+  board.lift(1)
+  board.lock(0)
+  board.send(1, 1)
+  for _ in 0..300 {
+    board.tick()
+    expect_padlock_hides_nothing(board, 0)
+  }
+
+  expect board.screen(0).has_ink(19, 2) and shows(board.screen(0), parcel)
 }

@@ -18,3 +18,10 @@ parcel
 #.#.#
 #.#.#
 #####
+
+padlock
+.###.
+.#.#.
+#####
+##.##
+#####
