@@ -1,9 +1,16 @@
-// Errands are given at random while the cubes are shaken, and compared with a plain list of orders.
+// Errands are given and rooms are locked at random while the cubes are shaken, and compared with a
+// plain list of orders.
 import random { Rng }
 import ../rooms { Board, Serial, Side }
-import ./helpers { block, census, has_arrived, pack, reunite, run, serials, shake }
+import ./helpers {
+  block, census, has_arrived, homes_in, pack, reunite, run, serials, shake, sprawl,
+}
 
-type Orders { destinations: List<Serial?>, has_arrived: List<Bool> }
+type Orders {
+  destinations: List<Serial?>,
+  has_arrived: List<Bool>,
+  locked_in: Map<Serial, List<Serial>> = Map(),  // Who was in each locked cube when it was locked.
+}
 
 fn Orders.of(board: Board) -> Orders {
   var destinations = List<Serial?>.filled(board.size(), none)
@@ -29,14 +36,28 @@ fn Orders.give(edit self, edit board: Board, edit rng: Rng, cubes: Int) {
   @has_arrived[home] = false
 }
 
-// Runs while expecting that everyone has the errand that it was given, and stays once it's there.
+// Unlocks a cube that's locked, and otherwise tries to lock it.
+fn Orders.toggle_lock(edit self, edit board: Board, cube: Serial) {
+  if @locked_in.swap_remove(cube) is not none { return board.unlock(cube) }
+  homes = homes_in(board, cube)
+  board.lock(cube) catch e {
+    expect e == :handing_out(cube)
+    return
+  }
+
+  @locked_in[cube] = homes
+}
+
+// Runs while expecting that everyone has the errand that it was given, and stays once it's there,
+// and that nobody comes into a locked room or goes out of it.
 fn Orders.watch(edit self, edit board: Board, ticks: Int) {
   for _ in 0..ticks {
     board.tick()
     var places = List<Serial?>.filled(board.size(), none)
     for cube in serials(board) {
       residents = board.residents(cube)
-      expect residents.size <= 6
+      expect residents.size <= 6 and board.is_locked(cube) == @locked_in.has(cube)
+      if @locked_in.get(cube) is some(homes) { expect homes_in(board, cube) == homes }
       for resident in residents {
         expect places[resident.home] is none
           and resident.destination == @destinations[resident.home]
@@ -57,11 +78,13 @@ fn has_way(board: Board, home: Serial) -> Bool {
   whereabouts = board.whereabouts(home)
   :on_its_way(destination) = whereabouts.errand else return false
   var reached: List<Serial> = [whereabouts.cube else return true], next = 0
+  if board.is_locked(reached[0]) { return false }
   while next < reached.size {
     cell = board.cell(reached[next]) else return false
     next += 1
     for side in Side.all {
       cube = board.cube_at(cell.x + side.dx, cell.y + side.dy) else continue
+      if board.is_locked(cube) { continue }
       if board.residents(cube).count(each => each.destination == cube) < 6 {
         reached.push_unique(cube)
       }
@@ -123,3 +146,68 @@ test "in full rooms, trades that are cut short lose nobody and jam nothing" (see
 
 // Two who were shut out of their destination once took a room's last place by turns, for good.
 test "travelers who can't arrive don't keep a place from one who can" { shake_full_rooms(8220) }
+
+// Runs until someone goes out of sight, if that's soon, and then for a few ticks more.
+fn Orders.watch_into_handover(edit self, edit board: Board, edit rng: Rng) {
+  in_sight = census(board).size
+  for _ in 0..40 {
+    if census(board).size < in_sight { break }
+    @watch(edit board, 1)
+  }
+
+  @watch(edit board, rng.below(8))
+}
+
+test "no move opens a locked room, and no lock keeps a caught resident from reappearing" (
+  seed: u32,
+) {
+  var rng = random.new(seed), board = block(3, 2), orders = Orders.of(board)
+  for _ in 0..40 {
+    orders.give(edit board, edit rng, 6)
+    orders.watch_into_handover(edit board, edit rng)
+    if rng.chance(0.5) { shake(edit board, edit rng, 3, 2) }
+    orders.watch(edit board, rng.below(3))
+    for _ in 0..2 { orders.toggle_lock(edit board, Serial(rng.below(6))) }
+  }
+
+  reunite(edit board)
+  expect census(board) == serials(board)
+  for cube in serials(board) { board.place(cube, cube % 3, cube / 3) }
+  expect_errands_end(edit board, edit orders)
+}
+
+test "full rooms that are locked in the midst of their trades lose nobody and jam nothing" (
+  seed: u32,
+) {
+  var rng = random.new(seed), board = block(2, 2)
+  pack(edit board)
+  var orders = Orders.of(board)
+  for _ in 0..40 {
+    orders.give(edit board, edit rng, 4)
+    orders.watch_into_handover(edit board, edit rng)
+    if rng.chance(0.3) { board.turn(Serial(rng.below(4)), 1 + rng.below(3)) }
+
+    // Every cube that can be is locked, but only for a moment, so that the trading goes on.
+    for cube in serials(board)[..4] { orders.toggle_lock(edit board, cube) }
+    orders.watch(edit board, rng.below(20))
+    for cube in orders.locked_in.keys() { orders.toggle_lock(edit board, cube) }
+  }
+
+  expect_errands_end(edit board, edit orders)
+  reunite(edit board)
+  expect census(board) == serials(board)
+}
+
+test "in a group of any shape, all who have a way round the locked rooms arrive" (seed: u32) {
+  var rng = random.new(seed), board = sprawl(4 + rng.below(10), edit rng), orders = Orders.of(board)
+  for _ in 0..3 {
+    orders.toggle_lock(edit board, Serial(rng.below(board.size())))
+  }
+
+  for _ in serials(board) { orders.give(edit board, edit rng, board.size()) }
+  expect_errands_end(edit board, edit orders)
+  for cube in orders.locked_in.keys() {
+    orders.toggle_lock(edit board, cube)
+    expect_errands_end(edit board, edit orders)
+  }
+}
