@@ -235,6 +235,7 @@ fn Cube.guide_travelers(edit self) {
   }
 
   @guide.tidy(@room, @serial, home => @links.any(link => link.handshake.offered()?.home == home))
+  @guide.doubt_walls()
   @guide.call_out(@room, @surroundings(), @clock)
 
   // Those who are locked in stroll about, but their routes are kept up to date.
@@ -328,7 +329,10 @@ pub fn Cube.lock(edit self) -> Bool {
   true
 }
 
-pub fn Cube.unlock(edit self) { @is_locked = false }
+pub fn Cube.unlock(edit self) {
+  if @is_locked { @guide.reopen() }
+  @is_locked = false
+}
 
 pub fn Cube.residents(self) -> List<Resident> { @room.residents() }
 

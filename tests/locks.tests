@@ -1,6 +1,7 @@
 import ../rooms { Address, Board, Problem, Serial, Whereabouts }
 import ./helpers {
-  block, census, expect_alike, follow, has_arrived, homes_in, keep_home, run, serials, settle,
+  block, census, expect_alike, expect_all_arrive, follow, has_arrived, homes_in, keep_home, run,
+  serials, settle, shape,
 }
 
 // Runs while expecting that just these residents are in a cube.
@@ -191,4 +192,38 @@ test "a traveler who's locked in on its way still takes a shortest way" {
   run_holding(edit board, cube, [cube, 0], 500)
   board.unlock(cube)
   expect follow(edit board, 0, 900).size == 1 + 3
+}
+
+// They once went on following a wall that was gone, in circles, for as long as they had waited.
+test "travelers who have long been pacing along locked rooms soon arrive when all are unlocked" {
+  var board = block(3, 3)
+  keep_home(edit board)
+  wall: List<Serial> = [1, 4, 7]
+  for cube in wall { board.lock(cube) }
+  for (home, destination) in [(0, 8), (3, 2), (6, 8)] {
+    board.send(Serial(home), Serial(destination))
+  }
+
+  run(edit board, 20_000)
+  for _ in 0..30 {
+    run(edit board, 50)
+    var opened = copy board
+    for cube in wall { opened.unlock(cube) }
+    expect_all_arrive(edit opened, 1000)
+  }
+}
+
+test "a traveler goes the long way round a locked room, through rooms that were locked too" {
+  var board = shape("""
+    ########
+    #......#
+    #......#
+    ########
+    """)
+  keep_home(edit board)
+  for cube in serials(board) { board.lock(cube) }
+  board.send(2, 4)
+  run(edit board, 500)
+  for cube in serials(board).filter(cube => cube != 3) { board.unlock(cube) }
+  expect Set.of(follow(edit board, 2, 20_000)).size == 19
 }
