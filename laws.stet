@@ -87,6 +87,18 @@ pub proof fn settled_group_agrees(board: Board, cube: Serial, member: Serial) {
   network.settled_group_agrees(board.network(), board.group(cube), member)
 }
 
+// Every call but `lock` and `unlock` keeps the locks. So a locked room stays locked, and
+// `residents` lists the same ones in it, though an order may have changed an errand.
+pub proof fn locked_room_keeps_its_residents(before: Board, after: Board, cube: Serial) {
+  require after.keeps_locks(before), cube < before.size(), before.is_locked(cube)
+
+  claim after.is_locked(cube)
+  claim after.residents(cube).map(each => each.home)
+    == before.residents(cube).map(each => each.home)
+
+  room.same_homes_are_listed(after.cubes[cube].room.walkers, before.cubes[cube].room.walkers)
+}
+
 // An order changes where one resident is sent, and nothing about any other. No cube but the one
 // that it's in can tell, and that one keeps its address and all that it had to say to its
 // neighbors.
@@ -98,6 +110,28 @@ spec fn Board.has_redirected(self, before: Board, home: Serial, destination: Ser
     and every each: Serial {
       if each < before.size() {
         @address(each) == before.address(each)
+          and @network().is_calm(each) == before.network().is_calm(each)
+      }
+    }
+}
+
+// Every cube is locked just if it was before, and a locked one has the same residents in it.
+spec fn Board.keeps_locks(self, before: Board) -> Bool {
+  before.size() <= @size()
+    and every cube in 0..before.size() { @cubes[cube].keeps_lock(before.cubes[cube]) }
+}
+
+// Locking or unlocking changes no other cube. It moves nobody, and leaves every address as it was,
+// and every group as settled.
+spec fn Board.has_set_lock(self, before: Board, cube: Serial, is_locked: Bool) -> Bool {
+  require cube < before.size()
+
+  @network().is_locking_of(before.network())
+    and @is_locked(cube) == is_locked
+    and every each: Serial {
+      if each < before.size() {
+        (each == cube or @cubes[each] == before.cubes[each])
+          and @address(each) == before.address(each)
           and @network().is_calm(each) == before.network().is_calm(each)
       }
     }

@@ -10,6 +10,7 @@ part laws
 import ./firmware/cube { Cube }
 import ./firmware/election
 import ./firmware/resident
+import ./firmware/room
 import ./firmware/scene
 import ./firmware/screen
 import ./firmware/serial
@@ -76,6 +77,9 @@ pub type Board {
     (old @cubes).is_prefix_of(@cubes) and @wiring.keeps_bytes(old @wiring)
   }
 
+  // Only the caller locks or unlocks a cube, and while it's locked, the same residents are in it.
+  claim every method except [lock, unlock] { @keeps_locks(old self) }
+
 pub fn Board.new() -> Board {
   proof network.empty_is_sound(Network { cubes: [], wiring: Wiring.new(), everyone: [] })
   Board {}
@@ -104,6 +108,7 @@ pub fn Board.add(edit self, x: Int, y: Int, look: Look? = none, decor: Decor? = 
       and @residents(result).has(resident)
       and (look is none or look == resident.look)
       and resident.destination is none
+      and not @is_locked(result)
   }
 
   if @cube_at(x, y) is some(other) { fail :cell_taken(other) }
@@ -281,13 +286,22 @@ fn Board.redirect(edit self, home: Serial, destination: Serial?) fails Problem {
 pub fn Board.lock(edit self, cube: Serial) fails Problem {
   require cube < @size()
 
+  claim fails == (old @cubes)[cube].is_handing_out()
+  claim if succeeds { @has_set_lock(old self, cube, true) } else { identical(self, old self) }
+  claim if (old self).is_locked(cube) { succeeds and identical(self, old self) }
+
   if not @cubes[cube].lock() { fail :handing_out(cube) }
+  proof network.locking_is_sound((old self).network(), @network())
 }
 
 pub fn Board.unlock(edit self, cube: Serial) {
   require cube < @size()
 
+  claim @has_set_lock(old self, cube, false)
+  claim if not (old self).is_locked(cube) { identical(self, old self) }
+
   @cubes[cube].unlock()
+  proof network.locking_is_sound((old self).network(), @network())
 }
 
 pub fn Board.is_locked(self, cube: Serial) -> Bool {

@@ -33,6 +33,9 @@ pub type Cube {
   claim @room.headcount() + count_offers(@links, @ledger) <= max_residents
   claim count_unfinished(@links, @ledger) <= max_unfinished
 
+  // Nobody can be turned back into a locked room.
+  claim not @is_locked or count_offers(@links, @ledger) == 0
+
 pub fn Cube.new(serial: Serial, look: Look, decor: Decor) -> Cube uses nothing {
   room = Room.new(Resident { home: serial, look })
   Cube {
@@ -62,7 +65,7 @@ pub fn Cube.step(edit self, heard: [u8?; 4]) -> [u8; 4] uses nothing {
     @has_sent(old self, heard[Int(edge)], edge, result[Int(edge)])
   }
 
-  claim @keeps_arrivals(old self)
+  claim @keeps_arrivals(old self) and @keeps_lock(old self)
 
   claim if (old self).is_orderly(heard) {
     @is_tidy() and @keeps_handshakes(old self, heard) and @keeps_residents(old self, heard, 4)
@@ -88,7 +91,7 @@ pub fn Cube.step(edit self, heard: [u8?; 4]) -> [u8; 4] uses nothing {
 
 fn Cube.listen(edit self, heard: [u8?; 4]) {
   claim @keeps_election(old self, heard) and @has_received(old self, heard, 4)
-  claim @keeps_arrivals(old self)
+  claim @keeps_arrivals(old self) and @keeps_lock(old self)
   claim if (old self).is_orderly(heard) { @has_listened(old self, heard, 4) }
   claim if old @election.term < u32.max_value() { election.out_of_terms never called }
 
@@ -116,6 +119,7 @@ fn Cube.listen_at(edit self, edge: Side, heard: u8?) {
 
   claim @keeps_other_links(old self, edge) and @has_voted_at(old self, edge, heard)
   claim @links[Int(edge)].has_received(was, heard) and @keeps_arrivals(old self)
+  claim @keeps_lock(old self)
   claim @links[Int(edge)].transmitter == was.transmitter_after(heard, @serial)
   claim @links[Int(edge)].owes_ballot
     == (was.owes_ballot or heard is none or @election != old @election)
@@ -208,7 +212,7 @@ fn Cube.hear_signal(edit self, signal: Signal, edge: Side) {
     was.peer,
     was.handshake.told(signal, @links[Int(edge)].handshake.answer is :took),
   )
-  claim @keeps_other_links(old self, edge)
+  claim @keeps_other_links(old self, edge) and @keeps_lock(old self)
 
   // Each entrant enters the room once, and nobody else comes or goes.
   claim every resident: Resident {
@@ -233,6 +237,8 @@ fn Cube.guide_travelers(edit self) {
   claim every resident: Resident {
     @room.times_inside(resident) == (old @room).times_inside(resident)
   }
+
+  claim @keeps_lock(old self)
 
   @guide.tidy(@room, @serial, home => @links.any(link => link.handshake.offered()?.home == home))
   @guide.doubt_walls()
@@ -265,7 +271,7 @@ fn Cube.move_residents(edit self) {
   }
 
   claim every at in 0..4 { @links[at].may_have_offered((old @links)[at]) }
-  claim @keeps_arrivals(old self)
+  claim @keeps_arrivals(old self) and @keeps_lock(old self)
 
   up = @address().up
   exits = if @is_locked { [false; 4] } else { @open_doors() }
@@ -312,7 +318,7 @@ fn count_handshakes(links: [Link; 4], ledger: Ledger, matches: fn(Handshake) -> 
 
 // Takes the caller's order for a resident who's in this room. With no destination, it's released.
 pub fn Cube.redirect(edit self, resident: Resident, destination: Serial?) {
-  claim @stands_as(old self)
+  claim @stands_as(old self) and @keeps_lock(old self)
   claim if (old @room).has(resident) { @room.has_redirected(old @room, resident, destination) }
 
   @room.redirect(resident, destination)
@@ -320,7 +326,14 @@ pub fn Cube.redirect(edit self, resident: Resident, destination: Serial?) {
 }
 
 // Whether anyone who's on offer may yet be turned back or traded, at an edge or in the ledger.
-pub fn Cube.is_handing_out(self) -> Bool { count_offers(@links, @ledger) > 0 }
+pub fn Cube.is_handing_out(self) -> Bool {
+  claim if @is_tidy() {
+    result == any peer: Serial { @handshake_with(peer).giving is :offering(_) }
+  }
+
+  proof if @is_tidy() { ledger.entries_are_found(@ledger) }
+  count_offers(@links, @ledger) > 0
+}
 
 // Returns false, and stays unlocked, if it may still have to let someone in.
 pub fn Cube.lock(edit self) -> Bool {

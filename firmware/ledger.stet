@@ -67,6 +67,14 @@ pub spec fn Ledger.handshake_with(self, peer: Serial) -> Handshake {
   @entries[place]?.handshake else Handshake.new()
 }
 
+pub proof fn entries_are_found(ledger: Ledger) {
+  require every peer: Serial { ledger.times_listed(peer) <= 1 }
+
+  claim every place in ledger.entries {
+    if place is some(entry) { ledger.handshake_with(entry.peer) == entry.handshake }
+  }
+}
+
 spec fn Ledger.differs_only_for(self, peer: Serial, before: Ledger) -> Bool {
   every other: Serial {
     other == peer

@@ -46,6 +46,13 @@ pub spec fn Room.has_same_residents(self, other: Room) -> Bool {
   every at in 0..max_residents { @walkers[at]?.resident == other.walkers[at]?.resident }
 }
 
+// The same residents, though an order may have changed where one is sent.
+pub spec fn Room.has_same_homes(self, other: Room) -> Bool {
+  every at in 0..max_residents {
+    @walkers[at]?.resident.home == other.walkers[at]?.resident.home
+  }
+}
+
 pub fn Room.has(self, resident: Resident) -> Bool {
   claim result == (@times_inside(resident) > 0)
 
@@ -71,6 +78,18 @@ proof fn listing_keeps_count(walkers: [Walker?], resident: Resident) {
     == walkers.count(walker => walker?.resident == resident)
 }
 
+pub proof fn same_homes_are_listed(one: [Walker?], other: [Walker?]) {
+  require one.size == other.size
+  require every at in 0..one.size { one[at]?.resident.home == other[at]?.resident.home }
+
+  claim one.filter_map(walker => walker?.resident).map(each => each.home)
+    == other.filter_map(walker => walker?.resident).map(each => each.home)
+
+  if not one.is_empty() {
+    same_homes_are_listed(one[..one.size - 1], other[..other.size - 1])
+  }
+}
+
 internal fn Room.enter(edit self, resident: Resident, door: Side) {
   proved require @headcount() < max_residents
 
@@ -86,7 +105,7 @@ internal fn Room.enter(edit self, resident: Resident, door: Side) {
 
 // Changes where a resident is sent. If it was making for a door, it turns back.
 internal fn Room.redirect(edit self, resident: Resident, destination: Serial?) {
-  claim @headcount() == (old self).headcount()
+  claim @headcount() == (old self).headcount() and @has_same_homes(old self)
   claim if (old self).has(resident) { @has_redirected(old self, resident, destination) }
 
   place = @walkers.find_where(walker => walker?.resident == resident) else return

@@ -381,3 +381,22 @@ proof fn order_counts_everyone(
     }
   }
 }
+
+// Everyone is just where it was.
+proof fn locking_counts_everyone(before: Network, after: Network) {
+  require before.is_in_order(), before.counts_everyone(), after.is_locking_of(before)
+
+  claim after.counts_everyone()
+
+  order_keeps_contacts(before, after)
+  prove every a: Serial {
+    every b: Serial { after.end(a, b) == before.end(a, b) }
+  }
+
+  prove every resident: Resident { after.is_counted(resident) } by {
+    prove before.is_counted(resident)
+    prove every place: Place {
+      if before.is_only_at(resident, place) { after.is_only_at(resident, place) }
+    }
+  }
+}

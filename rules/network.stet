@@ -1,5 +1,5 @@
-// A board as its proofs see it, and what a tick, a move and an order do to it. Each part proves one
-// thing, and builds on those above it:
+// A board as its proofs see it, and what a tick, a move, an order and a lock do to it. Each part
+// proves one thing, and builds on those above it:
 //
 //     contacts   a cube hears just what the facing cube sent
 //     pairs      the handshake between any two cubes is sound
@@ -112,7 +112,14 @@ pub spec fn Network.is_order_of(
     and @cubes[cube].room.has_redirected(before.cubes[cube].room, resident, destination)
 }
 
-// The same in all but who is in the rooms, and what they're doing.
+// Locking or unlocking changes no room, and nothing that a neighbor could tell.
+pub spec fn Network.is_locking_of(self, before: Network) -> Bool {
+  @stands_as(before)
+    and @everyone == before.everyone
+    and every index, cube in @cubes { cube.room == before.cubes[index].room }
+}
+
+// The same in all but the locks, who is in the rooms, and what they're doing.
 spec fn Network.stands_as(self, other: Network) -> Bool {
   @cubes.size == other.cubes.size
     and identical(@wiring, other.wiring)
@@ -155,6 +162,16 @@ pub proof fn order_is_sound(
 
   order_keeps_contacts(before, after)
   order_counts_everyone(before, after, cube, resident, destination)
+  order_votes_truly(before, after)
+}
+
+pub proof fn locking_is_sound(before: Network, after: Network) {
+  require before.is_sound(), after.is_locking_of(before)
+
+  claim after.is_sound()
+
+  order_keeps_contacts(before, after)
+  locking_counts_everyone(before, after)
   order_votes_truly(before, after)
 }
 

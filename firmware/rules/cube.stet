@@ -49,6 +49,11 @@ pub spec fn Cube.keeps_arrivals(self, before: Cube) -> Bool {
   }
 }
 
+// The lock is as it was, and if it's locked, so is who's inside.
+pub spec fn Cube.keeps_lock(self, before: Cube) -> Bool {
+  @is_locked == before.is_locked and (not @is_locked or @room.has_same_homes(before.room))
+}
+
 pub spec fn Cube.accepts(self, heard: [u8?; 4]) -> Bool {
   every at in 0..4 { @links[at].accepts(heard[at]) }
 }
@@ -116,6 +121,7 @@ pub spec fn Cube.keeps_rules(self, before: Cube, heard: [u8?; 4]) -> Bool {
     and @keeps_handshakes(before, heard)
     and @keeps_residents(before, heard, 4)
     and @keeps_arrivals(before)
+    and @keeps_lock(before)
 }
 
 pub spec fn Cube.has_stepped(self, before: Cube, heard: [u8?; 4], sent: [u8; 4]) -> Bool {
