@@ -394,7 +394,6 @@ proof fn locking_counts_everyone(before: Network, after: Network) {
   }
 
   prove every resident: Resident { after.is_counted(resident) } by {
-    prove before.is_counted(resident)
     prove every place: Place {
       if before.is_only_at(resident, place) { after.is_only_at(resident, place) }
     }
