@@ -1,4 +1,5 @@
-// Fills a board, splits it in the middle of its election and of handovers, and rejoins it.
+// Fills a board, splits it in the middle of its election and of handovers, and rejoins it. Then it
+// locks every room.
 
 import rooms { Board, Serial, max_cubes }
 
@@ -36,6 +37,30 @@ fn main() {
   }
 
   check(not seen.has(false), "nobody is lost")
+  lock_everything(edit board)
+}
+
+// Some cubes are handing a resident out, so they have to be asked again.
+fn lock_everything(edit board: Board) {
+  cubes = List.filled_by(max_cubes, index => Serial(index))
+  var refusals = 0
+  for _ in 0..60 {
+    for cube in cubes {
+      board.lock(cube) catch _ { refusals += 1 }
+    }
+
+    board.tick()
+  }
+
+  check(refusals > 0 and cubes.all(cube => board.is_locked(cube)), "each cube is soon locked")
+  inside = cubes.map(cube => board.residents(cube))
+  check(inside.sum(residents => residents.size) == max_cubes, "nobody is locked out of sight")
+  for _ in 0..200 { board.tick() }
+  check(cubes.map(cube => board.residents(cube)) == inside, "nobody passes a lock")
+
+  for cube in cubes { board.unlock(cube) }
+  for _ in 0..200 { board.tick() }
+  check(cubes.map(cube => board.residents(cube)) != inside, "they go visiting again")
 }
 
 fn is_full(edit board: Board) -> Bool {
