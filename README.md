@@ -49,6 +49,8 @@ A `Board` is a grid of cells, where x grows to the right and y upward. Cubes are
 | `send(home, cube)` | Sends the resident of cube `home` to any cube, in place of any errand that it had. It stays once it has arrived. |
 | `release(home)` | Ends its errand, so that it wanders again. |
 | `whereabouts(home)` | The `cube` that it's in, if any, and its `errand`: `:wandering`, `:on_its_way(cube)` or `:arrived(cube)`. |
+| `lock(cube)`, `unlock(cube)` | Lock a room, so that nobody comes in or goes out, and open it again. Doing either twice does nothing more. |
+| `is_locked(cube)` | Whether it's locked. A new cube isn't, and no move or election changes that. |
 | `awaited(cube)` | The cubes that it has to touch again to finish an interrupted handover. |
 | `address(cube)` | What the cube believes: its leader, its offset from it, and which of its own sides is up. |
 | `group(cube)`, `is_settled(cube)` | The cubes that it's joined to, and whether their election is over. |
@@ -56,13 +58,18 @@ A `Board` is a grid of cells, where x grows to the right and y upward. Cubes are
 
 A move or an order that's refused fails with a `Problem` and changes nothing. An order is refused while its resident is out of sight in a handover. Passing the number of a cube that was never added panics.
 
-On a screen, a crown marks the leader, and the other cubes show their offset from it. A question mark means that the cube is awaiting another. A resident with a parcel is on its way somewhere. The pictures are plain text, in firmware/art/.
+A lock is refused, with `:handing_out(cube)`, while that cube is handing a resident out and hasn't had its answer, since the resident may have to come back in. So tick, and try again. It takes a few ticks, unless the handover was interrupted, and then the two cubes have to touch first. Unlocking is never refused.
+
+Those in a locked room stroll about, and can still be sent or released. Travelers go round it if there's a way. One who has none, or is locked in, keeps its errand and carries on once the room is unlocked.
+
+On a screen, a crown marks the leader, and the other cubes show their offset from it. A question mark means that the cube is awaiting another, and a padlock that it's locked. A resident with a parcel is on its way somewhere. The pictures are plain text, in firmware/art/.
 
 ## How it works
 - **The election** (firmware/election.stet). A cube follows the best ballot that it has heard, and works out its place from the neighbor that brought it. If it loses that neighbor, it stands for leader in a newer term. News takes about 12 ticks to cross each cube.
 - **A handover** (firmware/handshake.stet) is an offer, an answer, and the withdrawal of each. The resident is usually out of sight for three ticks, or five if it has an errand. If the contact breaks, the cubes keep their halves of the handshake, and carry on when any two of their edges meet.
 - **An errand** (firmware/guide.stet, firmware/route.stet) is handed over as part of its resident. The traveler's cube calls out for the destination along the election's tree, and that answers with where it is. The traveler goes straight toward it, follows the answers out of a dead end, and follows the wall round a room that's shut.
 - **A jam** is cleared by a trade. Someone in the full room comes to the door, and the two change places in one handshake, which needs no free place.
+- **A lock** is known only to its own cube, which offers nobody, and answers every offer as a shut room does. Elections and calls still pass through it.
 - **The bytes** are laid out in firmware/wire.stet, and wiring.stet carries them from edge to edge.
 
 A tick takes about 50 ns for each cube and a screen about 150 ns, so the largest board ticks in 1.7 ms. bench/main.stet measures that. A cube that has ever heard of an errand takes about twice as long to tick. `send`, `release` and `whereabouts` search the cubes, which takes up to 0.3 ms on the largest board.
@@ -92,7 +99,9 @@ Proved for every board, after any sequence of calls (laws.stet, and the claims i
 - **Nobody is lost.** Each cube's resident keeps its look, and is either active in some cube, or on offer from a cube that remembers it to one that hasn't taken it.
 - **Only your calls change where a resident is sent.** Active or on offer, it has the destination that you last gave it, and none if it's new or released. For one who's active, `whereabouts` gives its cube and that errand.
 - **A resident who has arrived stays.** No tick or move takes it out of its destination, and nor does an order for anyone else.
-- **An order does what it says.** It's refused just when the resident is in no cube, and then nothing changes. Otherwise it changes that one resident's destination, and no cube but the one that it's in. It changes no address, and unsettles no group.
+- **An order to a resident does what it says.** It's refused just when the resident is in no cube, and then nothing changes. Otherwise it changes that one resident's destination, and no cube but the one that it's in. It changes no address, and unsettles no group.
+- **A locked room keeps its residents.** No tick, move or order changes who is in it. A new cube is unlocked, and only `lock` and `unlock` change that.
+- **Locking and unlocking do what they say.** A lock is refused just when the cube has a resident on offer that it may have to take back, and then nothing changes. Neither call changes another cube or who is in any room, and repeating one changes nothing. They change no address, and unsettle no group.
 - **A settled group agrees.** Once `is_settled` is true, the group's cubes name one of themselves as leader and take the same way for up, and each address is that cube's true offset from the leader. Ticks then leave the group settled, and change none of its addresses, whatever errands are under way.
 - **A cube learns only from its edges.** Its next state comes from its own state and the bytes that have arrived. An edge hears just the byte that the facing edge sent in the tick before, and contacts are mutual and match the cells and turns. A move changes no cube, and only drops the bytes of the contacts that it breaks.
 - **A move does what it says,** to the cells and turns. It's refused just when a cell is taken, a sliding cube is lifted or would leave the board, or the board is full, and then nothing changes. `add` returns the new cube's number, and gives its resident the look that you chose.
@@ -108,8 +117,9 @@ The compiler also checks that a cube uses no port, such as a clock or random num
 The proofs for a board say that nothing goes wrong, and not that anything happens. These are only tested:
 - **That a caught resident really reappears** when its two cubes rejoin, and how soon. The tests cut a handover at each tick and rejoin by each pair of edges, cut handovers in a block that's electing, drive a board to full rooms and full memories, and split a board of 32,768 cubes.
 - **That every group does settle,** on shaken blocks of up to 36 cubes and on that full board, and which cube then leads.
-- **That a traveler really arrives,** how soon, and that the only one in a rectangle takes a shortest way. The tests send everyone at once in random shapes, shake the cubes on the way, fill every place in rows and rings, and shut rooms. Which call gets through, and who gives way, is left to each cube's own dice, so there's no fixed bound on the wait.
-- That guests are let in up to the limits and no further, that a cube is at most 700 bytes, how residents walk, the pictures, and that the same calls give the same screens. Three recordings of a shaken block check that those are the screens from before there were errands.
+- **That a traveler really arrives,** how soon, and that the only one in a rectangle takes a shortest way. The tests send everyone at once in random shapes, shake the cubes on the way, fill every place in rows and rings, and shut, lock and unlock rooms. Which call gets through, and who gives way, is left to each cube's own dice, so there's no fixed bound on the wait.
+- That those who try a locked door come back, that those inside stroll about, and that the padlock hides no other sign.
+- That guests are let in up to the limits and no further, that a cube is at most 700 bytes, how residents walk, the pictures, and that the same calls give the same screens. Three recordings of a shaken block check that those are the screens from before there were errands, and four with errands that they're those from before there were locks.
 - What `whereabouts` says of the errand of a resident who's out of sight.
 - That the example above builds and runs in a project of its own.
 
