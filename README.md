@@ -96,19 +96,19 @@ slow/across_full_board.stet measures the second, which takes two minutes when it
 ## What's proved, and what's only tested
 Proved for every board, after any sequence of calls (laws.stet, and the claims in rooms.stet):
 - **Nobody is doubled.** A resident is never active in two cubes, or twice in one.
-- **Nobody is lost.** Each cube's resident keeps its look, and is either active in some cube, or on offer from a cube that remembers it to one that hasn't taken it.
-- **Only your calls change where a resident is sent.** Active or on offer, it has the destination that you last gave it, and none if it's new or released. For one who's active, `whereabouts` gives its cube and that errand.
+- **Nobody is lost.** Each cube's resident keeps its look, and is either active in some cube, or out of sight in a handover that the cube it left still remembers. That it comes back into sight is only tested.
+- **Only your calls change where a resident is sent.** In sight or not, it has the destination that you last gave it, and none if it's new or released. For one who's active, `whereabouts` gives its cube and that errand.
 - **A resident who has arrived stays.** No tick or move takes it out of its destination, and nor does an order for anyone else.
 - **An order to a resident does what it says.** It's refused just when the resident is in no cube, and then nothing changes. Otherwise it changes that one resident's destination, and no cube but the one that it's in. It changes no address, and unsettles no group.
 - **A locked room keeps its residents.** No tick, move or order changes who is in it. A new cube is unlocked, and only `lock` and `unlock` change that.
-- **Locking and unlocking do what they say.** A lock is refused just when the cube has a resident on offer that it may have to take back, and then nothing changes. Neither call changes another cube or who is in any room, and repeating one changes nothing. They change no address, and unsettle no group.
+- **Locking and unlocking do what they say.** A lock is refused just when the cube has yet to hear whether it must take back a resident that it was handing out, and then nothing changes. That resident may already be in the next room. Neither call changes another cube or who is in any room, and repeating one changes nothing. They change no address, and unsettle no group, but they can delay a traveler.
 - **A settled group agrees.** Once `is_settled` is true, the group's cubes name one of themselves as leader and take the same way for up, and each address is that cube's true offset from the leader. Ticks then leave the group settled, and change none of its addresses, whatever errands are under way.
-- **A cube learns only from its edges.** Its next state comes from its own state and the bytes that have arrived. An edge hears just the byte that the facing edge sent in the tick before, and contacts are mutual and match the cells and turns. A move changes no cube, and only drops the bytes of the contacts that it breaks.
+- **A cube learns only from its edges.** In a tick, its next state comes from its own state and the bytes that have arrived. An edge hears just the byte that the facing edge sent in the tick before, and contacts are mutual and match the cells and turns. A move changes no cube, and only drops the bytes of the contacts that it breaks.
 - **A move does what it says,** to the cells and turns. It's refused just when a cell is taken, a sliding cube is lifted or would leave the board, or the board is full, and then nothing changes. `add` returns the new cube's number, and gives its resident the look that you chose.
-- **A tick always ends,** and can only panic when a cube has used all 32 bits of its term. So no message is garbled, and a room and a cube's memory always have the place that was kept.
+- **A tick always ends,** and can only panic when a cube has used all 32 bits of its term. So no message is garbled, and neither a room nor a cube's memory of handovers ever overflows.
 
 Proved of the parts alone:
-- Two bare handshakes that have rejoined and exchanged two signals each have the resident active exactly once, whatever delays, breaks and trades came before (proved.stet).
+- In a handover between two cubes, taken apart from all else that they do, the resident is active exactly once after they've rejoined and each has sent two signals. That holds whatever delays, breaks and trades came before (proved.stet).
 - A cube follows a ballot exactly when it has a newer term, or the same term and a lower leader. It begins a new term exactly when it loses its parent, and standing alone takes it back to term 0. Both keep its idea of up (firmware/election.stet).
 - Turning a screen puts every pixel where a clockwise turn takes it (firmware/screen.stet).
 
@@ -117,7 +117,7 @@ The compiler also checks that a cube uses no port, such as a clock or random num
 The proofs for a board say that nothing goes wrong, and not that anything happens. These are only tested:
 - **That a caught resident really reappears** when its two cubes rejoin, and how soon. The tests cut a handover at each tick and rejoin by each pair of edges, cut handovers in a block that's electing, drive a board to full rooms and full memories, and split a board of 32,768 cubes.
 - **That every group does settle,** on shaken blocks of up to 36 cubes and on that full board, and which cube then leads.
-- **That a traveler really arrives,** how soon, and that the only one in a rectangle takes a shortest way. The tests send everyone at once in random shapes, shake the cubes on the way, fill every place in rows and rings, and shut, lock and unlock rooms. Which call gets through, and who gives way, is left to each cube's own dice, so there's no fixed bound on the wait.
+- **That a traveler really arrives,** how soon, and that the only one in a rectangle takes a shortest way. The tests send everyone at once in random shapes, shake the cubes on the way, fill every place in rows and rings, and shut, lock and unlock rooms. Which call gets through, and who gives way, is left to each cube's own dice, so there's no fixed bound on the wait. REVIEWS.md has cases with locks where a traveler is very late, or never arrives.
 - That those who try a locked door come back, that those inside stroll about, and that the padlock hides no other sign.
 - That guests are let in up to the limits and no further, that a cube is at most 700 bytes, how residents walk, the pictures, and that the same calls give the same screens. Three recordings of a shaken block check that those are the screens from before there were errands, and four with errands that they're those from before there were locks.
 - What `whereabouts` says of the errand of a resident who's out of sight.
@@ -125,4 +125,4 @@ The proofs for a board say that nothing goes wrong, and not that anything happen
 
 Checked at run time: the number of a cube that you pass, and the indexes and sums that draw a screen.
 
-The proofs are in rules/, where network.stet has a map of them, and the terms for a single cube's claims are in firmware/rules/. `stet prove` lists `Cube.stepped` as assumed to return. That's the very step that a tick runs, so it only leaves out a tick that runs out of terms.
+The proofs are in rules/, where network.stet has a map of them, and the terms for a single cube's claims are in firmware/rules/. `stet prove` lists `Cube.stepped` as assumed to return. That's the step that a tick runs, so it just means that the proofs say nothing of a tick that runs out of terms.
