@@ -28,3 +28,32 @@ All through callers that weren't committed.
 - 3,200 crowded boards, shaken while rooms were locked and unlocked and residents sent and released, with a screen drawn at each tick. Once left alone, every group settled, no touching cubes awaited each other, and all who had a way arrived.
 - 35,000 errands of one traveler among wanderers in rectangles, with orders changed on the way and cubes turned between errands. It never stepped away from its destination, leaving out errands during which a room was nearly full.
 - Cells, slides and turns at the ends of Int, an empty slide, a cube listed twice in one, and the demo's story.
+
+## 2027-01-07, at 0c44aec, a second look: crowds, and building on the way
+Two more bugs, numbered on from those above. Cubes are numbered and the board is set up as above: everyone is sent to its own cube before the first tick, and the board is ticked until it has settled.
+
+### Bug 3: a traveler can't get through a queue for another room, though nothing on its way is shut
+- **Input.** In a row of 80, send residents 1 to 79 to cube 79, and run 10,000 ticks. Six have arrived, and the rest are queuing in the rooms before it. Send resident 0 to cube 78, and leave the board alone. Nothing is locked or moved, nobody has arrived in cubes 0 to 78, and no cube awaits another.
+- **Right answer.** It arrives. Rule 9 says that every traveler does, "however many there are", and excuses only one who's cut off by shut rooms. Those in a queue haven't arrived, so they may be made to give way. It takes 7,158 ticks with no queue, and 7,453 if the queue is released.
+- **What it did.** After 30,000,000 ticks (11 days at 30 ticks a second), it's still on its way. It gets a few rooms into the queue and is pushed back out, over and over. It spent 88% of the first 3,000,000 ticks in cubes 66 to 69, at the back of the queue.
+- Shorter rows suffer too. On average, ten more cubes make the wait five times as long:
+
+  | Cubes in the row | 10 | 20 | 30 | 40 | 50 | 60 |
+  |-|-:|-:|-:|-:|-:|-:|
+  | Ticks | 732 | 5,694 | 11,183 | 195,207 | 955,850 | 3,458,087 |
+
+- It's much the same if the last cube is locked before the others are sent to it. It happens in a block too, with resident 0 sent to the last cube but one: 10 by 10 takes 57,445 ticks, or 513,706 with the last cube locked. 20 by 20 takes 2,147,433, with 20,000 ticks for the queue to form.
+- So does one who's only passing by. Give the row of 80 a cube 80 above cube 77, send residents 1 to 79 there, and 10,000 ticks later send resident 0 to cube 79. It hadn't arrived after 10,000,000 ticks.
+
+### Bug 4: if a way round a locked room is built, a traveler can circle for about as long as it had waited
+- **Input.** In a row of five, lock cube 3, and send resident 0 to cube 4. Run 100,050 ticks. Then add cubes 5 to 9 at (0,1) to (4,1), and send each new resident to its own cube. Cube 3 stays locked.
+- **Right answer.** It goes round by the new floor, as rule 9 and the README say. If it's released and sent again at that tick, it takes 508 ticks. NOTES.md allows for circling only when a whole wall of shut rooms opens, and no room opens here.
+- **What it did.** It took 62,767 ticks (35 minutes) and 817 doors, going round and round cubes 1, 6, 5 and 0.
+- Of 20 building times from 100,000 to 100,950, 50 ticks apart, six took over 60,000 ticks, and the rest under 700. After a wait of 20,800 it took 19,679. This looks like bug 2, but nothing is unlocked, so check a cure for that one against this too.
+
+### What else was tried, and held
+All through callers that weren't committed.
+- Everyone sent at once, each to a different cube, in 36 runs on up to 4,096 cubes: blocks, rows, combs, lattices, snakes, crosses, wide U's, random trees, and a wall with one door. All arrived, so the crowds in larger shapes that the last review couldn't finish showed no jam. The one door is slow: everyone crossing to the opposite cell of a 31 by 31 block took 1,753,000 ticks (16 hours).
+- Unlocking just the middle room of a wall of five, or swapping it for a new cube, after waits of 20,000 and 100,000 ticks. The traveler always arrived within 1,200.
+- 54,000 turns of one cube in a settled group, with cubes added at odd ticks and moved beforehand. None tipped the block over, leaving out the exception in NOTES.md.
+- Adding, sliding and ticking 32,768 cubes at cells spaced from 1 to 2^47 apart, which never took over 25 ms.
