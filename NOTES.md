@@ -1,7 +1,7 @@
 # Notes
 
 ## Open questions
-- **May a lock be refused for as long as a handover stays unfinished?** A resident who's being handed out may be turned back, and then it has to come in again (rule 2), which a locked room can't allow (rule 12). So it's built to refuse the lock until the cube has its answer. That's usually a few ticks, but if the two cubes were parted, it's until they touch again.
+None.
 
 ## Rules that must always hold
 1. A resident is never active in two cubes.
@@ -17,6 +17,7 @@
 11. A room has six places.
 12. While a room is locked, just the same residents are in it at every tick.
 13. Only the caller locks or unlocks a cube. No move, turn or election does.
+14. A lock is refused for as long as the cube may have to take a resident back, even if that's until two parted cubes touch again.
 
 ## Other rules that a user would notice
 - Each cube comes with one resident.
