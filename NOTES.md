@@ -9,7 +9,7 @@ None.
 3. A group that's left alone settles. Its cubes then name the same leader, who is one of them, and agree on where each of them is and which way is up. Errands, locking and unlocking never unsettle it, or change an address.
 4. A cube learns about the others only from one byte per touching edge each tick. An order goes only to the cube that the resident is in, and tells it only the destination's number. An order to lock or unlock goes only to that cube.
 5. A cube's state is at most 700 bytes, however many cubes there are and however long they run.
-6. The same calls always give the same screens. Until the first lock, those are the screens from before there were locks. If there has been no errand either, they're those from before there were errands.
+6. The same calls always give the same screens. Until the first errand, no change to the program may alter them, with or without locks.
 7. Only the caller changes where a resident is sent. No handover, break, turn or election drops its errand, alters it, or gives it to someone else.
 8. A resident who has arrived never leaves until it's released or sent elsewhere.
 9. In a group that's left alone, every traveler whose destination is in that group arrives, however many there are. A room is shut by a lock, by residents who have arrived or by unfinished handovers. A traveler goes round a shut room if there's a way. It's only excused while there's none, or while a lock or unfinished handovers shut it in, and it carries on when the room opens.

@@ -119,7 +119,7 @@ The proofs for a board say that nothing goes wrong, and not that anything happen
 - **That every group does settle,** on shaken blocks of up to 36 cubes and on that full board, and which cube then leads.
 - **That a traveler really arrives,** how soon, and that the only one in a rectangle takes a shortest way. The tests send everyone at once in random shapes, shake the cubes on the way, fill every place in rows and rings, and shut, lock and unlock rooms. Which call gets through, and who gives way, is left to each cube's own dice, so there's no fixed bound on the wait. REVIEWS.md has cases with locks where a traveler is very late, or never arrives.
 - That those who try a locked door come back, that those inside stroll about, and that the padlock hides no other sign.
-- That guests are let in up to the limits and no further, that a cube is at most 700 bytes, how residents walk, the pictures, and that the same calls give the same screens. Three recordings of a shaken block check that those are the screens from before there were errands, and four with errands that they're those from before there were locks.
+- That guests are let in up to the limits and no further, that a cube is at most 700 bytes, how residents walk, the pictures, and that the same calls give the same screens. Seven recordings of a shaken block, four of them with locks, check that the screens haven't changed for a board on which nobody has been sent.
 - What `whereabouts` says of the errand of a resident who's out of sight.
 - That the example above builds and runs in a project of its own.
 

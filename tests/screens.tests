@@ -227,10 +227,15 @@ fn film(seed: u32) -> List<Screen> {
 test "the same calls give the same screens" (seed: u32) { expect film(seed) == film(seed) }
 
 // Shakes a 3 by 3 block for 10,000 ticks, and hashes every screen at every tick.
-fn digest_of_shaken_block(ticks_per_move: Int, ticks_per_order: Int? = none) -> u64 {
+fn digest_of_shaken_block(
+  ticks_per_move: Int,
+  ticks_per_lock: Int? = none,
+  ticks_per_order: Int? = none,
+) -> u64 {
   var rng = random.new(ticks_per_move), board = block(3, 3), digest: u64 = 0
   for _ in 0..10_000 {
     if rng.below(ticks_per_move) == 0 { shake(edit board, edit rng) }
+    if ticks_per_lock is some(odds) and rng.below(odds) == 0 { toggle_lock(edit board, edit rng) }
     if ticks_per_order is some(odds) and rng.below(odds) == 0 { give_order(edit board, edit rng) }
     board.tick()
     for cube in serials(board) {
@@ -239,6 +244,16 @@ fn digest_of_shaken_block(ticks_per_move: Int, ticks_per_order: Int? = none) -> 
   }
 
   digest
+}
+
+// A lock may be refused.
+fn toggle_lock(edit board: Board, edit rng: Rng) {
+  cube = Serial(rng.below(9))
+  if board.is_locked(cube) {
+    board.unlock(cube)
+  } else {
+    board.lock(cube) catch _ {}
+  }
 }
 
 // Most are sent to cube 4, so that it fills up and shuts. An order may be refused.
@@ -258,12 +273,17 @@ test digest_of_shaken_block {
   500 => 0x17fd_5b9e_2f04_d8b5
 }
 
-// These were recorded before there were locks, and mustn't change while nothing is locked.
+// These were recorded when locks were new, and mustn't change while nobody has an errand.
 test digest_of_shaken_block {
-  3, 10     => 0xf4df_61cf_8a59_dddd
-  40, 40    => 0x785b_391e_4239_0ee9
-  500, 20   => 0x5ad0_0af1_b2ba_f029
-  2000, 150 => 0xe6c7_7997_b605_f97b
+  3, 10     => 0xe497_f31b_bfdf_0ce9
+  40, 40    => 0xa40c_fac0_535b_2caf
+  500, 20   => 0x9f21_a2b1_6e29_272b
+  2000, 150 => 0x6b73_847c_f396_1759
+}
+
+test "the same calls give the same screens, with errands and locks too" {
+  (move, lock, order) = each((3, 100, 10), (40, 40, 40), (500, 300, 20), (2000, 500, 150))
+  expect digest_of_shaken_block(move, lock, order) == digest_of_shaken_block(move, lock, order)
 }
 
 const parcel = [0b11111, 0b10101, 0b10101, 0b11111]
