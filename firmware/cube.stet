@@ -355,7 +355,7 @@ pub fn Cube.awaited(self) -> List<Serial> {
     result.has(peer) == @ledger.handshake_with(peer).is_unfinished()
   }
 
-  @ledger.entries.filter_map(entry => entry?.peer)
+  @ledger.entries.filter_map(entry => entry.awaited())
 }
 
 // The screen as it's wired, with its first row at the cube's own top.

@@ -1,23 +1,23 @@
 // The handshakes that were cut off, each kept until its other cube touches any edge again.
 
-import ./handshake { Handshake }
+import ./handshake { Handshake, Parked }
 import ./serial { Serial }
 
 // The most unfinished handshakes that a cube can have, counting those at its edges.
 pub const max_unfinished = 12
 
-pub data Entry { peer: Serial, handshake: Handshake }
+// An entry whose handshake is finished is a free place.
+pub data Entry { peer: Serial = 0, parked: Parked = Parked.new() }
 
-pub type Ledger { pub readonly entries: [Entry?; max_unfinished] = [none; max_unfinished] }
-  claim every place in @entries {
-    if place is some(entry) {
-      entry.handshake.is_unfinished() and entry.handshake == entry.handshake.interrupted()
-    }
-  }
+pub fn Entry.awaited(self) -> Serial? {
+  if @parked.handshake().is_unfinished() { @peer } else { none }
+}
+
+pub type Ledger { pub readonly entries: [Entry; max_unfinished] = [Entry {}; max_unfinished] }
 
 pub fn Ledger.new() -> Ledger { Ledger {} }
 
-internal fn Ledger.suspend(edit self, peer: Serial, take handshake: Handshake) {
+internal fn Ledger.suspend(edit self, peer: Serial, handshake: Handshake) {
   proved require not handshake.is_unfinished() or @count(_ => true) < max_unfinished
 
   claim never panics
@@ -26,9 +26,8 @@ internal fn Ledger.suspend(edit self, peer: Serial, take handshake: Handshake) {
   claim @differs_only_for(peer, old self)
 
   if not handshake.is_unfinished() { return }
-  handshake.interrupt()
-  place = @entries.find_where(entry => entry is none) else panic("a place was kept")
-  @entries[place] = Entry { peer, handshake }
+  place = @entries.find_where(entry => entry.awaited() is none) else panic("a place was kept")
+  @entries[place] = Entry { peer, parked: handshake.parked() }
 }
 
 // Takes out the handshake with this peer, or starts a new one.
@@ -37,15 +36,15 @@ pub fn Ledger.resume(edit self, peer: Serial) -> Handshake {
   claim @times_listed(peer) == max((old self).times_listed(peer) - 1, 0)
   claim @differs_only_for(peer, old self)
 
-  for edit place in @entries {
-    if place?.peer == peer and place.take() is some(entry) { return entry.handshake }
+  for edit entry in @entries {
+    if entry.awaited() == peer { return replace(edit entry, Entry {}).parked.handshake() }
   }
 
   Handshake.new()
 }
 
 pub fn Ledger.count(self, matches: fn(Handshake) -> Bool) -> Int {
-  @entries.count(place => place is some(entry) and matches(entry.handshake))
+  @entries.count(entry => entry.awaited() is not none and matches(entry.parked.handshake()))
 }
 
 pub spec fn Ledger.times_listed(self, peer: Serial) -> Int {
@@ -53,7 +52,7 @@ pub spec fn Ledger.times_listed(self, peer: Serial) -> Int {
 
   claim result >= 0
 
-  @entries.count(place => place?.peer == peer)
+  @entries.count(entry => entry.awaited() == peer)
 }
 
 // A handshake that isn't listed is as good as new.
@@ -63,15 +62,15 @@ pub spec fn Ledger.handshake_with(self, peer: Serial) -> Handshake {
   claim result == result.interrupted()
   claim (@times_listed(peer) > 0) == result.is_unfinished()
 
-  place = @entries.find_where(each => each?.peer == peer) else return Handshake.new()
-  @entries[place]?.handshake else Handshake.new()
+  place = @entries.find_where(entry => entry.awaited() == peer) else return Handshake.new()
+  @entries[place].parked.handshake()
 }
 
 pub proof fn entries_are_found(ledger: Ledger) {
   require every peer: Serial { ledger.times_listed(peer) <= 1 }
 
-  claim every place in ledger.entries {
-    if place is some(entry) { ledger.handshake_with(entry.peer) == entry.handshake }
+  claim every entry in ledger.entries {
+    if entry.awaited() is some(peer) { ledger.handshake_with(peer) == entry.parked.handshake() }
   }
 }
 
