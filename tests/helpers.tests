@@ -225,3 +225,10 @@ pub fn expect_alike(take one: Board, take other: Board) {
     other.tick()
   }
 }
+
+// Keeps everyone home, and waits until the board has settled.
+pub fn at_rest(take board: Board) -> Board {
+  keep_home(edit board)
+  settle(edit board)
+  board
+}
