@@ -232,3 +232,24 @@ pub fn at_rest(take board: Board) -> Board {
   settle(edit board)
   board
 }
+
+// Whether a traveler could walk to its destination through rooms that aren't shut.
+pub fn has_way(board: Board, home: Serial) -> Bool {
+  whereabouts = board.whereabouts(home)
+  :on_its_way(destination) = whereabouts.errand else return false
+  var reached: List<Serial> = [whereabouts.cube else return true], next = 0
+  if board.is_locked(reached[0]) { return false }
+  while next < reached.size {
+    cell = board.cell(reached[next]) else return false
+    next += 1
+    for side in Side.all {
+      cube = board.cube_at(cell.x + side.dx, cell.y + side.dy) else continue
+      if board.is_locked(cube) { continue }
+      if board.residents(cube).count(each => each.destination == cube) < 6 {
+        reached.push_unique(cube)
+      }
+    }
+  }
+
+  reached.has(destination)
+}

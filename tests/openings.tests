@@ -1,6 +1,9 @@
 // A traveler has long been cut off, and then a way opens.
-import ../rooms { Board, Serial }
-import ./helpers { at_rest, block, follow, has_arrived, homes_in, run }
+import random { Rng }
+import ../rooms { Board, Serial, Side }
+import ./helpers {
+  at_rest, block, follow, has_arrived, has_way, homes_in, lodge, run, serials, shape, sprawl,
+}
 
 // Tries the opening after each of several more waits, since the traveler may be anywhere by then.
 fn expect_soon_after(
@@ -63,5 +66,103 @@ test "a traveler soon arrives after a wall of full rooms empties" {
   run(edit board, 100_000)
   expect_soon_after(board, 0, 40, 50, 10_000, (edit opened) => {
     for home in guests { opened.send(home, home) }
+  })
+}
+
+type Change = open_all | open_one | replace | build | turn
+
+// A shut room is locked, or else full.
+fn change_at_random(edit board: Board, shut: [Serial], edit rng: Rng) {
+  room = shut[rng.below(shut.size)]
+  other = Serial(rng.below(board.size()))
+  match Change.all[rng.below(Change.all.size)] {
+    :open_all => for cube in shut { open_room(edit board, cube) }
+    :open_one => open_room(edit board, room)
+    :replace => if board.is_locked(room) and board.cell(room) is some(cell) {
+      board.lift(room)
+      _ = board.add(cell.x, cell.y)
+    }
+    :build => if board.cell(other) is some(cell) {
+      side = Side.all[rng.below(4)]
+      _ = board.add(cell.x + side.dx, cell.y + side.dy) catch _ {}
+    }
+    :turn => board.turn(other)
+  }
+}
+
+fn open_room(edit board: Board, cube: Serial) {
+  board.unlock(cube)
+  for resident in board.residents(cube) {
+    if resident.destination == cube { board.release(resident.home) }
+  }
+}
+
+// The limit allows for a few laps of the group, and is well short of the wait.
+fn expect_prompt_arrivals(take board: Board, home: Serial, shut: [Serial], edit rng: Rng) {
+  run(edit board, 10_000 + rng.below(20_000))
+  for _ in 0..8 {
+    run(edit board, rng.below(500))
+
+    // Taking a room away while the traveler is at its door would leave it between the two cubes.
+    while board.whereabouts(home).cube is none { board.tick() }
+    var opened = copy board
+    while not has_way(opened, home) { change_at_random(edit opened, shut, edit rng) }
+    _ = follow(edit opened, home, 400 * opened.group(home).size)
+  }
+}
+
+test "however a way opens past full rooms, the time to arrive doesn't depend on the wait" {
+  var rng = random.new(each(0..30))
+  (width, height) = (4 + rng.below(2), 1 + rng.below(4))
+  var board = at_rest(block(width, height))
+  wall = List.filled_by(height, y => Serial(y * width + width - 2))
+  for cube in wall { _ = lodge(edit board, List.filled(5, cube)) }
+  board.send(0, wall[rng.below(height)] + 1)
+  expect_prompt_arrivals(board, 0, wall, edit rng)
+}
+
+test "however a way opens past locks, the time to arrive doesn't depend on the wait" (seed: u32) {
+  var rng = random.new(seed), board = at_rest(sprawl(6 + rng.below(6), edit rng))
+  destination = Serial(board.size() - 1)
+  var others = serials(board).filter(cube => cube != 0 and cube != destination)
+  var locked = List<Serial>()
+  rng.shuffle(edit others)
+  board.send(0, destination)
+  while has_way(board, 0) {
+    cube = others.pop() else return  // They're next door to each other.
+    board.lock(cube)
+    locked.push(cube)
+  }
+
+  expect_prompt_arrivals(board, 0, locked, edit rng)
+}
+
+// Following this wall takes more turns one way than a lap of a block does, and yet isn't circling.
+test "a traveler gets to the middle of a spiral of locked rooms, before or after a long wait" {
+  set_time_limit(120s)
+  spiral = shape("""
+    ###########
+    #.........#
+    #.#######.#
+    #.#.....#.#
+    #.#.###.#.#
+    #.#.#...#.#
+    #.#.#####.#
+    #.#.......#
+    #.#########
+    """)
+  var board = at_rest(block(11, 9))
+  wall = serials(board).filter(cube => spiral.cube_at(cube % 11, cube / 11) is none)
+  for cube in wall { board.lock(cube) }
+  (gate, middle) = (Serial(4 * 11 + 5), Serial(4 * 11 + 6))
+  board.send(0, middle)
+  var unhindered = copy board
+  expect follow(edit unhindered, 0, 20_000).has(gate)
+
+  board.lock(gate)
+  run(edit board, 50_000)
+  expect_soon_after(board, 0, 3, 4000, 20_000, (edit opened) => opened.unlock(gate))
+  expect_soon_after(board, 0, 3, 4000, 20_000, (edit opened) => {
+    for cube in serials(opened) { opened.unlock(cube) }
   })
 }

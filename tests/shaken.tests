@@ -1,9 +1,9 @@
 // Errands are given and rooms are locked at random while the cubes are shaken, and compared with a
 // plain list of orders.
 import random { Rng }
-import ../rooms { Board, Serial, Side }
+import ../rooms { Board, Serial }
 import ./helpers {
-  block, census, has_arrived, homes_in, pack, reunite, run, serials, shake, sprawl,
+  block, census, has_arrived, has_way, homes_in, pack, reunite, run, serials, shake, sprawl,
 }
 
 type Orders {
@@ -71,27 +71,6 @@ fn Orders.watch(edit self, edit board: Board, ticks: Int) {
       @has_arrived[home] = is_there
     }
   }
-}
-
-// Whether a traveler could walk to its destination through rooms that aren't shut.
-fn has_way(board: Board, home: Serial) -> Bool {
-  whereabouts = board.whereabouts(home)
-  :on_its_way(destination) = whereabouts.errand else return false
-  var reached: List<Serial> = [whereabouts.cube else return true], next = 0
-  if board.is_locked(reached[0]) { return false }
-  while next < reached.size {
-    cell = board.cell(reached[next]) else return false
-    next += 1
-    for side in Side.all {
-      cube = board.cube_at(cell.x + side.dx, cell.y + side.dy) else continue
-      if board.is_locked(cube) { continue }
-      if board.residents(cube).count(each => each.destination == cube) < 6 {
-        reached.push_unique(cube)
-      }
-    }
-  }
-
-  reached.has(destination)
 }
 
 fn expect_errands_end(edit board: Board, edit orders: Orders) {
