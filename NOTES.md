@@ -18,6 +18,7 @@ None.
 12. While a room is locked, just the same residents are in it at every tick.
 13. Only the caller locks or unlocks a cube. No move, turn or election does.
 14. A lock is refused for as long as the cube may have to take a resident back, even if that's until two parted cubes touch again.
+15. However a way opens, the time that a traveler then takes doesn't keep growing with how long it had waited.
 
 ## Other rules that a user would notice
 - Each cube comes with one resident.
@@ -27,7 +28,7 @@ None.
 - A resident with no errand picks an open door at random, and turns back if it shuts or is busy.
 - A traveler who doesn't know the way, as when its destination is lifted or in another group, strolls about the room that it's in.
 - If its destination is moved or lifted on the way, a traveler heads for the old place until it hears of a new one, or can get no farther.
-- A traveler who's cut off by shut rooms paces along them, and keeps trying their doors. If they're unlocked, it soon leaves off. If a whole wall of them opens in another way, it may go round in circles for about as long as it had waited.
+- A traveler who's cut off by shut rooms paces along them, and keeps trying their doors. However a way opens, it may first go on round the wall that it's following, or the one that's left, for a lap or two.
 - A traveler who's turned back by a full room waits in the doorway and tries again. Someone in there who hasn't arrived comes to change places with it.
 - Anyone who hasn't arrived may be made to give way to a traveler, unless it's locked in. That can take another traveler a room out of its way.
 - Sending a resident to where it's already sent does nothing, so a program can repeat an order on every tick.

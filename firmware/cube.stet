@@ -3,7 +3,7 @@
 part rules/cube
 
 import ./election { Address, Election }
-import ./guide { Guide, Surroundings }
+import ./guide { Guide }
 import ./handshake { Handshake, Signal }
 import ./ledger { Ledger, max_unfinished }
 import ./link { Link }
@@ -13,6 +13,7 @@ import ./scene { Decor, Scene }
 import ./screen { Screen }
 import ./serial { Serial }
 import ./side { Side }
+import ./surroundings { Surroundings }
 import ./wire { Message }
 
 const ticks_per_step = 2

@@ -17,6 +17,7 @@ import ./room { Room, max_residents }
 import ./route { Luggage, Route }
 import ./serial { Serial }
 import ./side { Side }
+import ./surroundings { Surroundings }
 
 // A traveler who knows the way still calls now and then, in case its destination has been moved.
 const ticks_per_call = 32
@@ -39,9 +40,6 @@ pub type Note = up(Call) | down(Call) | luggage(Luggage) | shut
 
 // What's still to be done about a traveler who was turned back at an edge.
 type Refusal = cleared | to_weigh | to_explain
-
-// What the guide has to know of its cube. Sides are the cube's own.
-internal data Surroundings { serial: Serial, parent: Side?, is_open: [Bool; 4] }
 
 pub type Guide {
   routes: [Route?; max_residents] = [none; max_residents],
@@ -176,15 +174,13 @@ internal fn Guide.hear(edit self, note: Note, edge: Side, room: Room, around: Su
     :up(call) => @hear_call(call, edge, room, around)
     :down(call) => if edge == around.parent { @hear_call(call, edge, room, around) }
     :shut => for edit place in @routes {
-      if edit place is some(route) { route.hear_shut(edge, around.is_open) }
+      if edit place is some(route) { route.hear_shut(edge, around) }
     }
 
     // If the guest has a route already, it has been given a new order since it came in.
     :luggage(luggage) => {
       is_here = room.destination_of(luggage.home, around.serial) is not none
-      if is_here and @place_of(luggage.home) is none {
-        @keep(Route.unpack(luggage, edge, around.is_open))
-      }
+      if is_here and @place_of(luggage.home) is none { @keep(Route.unpack(luggage, edge, around)) }
     }
   }
 }
@@ -195,7 +191,7 @@ fn Guide.hear_call(edit self, call: Call, edge: Side, room: Room, around: Surrou
     for edit place in @routes {
       edit route = place else continue
       if room.destination_of(route.home(), around.serial) == call.cube {
-        route.hear_answer(offset, edge, around.is_open)
+        route.hear_answer(offset, edge, around)
       }
     }
   } else if call.cube == around.serial {

@@ -1,5 +1,4 @@
-// How one traveler chooses its next door. Sides here are the cube's own, and `is_open` says which
-// of them have a neighbor.
+// How one traveler chooses its next door. Sides here are the cube's own.
 //
 // It goes straight toward its destination while it can, which in a rectangle is a shortest way. At
 // a dead end it makes a detour, until it's closer than it has been before. On a detour it goes the
@@ -8,15 +7,18 @@
 //
 // Answers pass through rooms that are shut, so once it has met one of those, it follows the wall
 // instead, with the shut rooms as part of it. If the destination can be reached at all, a lap of
-// that wall has a closer room. A move or an opened room can leave it on the wrong wall, so it gives
-// up after a while, and then tries twice as long with its other hand.
+// that wall has a closer room. The other way round may be far shorter, so if it strays too far, it
+// sets out again with its other hand, and allows twice the distance. It also sets out again after a
+// whole lap. Then there's no way, or else a move or an opened room has left it on the wrong wall.
 
+import ./lap { Lap }
 import ./offset { Offset, unknown }
 import ./serial { Serial }
 import ./side { Side }
+import ./surroundings { Surroundings }
 
-// The most is enough for a lap of the longest wall.
-pub const max_setbacks = 14
+// The most lets it stray any distance.
+pub const max_setbacks = 15
 pub type Setbacks = u8 where it <= max_setbacks
 
 // What one cube tells the next about a traveler's route, just after it has offered the traveler.
@@ -24,8 +26,9 @@ pub data Luggage {
   home: Serial,
   offset: Offset = unknown,
   closest: u16 = 0,  // The least distance that it has been at.
-  strays: u16 = 0,  // How many doors it has gone through since then.
-  setbacks: Setbacks = 0,  // One for its first shut room, and one for each time it has given up.
+  lap: Lap = Lap {},
+  // One for its first shut room, and one for each time it has strayed too far.
+  setbacks: Setbacks = 0,
   is_giving_way: Bool = false,  // Whether it's leaving by a door that it didn't choose.
 }
 
@@ -37,19 +40,20 @@ internal type Route { luggage: Luggage, stage: Stage = :waiting }
 internal fn Route.new(home: Serial) -> Route { Route { luggage: Luggage { home } } }
 
 // Carries on with the route of a traveler who has come in at this edge.
-internal fn Route.unpack(luggage: Luggage, edge: Side, is_open: [Bool; 4]) -> Route {
+internal fn Route.unpack(luggage: Luggage, edge: Side, around: Surroundings) -> Route {
   offset = luggage.offset.received_at(edge)
   var route = Route { luggage: Luggage { ..luggage, offset, is_giving_way: false } }
   if offset == unknown { return route }
 
-  // Giving way to another traveler isn't a reason to begin a detour.
-  if offset.distance() < luggage.closest or (luggage.is_giving_way and luggage.strays == 0) {
-    route.set_out()
-    route.choose(is_open)
-  } else if luggage.strays < route.patience() {
-    route.luggage.strays = luggage.strays + 1
-    goes_on = is_open.count(each => each) == 2 and not luggage.is_giving_way
-    if goes_on or route.follows_walls() { route.follow_wall(edge, is_open) }
+  // Giving way to another traveler isn't a reason to begin a detour, and takes it off any wall.
+  strayed = Int(offset.distance()) - luggage.closest
+  if strayed < 0 or (luggage.is_giving_way and (strayed == 1 or route.follows_walls())) {
+    route.set_out(around)
+  } else if not route.follows_walls() {
+    goes_on = around.is_open.count(each => each) == 2 and not luggage.is_giving_way
+    if goes_on { route.follow_corridor(edge, around) }
+  } else if strayed <= 2 << luggage.setbacks {
+    route.follow_wall(edge, around, has_come_in: true)
   } else {
     route.lose_way()
     route.luggage.setbacks = min(luggage.setbacks + 1, max_setbacks)
@@ -69,33 +73,31 @@ internal fn Route.exit(self) -> Side? {
 
 // Whether it can't get much farther without hearing from its destination.
 internal fn Route.needs_answer(self) -> Bool {
-  @stage is :waiting or (@luggage.strays > 0 and not @follows_walls())
+  @stage is :waiting or (@is_astray() and not @follows_walls())
 }
 
 // The destination has said where it is, in an answer that came in at this edge.
-internal fn Route.hear_answer(edit self, offset: Offset, edge: Side, is_open: [Bool; 4]) {
+internal fn Route.hear_answer(edit self, offset: Offset, edge: Side, around: Surroundings) {
   if offset != @luggage.offset {
     @luggage.offset = offset
-    @set_out()
-    @choose(is_open)
+    @set_out(around)
   }
 
-  if not @follows_walls() { @head_for(@straight_on(is_open) else edge) }
+  if not @follows_walls() { @head_for(@straight_on(around) else edge) }
 }
 
 // The room at this edge has turned a traveler back, and can't make way.
-internal fn Route.hear_shut(edit self, edge: Side, is_open: [Bool; 4]) {
+internal fn Route.hear_shut(edit self, edge: Side, around: Surroundings) {
   if @exit() != edge { return }
 
   // There's no way round the destination itself.
   if @luggage.offset.sent_through(edge) == unknown { return @lose_way() }
-  if not @follows_walls() {
-    @luggage.setbacks = 1
-    @set_out()
-    @choose(is_open)
+  if not @follows_walls() or @luggage.is_giving_way {
+    @luggage.setbacks = max(@luggage.setbacks, 1)
+    @set_out(around)
   }
 
-  if @exit() == edge { @follow_wall(edge, is_open) }
+  if @exit() == edge { @follow_wall(edge, around) }
   if @exit() == edge { @lose_way() }
 }
 
@@ -126,9 +128,15 @@ internal fn Route.pack(edit self, edge: Side) -> Luggage? {
   Luggage { ..@luggage, offset: @luggage.offset.sent_through(edge) }
 }
 
-fn Route.set_out(edit self) {
+// Takes this room for the closest so far, and chooses a door.
+fn Route.set_out(edit self, around: Surroundings) {
   @luggage.closest = @luggage.offset.distance()
-  @luggage.strays = 0
+  @luggage.lap = Lap {}
+  if @straight_on(around) is some(edge) {
+    @head_for(edge)
+  } else if @follows_walls() {
+    @follow_wall(@luggage.offset.sides()[0], around)
+  }
 }
 
 // It strolls until the next answer comes, and then sets out again.
@@ -137,32 +145,26 @@ fn Route.lose_way(edit self) {
   @stage = :waiting
 }
 
-// Chooses a door in the closest room so far.
-fn Route.choose(edit self, is_open: [Bool; 4]) {
-  if @straight_on(is_open) is some(edge) {
-    @head_for(edge)
-  } else if @follows_walls() {
-    @follow_wall(@luggage.offset.sides()[0], is_open)
-  }
-}
-
 fn Route.follows_walls(self) -> Bool { @luggage.setbacks > 0 }
 
-// How many doors a detour may take.
-fn Route.patience(self) -> u16 {
-  if @follows_walls() {
-    u16.max_value() >> (max_setbacks - @luggage.setbacks)
-  } else {
-    u16.max_value()
+fn Route.is_astray(self) -> Bool { @luggage.offset.distance() > @luggage.closest }
+
+fn Route.follow_corridor(edit self, entrance: Side, around: Surroundings) {
+  for edge in Side.all {
+    if edge != entrance and around.is_open[Int(edge)] { @head_for(edge) }
   }
 }
 
-// Takes the next door round from this side, which may be the same one.
-fn Route.follow_wall(edit self, from: Side, is_open: [Bool; 4]) {
+// Takes the next door round from this side, which may be the same one. It's facing that side,
+// unless it has come in there.
+fn Route.follow_wall(edit self, from: Side, around: Surroundings, has_come_in: Bool = false) {
   hand = if @luggage.setbacks % 2 == 0 { 1 } else { -1 }
-  for turns in 1..=4 {
-    edge = from.turned(turns * hand)
-    if is_open[Int(edge)] { return @head_for(edge) }
+  for sides in 1..=4 {
+    edge = from.turned(sides * hand)
+    if not around.is_open[Int(edge)] { continue }
+    turns = i8(if has_come_in { sides - 2 } else { sides })
+    if @luggage.lap.turn(turns, around.serial) { @lose_way() } else { @head_for(edge) }
+    return
   }
 }
 
@@ -172,7 +174,7 @@ fn Route.head_for(edit self, edge: Side) {
 }
 
 // On a detour, a door that leads closer may only lead back into the dead end.
-fn Route.straight_on(self, is_open: [Bool; 4]) -> Side? {
-  if @luggage.strays > 0 { return none }
-  @luggage.offset.sides().first_where(side => is_open[Int(side)])
+fn Route.straight_on(self, around: Surroundings) -> Side? {
+  if @is_astray() { return none }
+  @luggage.offset.sides().first_where(side => around.is_open[Int(side)])
 }

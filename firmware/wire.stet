@@ -6,7 +6,7 @@
 //     call      0010000u  cube:2 luck:2 x:2 y:2      u is set if it's going up to a parent
 //     hello     01000000  serial:2
 //     luggage   011gssss  home:2 closest:2 x:2 y:2   g is set if it's giving way, and s is the setbacks
-//                         strays:2
+//                         landmark:2 turns:2 00wwllll  w is the swerves, and l the landmarks
 //     ballot    100000hh  term:4 leader:2 x:2 y:2    h is the heading
 //     signal    110000aa                             a is the answer
 //     offer     111lllaa  home:2                     a signal with an offer, where l is the look
@@ -20,6 +20,7 @@ part rules/wire
 import ./election { Ballot }
 import ./guide { Call, Note }
 import ./handshake { Answer, Signal }
+import ./lap { Landmarks, Lap, Swerves, Turns }
 import ./offset { Offset, Span }
 import ./resident { Look, Resident }
 import ./route { Luggage, Setbacks }
@@ -38,7 +39,7 @@ const errand_tag: u8 = 0xa0
 const signal_tag: u8 = 0xc0
 const offer_tag: u8 = 0xe0
 
-const max_size = 11
+const max_size = 14
 
 // A message's bytes, followed by zeros.
 type Frame = [u8; max_size]
@@ -49,7 +50,8 @@ fn size_of(first_byte: u8) -> Count {
     wire.hello_tag | wire.offer_tag => 3
     wire.errand_tag => 5
     wire.call_tag => 9
-    wire.ballot_tag | wire.luggage_tag => max_size
+    wire.ballot_tag => 11
+    wire.luggage_tag => max_size
     else => 1
   }
 }
@@ -89,7 +91,9 @@ fn encode(message: Message) -> Frame {
       frame.store_le16(1, luggage.home)
       frame.store_le16(3, luggage.closest)
       store_offset(edit frame, luggage.offset)
-      frame.store_le16(9, luggage.strays)
+      frame.store_le16(9, luggage.lap.landmark)
+      frame.store_le16(11, u16.wrap(luggage.lap.turns))
+      frame[13] = (luggage.lap.swerves << 4) | luggage.lap.landmarks
     }
     :note(:shut) => frame[0] = shut_tag
   }
@@ -134,7 +138,12 @@ fn decode(frame: Frame) -> Message? {
       home: try Serial.of(frame.load_le16(1)),
       closest: frame.load_le16(3),
       offset: try load_offset(frame),
-      strays: frame.load_le16(9),
+      lap: Lap {
+        landmark: try Serial.of(frame.load_le16(9)),
+        turns: try Turns.of(i16.wrap(frame.load_le16(11))),
+        landmarks: try Landmarks.of(frame[13] & 15),
+        swerves: try Swerves.of(frame[13] >> 4),
+      },
       setbacks: try Setbacks.of(first & 15),
       is_giving_way: (first & 16) != 0,
     }))

@@ -19,8 +19,10 @@ test "messages are laid out as the table says" {
   expect bytes_of(:note(:up(call))) == [0x21, 7, 0, 8, 9, 0xfe, 0xff, 3, 0]
   expect bytes_of(:note(:down(call)))[0] == 0x20
 
-  luggage = Luggage { home: 1, offset: call.offset, closest: 4, strays: 0x0605, setbacks: 14 }
-  expect bytes_of(:note(:luggage(luggage))) == [0x6e, 1, 0, 4, 0, 0xfe, 0xff, 3, 0, 5, 6]
+  lap = Lap { landmark: 0x0605, turns: -3, landmarks: 7, swerves: 2 }
+  luggage = Luggage { home: 1, offset: call.offset, closest: 4, lap, setbacks: 14 }
+  expect bytes_of(:note(:luggage(luggage)))
+    == [0x6e, 1, 0, 4, 0, 0xfe, 0xff, 3, 0, 5, 6, 0xfd, 0xff, 0x27]
   expect bytes_of(:note(:luggage(Luggage { home: 1, is_giving_way: true })))[0] == 0x70
   expect bytes_of(:note(:shut)) == [0x01]
 }

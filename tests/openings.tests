@@ -159,10 +159,11 @@ test "a traveler gets to the middle of a spiral of locked rooms, before or after
   var unhindered = copy board
   expect follow(edit unhindered, 0, 20_000).has(gate)
 
+  // A lap of this wall takes about 15,000 ticks.
   board.lock(gate)
   run(edit board, 50_000)
-  expect_soon_after(board, 0, 3, 4000, 20_000, (edit opened) => opened.unlock(gate))
-  expect_soon_after(board, 0, 3, 4000, 20_000, (edit opened) => {
+  expect_soon_after(board, 0, 3, 4000, 30_000, (edit opened) => opened.unlock(gate))
+  expect_soon_after(board, 0, 3, 4000, 30_000, (edit opened) => {
     for cube in serials(opened) { opened.unlock(cube) }
   })
 }

@@ -1,0 +1,6 @@
+import ./serial { Serial }
+import ./side { Side }
+
+// What the guide and its routes have to know of their cube. Sides are the cube's own, and `is_open`
+// says which of them have a neighbor.
+internal data Surroundings { serial: Serial, parent: Side?, is_open: [Bool; 4] }
