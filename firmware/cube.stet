@@ -338,12 +338,16 @@ pub fn Cube.is_handing_out(self) -> Bool {
 
 // Returns false, and stays unlocked, if it may still have to let someone in.
 pub fn Cube.lock(edit self) -> Bool {
+  claim @differs_only_in_lock(old self)
+
   if @is_handing_out() { return false }
   @is_locked = true
   true
 }
 
 pub fn Cube.unlock(edit self) {
+  claim @differs_only_in_lock(old self)
+
   if @is_locked { @guide.reopen() }
   @is_locked = false
 }

@@ -54,6 +54,11 @@ pub spec fn Cube.keeps_lock(self, before: Cube) -> Bool {
   @is_locked == before.is_locked and (not @is_locked or @room.has_same_homes(before.room))
 }
 
+// So a lock that's on for no tick leaves no trace, on a traveler's route or on anything else.
+pub spec fn Cube.differs_only_in_lock(self, before: Cube) -> Bool {
+  self == Cube { ..before, is_locked: @is_locked }
+}
+
 pub spec fn Cube.accepts(self, heard: [u8?; 4]) -> Bool {
   every at in 0..4 { @links[at].accepts(heard[at]) }
 }
