@@ -242,7 +242,6 @@ fn Cube.guide_travelers(edit self) {
   claim @keeps_lock(old self)
 
   @guide.tidy(@room, @serial, home => @links.any(link => link.handshake.offered()?.home == home))
-  @guide.doubt_walls()
   @guide.call_out(@room, @surroundings(), @clock)
 
   // Those who are locked in stroll about, but their routes are kept up to date.
@@ -348,7 +347,6 @@ pub fn Cube.lock(edit self) -> Bool {
 pub fn Cube.unlock(edit self) {
   claim @differs_only_in_lock(old self)
 
-  if @is_locked { @guide.reopen() }
   @is_locked = false
 }
 

@@ -27,10 +27,6 @@ const ticks_per_check = 128
 const steps_per_knock = 16
 const knocks_to_give_way = 8
 
-// How long a room that's been unlocked makes travelers doubt their walls. That has to end, since it
-// may lie on a long detour that's still needed.
-const steps_of_doubt = 500
-
 // A call for a cube, or with a known offset, that cube's answer.
 pub data Call { cube: Serial, luck: u16, offset: Offset }
 
@@ -46,7 +42,6 @@ pub type Guide {
   calls: [Call?; 4] = [none; 4],  // The one that's waiting at each edge.
   refusals: [Refusal; 4] = [:cleared; 4],
   dice: Dice,
-  doubt: u16 = 0,  // How many of the steps of doubt are left.
 
   // A cube that has never heard of an errand spends no time on them.
   pub readonly is_awake: Bool = false,
@@ -128,18 +123,6 @@ internal fn Guide.lose_contact(edit self, edge: Side) {
   @refusals[Int(edge)] = :cleared
   for edit place in @routes {
     if place is some(route) { place = Route.new(route.home()) }
-  }
-}
-
-internal fn Guide.reopen(edit self) { @doubt = steps_of_doubt }
-
-// A traveler who's following a wall of locked rooms comes into one of them when they're unlocked.
-// Left to itself, it could then go round in circles for as long as it had been kept waiting.
-internal fn Guide.doubt_walls(edit self) {
-  if @doubt == 0 { return }
-  @doubt -= 1
-  for edit place in @routes {
-    if edit place is some(route) { route.doubt_wall() }
   }
 }
 

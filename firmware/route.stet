@@ -101,12 +101,6 @@ internal fn Route.hear_shut(edit self, edge: Side, around: Surroundings) {
   if @exit() == edge { @lose_way() }
 }
 
-// The room that it's in was locked until lately, so the wall that it's following may be gone. It
-// keeps the same hand on it, but is as quick to give up as it was at first.
-internal fn Route.doubt_wall(edit self) {
-  if @follows_walls() { @luggage.setbacks = 2 - @luggage.setbacks % 2 }
-}
-
 // The traveler has been offered to the neighbor at this edge.
 internal fn Route.cross(edit self, edge: Side) {
   if edge != @exit() { @luggage.is_giving_way = true }
