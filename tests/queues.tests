@@ -1,6 +1,7 @@
 // Nearly everyone is queuing for a room that can't take them, and resident 0 has to get past.
+import random { Rng }
 import ../rooms { Board, Serial }
-import ./helpers { at_rest, block, follow, run, serials }
+import ./helpers { at_rest, block, doors_between, follow, run, serials }
 
 fn form_queue(edit board: Board, homes: [Serial], destination: Serial) {
   for home in homes { board.send(home, destination) }
@@ -26,4 +27,66 @@ test "a traveler gets past a queue for a room that's off its way" {
   form_queue(edit board, serials(board)[1..80], attic)
   board.send(0, 79)
   _ = follow(edit board, 0, 50_000)
+}
+
+// Why the queue's destination can't take them.
+type Hindrance = full | locked | walled_in
+
+// A row, a block or something between, with a queue for an attic that's on a stair of its own, near
+// the top right corner. Returns that corner.
+fn queue_in_block(edit board: Board, hindrance: Hindrance, edit rng: Rng) -> Serial {
+  height = [1, 1, 2, 7][rng.below(4)]
+  width = (40 + rng.below(20)) / height
+  board = block(width, height)
+  corner = Serial(board.size() - 1)
+  x = width - 2 - rng.below(2)
+  (stair, attic) = (board.add(x, height), board.add(x, height + 1))
+  for cube in serials(board) { board.turn(cube, rng.below(4)) }
+  board = at_rest(board)
+  match hindrance {
+    :full => {}
+    :locked => board.lock(attic)
+    :walled_in => board.lock(stair)
+  }
+
+  for home in serials(board)[1..corner] { board.send(home, attic) }
+  corner
+}
+
+// A room takes about 75 ticks to cross, and no more than ten here are crowded.
+fn expect_steady_progress(edit board: Board, destination: Serial) {
+  while board.whereabouts(0).cube is none { board.tick() }
+  doors = doors_between(board, board.whereabouts(0).cube else 0, destination)
+  _ = follow(edit board, 0, 150 * doors + 10 * 500)
+}
+
+test "any queue slows a traveler only by so much for each room, whenever it's sent" {
+  var rng = random.new(each(0..12)), board = Board.new()
+  corner = queue_in_block(edit board, each(Hindrance.all), edit rng)
+  run(edit board, rng.below(15_000))
+  board.send(0, corner)
+  expect_steady_progress(edit board, corner)
+}
+
+test "a traveler who has been in a queue gets through it when its own destination opens" {
+  var rng = random.new(each(0..12)), board = Board.new()
+  corner = queue_in_block(edit board, each(Hindrance.all), edit rng)
+  board.lock(corner)
+  run(edit board, rng.below(5000))
+  board.send(0, corner)
+  run(edit board, 5000 + rng.below(10_000))
+  board.unlock(corner)
+  expect_steady_progress(edit board, corner)
+}
+
+// There are more of them than can pace round the locked rooms, so the rest press in from all sides.
+test "a traveler gets through a crowd whose destination is walled in by locks" {
+  set_time_limit(300s)
+  var board = at_rest(block(14, 14))
+  middle: Serial = 7 * 14 + 7
+  wall = [middle - 1, middle + 1, middle - 14, middle + 14]
+  for cube in wall { board.lock(cube) }
+  form_queue(edit board, serials(board)[1..], middle)
+  board.send(0, middle + 15)
+  _ = follow(edit board, 0, 15_000)
 }
