@@ -30,7 +30,8 @@ None.
 - If its destination is moved or lifted on the way, a traveler heads for the old place until it hears of a new one, or can get no farther.
 - A traveler who's cut off by shut rooms paces along them, and keeps trying their doors. However a way opens, it may first go on round the wall that it's following, or the one that's left, for a lap or two.
 - A traveler who's turned back by a full room waits in the doorway and tries again. Someone in there who hasn't arrived comes to change places with it.
-- Anyone who hasn't arrived may be made to give way to a traveler, unless it's locked in. That can take another traveler a room out of its way.
+- Anyone who hasn't arrived may be made to give way to a traveler, unless it's locked in. That can take another traveler a room out of its way, or make it begin a way round again.
+- A queue isn't first come, first served. Of two travelers, the one who has been held up less goes first. One who has found no way comes after those, and the one who found that out last comes last.
 - Sending a resident to where it's already sent does nothing, so a program can repeat an order on every tick.
 - Releasing a resident who's out of sight is refused, even if it has no errand.
 - A lock is refused until the cube has heard that a resident it's handing out was taken, even if that resident is already in the next room.

@@ -241,12 +241,20 @@ fn Cube.guide_travelers(edit self) {
 
   claim @keeps_lock(old self)
 
-  @guide.tidy(@room, @serial, home => @links.any(link => link.handshake.offered()?.home == home))
+  // One who has been traded can't come back, and the guest needs the place of its route.
+  @guide.tidy(
+    @room,
+    @serial,
+    home => @links.any(
+      link => link.handshake.giving is :offering(resident) and resident.home == home
+    ),
+  )
+  @guide.age_routes(@clock)
   @guide.call_out(@room, @surroundings(), @clock)
 
   // Those who are locked in stroll about, but their routes are kept up to date.
   if not @is_locked { @guide.direct(edit @room, @address().up) }
-  @guide.answer_knocks(edit @room, @serial, @address().up, @is_shut())
+  @guide.answer_knocks(edit @room, @address().up, @is_shut())
 }
 
 // Whether nobody can come in until an order is given or a cube is brought back.

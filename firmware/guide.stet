@@ -17,6 +17,7 @@ import ./room { Room, max_residents }
 import ./route { Luggage, Route }
 import ./serial { Serial }
 import ./side { Side }
+import ./standing { Standing }
 import ./surroundings { Surroundings }
 
 // A traveler who knows the way still calls now and then, in case its destination has been moved.
@@ -27,6 +28,9 @@ const ticks_per_check = 128
 const steps_per_knock = 16
 const knocks_to_give_way = 8
 
+// How often standings change. At this rate they can tell waits apart for two million ticks.
+const ticks_per_rank = 64
+
 // A call for a cube, or with a known offset, that cube's answer.
 pub data Call { cube: Serial, luck: u16, offset: Offset }
 
@@ -34,8 +38,9 @@ pub data Call { cube: Serial, luck: u16, offset: Offset }
 // It says that it's `shut` to a traveler who would wait for it in vain.
 pub type Note = up(Call) | down(Call) | luggage(Luggage) | shut
 
-// What's still to be done about a traveler who was turned back at an edge.
-type Refusal = cleared | to_weigh | to_explain
+// What's still to be done about a traveler who was turned back at an edge. Its standing can't be
+// compared with that of those inside until its luggage comes.
+type Refusal = cleared | to_weigh | to_explain | to_compare | to_give_way
 
 pub type Guide {
   routes: [Route?; max_residents] = [none; max_residents],
@@ -52,7 +57,7 @@ internal fn Guide.new(serial: Serial) -> Guide { Guide { dice: Dice.new(serial) 
 // A resident with an errand has been offered at this edge.
 internal fn Guide.hear_knock(edit self, edge: Side, is_refused: Bool) {
   @is_awake = true
-  if is_refused { @refusals[Int(edge)] = :to_weigh }
+  @refusals[Int(edge)] = if is_refused { :to_weigh } else { :cleared }
 }
 
 // Begins a resident's route afresh.
@@ -74,14 +79,28 @@ fn Guide.route(self, home: Serial) -> Route? { @routes[try @place_of(home)] }
 // Whether a resident in a doorway should be offered now. One who has been turned back there waits a
 // while, unless it `is_met` by an offer from the other side, which it can be traded for.
 internal fn Guide.sees_off(edit self, home: Serial, edge: Side, is_met: Bool) -> Bool {
-  // If the first in line always went, one who comes and goes could keep the others waiting for
-  // good.
-  rivals = u8(@routes.count(route => route?.has_knocked_at(edge) == true))
-  odds = if is_met { rivals } else { steps_per_knock }
-  edit route = @routes[@place_of(home) else return true] else return true
-  if route.has_knocked_at(edge) and @dice.below(odds) > 0 { return false }
-  route.cross(edge)
+  place = @place_of(home) else return true
+  if @routes[place] is some(route) and route.has_knocked_at(edge) {
+    if not @is_next_in_line(route.standing(), edge, is_met) { return false }
+  }
+
+  if edit @routes[place] is some(route) { route.cross(edge) }
   true
+}
+
+// Of those who are waiting at a door, only the first in rank goes, and it knocks for them all. Ties
+// are left to chance, or one who comes and goes could keep the others waiting for good.
+fn Guide.is_next_in_line(edit self, standing: Standing, edge: Side, is_met: Bool) -> Bool {
+  var waiting = 0, equals = 0
+  for place in @routes {
+    rival = place else continue
+    if not rival.has_knocked_at(edge) { continue }
+    if rival.standing().rank > standing.rank { return false }
+    waiting += 1
+    if rival.standing() == standing { equals += 1 }
+  }
+
+  @dice.below(u8(if is_met { equals } else { steps_per_knock * equals / max(waiting, 1) })) == 0
 }
 
 // Points the travelers at their doors.
@@ -92,28 +111,44 @@ internal fn Guide.direct(self, edit room: Room, up: Side) {
 }
 
 // Makes room for any travelers who are waiting outside, or else tells them that it's shut.
-internal fn Guide.answer_knocks(
-  edit self,
-  edit room: Room,
-  serial: Serial,
-  up: Side,
-  is_shut: Bool,
-) {
+internal fn Guide.answer_knocks(edit self, edit room: Room, up: Side, is_shut: Bool) {
   claim room.has_same_residents(old room)
 
   for edge in Side.all {
-    if @refusals[Int(edge)] is not :to_weigh { continue }
-    @refusals[Int(edge)] = if is_shut { :to_explain } else { :cleared }
-    if is_shut { continue }
     door = edge.seen_with(up)
-    room.give_way(door, resident => resident.destination is none)
-
-    // A traveler who's held up is likely to be leaving soon, so it's slower to go out of its way.
-    if @dice.below(knocks_to_give_way) == 0 {
-      room.give_way(door, resident => {
-        resident.is_traveling_in(serial) and @route(resident.home)?.is_held_up() == true
-      })
+    match @refusals[Int(edge)] {
+      :to_weigh if is_shut => @refusals[Int(edge)] = :to_explain
+      :to_weigh => {
+        room.give_way(door, resident => resident.destination is none)
+        @refusals[Int(edge)] = :to_compare
+      }
+      :to_give_way => {
+        last = @last_in_rank()?.home()
+        room.give_way(door, resident => resident.home == last)
+        @refusals[Int(edge)] = :cleared
+      }
+      :cleared | :to_explain | :to_compare => {}
     }
+  }
+}
+
+// Whether a traveler in here should change places with one of this standing who's waiting outside.
+fn Guide.makes_way_for(edit self, standing: Standing) -> Bool {
+  last = @last_in_rank() else return false
+
+  // One who isn't queuing is likely to be leaving soon, so it's slower to go out of its way.
+  last.gives_way_to(standing)
+    and (last.standing().is_queuing() or @dice.below(knocks_to_give_way) == 0)
+}
+
+fn Guide.last_in_rank(self) -> Route? {
+  try @routes.min_by(place => (place is none, place?.standing().rank else 0))
+}
+
+internal fn Guide.age_routes(edit self, clock: u8) {
+  if clock % ticks_per_rank != 0 { return }
+  for edit place in @routes {
+    if edit place is some(route) { route.age() }
   }
 }
 
@@ -164,6 +199,13 @@ internal fn Guide.hear(edit self, note: Note, edge: Side, room: Room, around: Su
     :luggage(luggage) => {
       is_here = room.destination_of(luggage.home, around.serial) is not none
       if is_here and @place_of(luggage.home) is none { @keep(Route.unpack(luggage, edge, around)) }
+      if @refusals[Int(edge)] is :to_compare {
+        @refusals[Int(edge)] = if @makes_way_for(luggage.standing) {
+          :to_give_way
+        } else {
+          :cleared
+        }
+      }
     }
   }
 }

@@ -15,6 +15,7 @@ import ./lap { Lap }
 import ./offset { Offset, unknown }
 import ./serial { Serial }
 import ./side { Side }
+import ./standing { Standing, fresh, thwarted }
 import ./surroundings { Surroundings }
 
 // The most lets it stray any distance.
@@ -27,6 +28,7 @@ pub data Luggage {
   offset: Offset = unknown,
   closest: u16 = 0,  // The least distance that it has been at.
   lap: Lap = Lap {},
+  standing: Standing = fresh,
   // One for its first shut room, and one for each time it has strayed too far.
   setbacks: Setbacks = 0,
   is_giving_way: Bool = false,  // Whether it's leaving by a door that it didn't choose.
@@ -64,6 +66,8 @@ internal fn Route.unpack(luggage: Luggage, edge: Side, around: Surroundings) -> 
 
 internal fn Route.home(self) -> Serial { @luggage.home }
 
+internal fn Route.standing(self) -> Standing { @luggage.standing }
+
 internal fn Route.exit(self) -> Side? {
   match @stage {
     :waiting => none
@@ -90,15 +94,18 @@ internal fn Route.hear_answer(edit self, offset: Offset, edge: Side, around: Sur
 internal fn Route.hear_shut(edit self, edge: Side, around: Surroundings) {
   if @exit() != edge { return }
 
+  // It was only giving way, while it waited for an answer.
+  if @luggage.offset == unknown { return @lose_way() }
+
   // There's no way round the destination itself.
-  if @luggage.offset.sent_through(edge) == unknown { return @lose_way() }
+  if @luggage.offset.sent_through(edge) == unknown { return @give_up() }
   if not @follows_walls() or @luggage.is_giving_way {
     @luggage.setbacks = max(@luggage.setbacks, 1)
     @set_out(around)
   }
 
   if @exit() == edge { @follow_wall(edge, around) }
-  if @exit() == edge { @lose_way() }
+  if @exit() == edge { @give_up() }
 }
 
 // The traveler has been offered to the neighbor at this edge.
@@ -111,7 +118,15 @@ internal fn Route.has_knocked_at(self, edge: Side) -> Bool {
   @stage == :crossing(edge) or @stage == :knocking(edge)
 }
 
-internal fn Route.is_held_up(self) -> Bool { @stage is not :walking(_) }
+// One who's walking will soon leave a place anyway. One who's waiting for an answer may never
+// leave, so it gives way whatever its standing.
+internal fn Route.gives_way_to(self, other: Standing) -> Bool {
+  @stage is :waiting or (@is_held_up() and other.may_pass(@standing()))
+}
+
+internal fn Route.age(edit self) { @luggage.standing.age(@is_held_up()) }
+
+fn Route.is_held_up(self) -> Bool { @stage is :crossing(_) | :knocking(_) }
 
 internal fn Route.is_crossing(self) -> Bool { @stage is :crossing(_) }
 
@@ -139,6 +154,12 @@ fn Route.lose_way(edit self) {
   @stage = :waiting
 }
 
+// It has found no way, so it lets others go first before it tries again.
+fn Route.give_up(edit self) {
+  @lose_way()
+  @luggage.standing = thwarted
+}
+
 fn Route.follows_walls(self) -> Bool { @luggage.setbacks > 0 }
 
 fn Route.is_astray(self) -> Bool { @luggage.offset.distance() > @luggage.closest }
@@ -157,7 +178,7 @@ fn Route.follow_wall(edit self, from: Side, around: Surroundings, has_come_in: B
     edge = from.turned(sides * hand)
     if not around.is_open[Int(edge)] { continue }
     turns = i8(if has_come_in { sides - 2 } else { sides })
-    if @luggage.lap.turn(turns, around.serial) { @lose_way() } else { @head_for(edge) }
+    if @luggage.lap.turn(turns, around.serial) { @give_up() } else { @head_for(edge) }
     return
   }
 }

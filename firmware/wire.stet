@@ -7,6 +7,7 @@
 //     hello     01000000  serial:2
 //     luggage   011gssss  home:2 closest:2 x:2 y:2   g is set if it's giving way, and s is the setbacks
 //                         landmark:2 turns:2 00wwllll  w is the swerves, and l the landmarks
+//                         rank:2
 //     ballot    100000hh  term:4 leader:2 x:2 y:2    h is the heading
 //     signal    110000aa                             a is the answer
 //     offer     111lllaa  home:2                     a signal with an offer, where l is the look
@@ -26,6 +27,7 @@ import ./resident { Look, Resident }
 import ./route { Luggage, Setbacks }
 import ./serial { Serial }
 import ./side { Side }
+import ./standing { Standing }
 
 pub type Message = hello(Serial) | ballot(Ballot) | signal(Signal) | note(Note)
 
@@ -39,7 +41,7 @@ const errand_tag: u8 = 0xa0
 const signal_tag: u8 = 0xc0
 const offer_tag: u8 = 0xe0
 
-const max_size = 14
+const max_size = 16
 
 // A message's bytes, followed by zeros.
 type Frame = [u8; max_size]
@@ -94,6 +96,7 @@ fn encode(message: Message) -> Frame {
       frame.store_le16(9, luggage.lap.landmark)
       frame.store_le16(11, u16.wrap(luggage.lap.turns))
       frame[13] = (luggage.lap.swerves << 4) | luggage.lap.landmarks
+      frame.store_le16(14, u16.wrap(luggage.standing.rank))
     }
     :note(:shut) => frame[0] = shut_tag
   }
@@ -144,6 +147,7 @@ fn decode(frame: Frame) -> Message? {
         landmarks: try Landmarks.of(frame[13] & 15),
         swerves: try Swerves.of(frame[13] >> 4),
       },
+      standing: Standing { rank: i16.wrap(frame.load_le16(14)) },
       setbacks: try Setbacks.of(first & 15),
       is_giving_way: (first & 16) != 0,
     }))

@@ -20,9 +20,10 @@ test "messages are laid out as the table says" {
   expect bytes_of(:note(:down(call)))[0] == 0x20
 
   lap = Lap { landmark: 0x0605, turns: -3, landmarks: 7, swerves: 2 }
-  luggage = Luggage { home: 1, offset: call.offset, closest: 4, lap, setbacks: 14 }
+  standing = Standing { rank: -0x0103 }
+  luggage = Luggage { home: 1, offset: call.offset, closest: 4, lap, standing, setbacks: 14 }
   expect bytes_of(:note(:luggage(luggage)))
-    == [0x6e, 1, 0, 4, 0, 0xfe, 0xff, 3, 0, 5, 6, 0xfd, 0xff, 0x27]
+    == [0x6e, 1, 0, 4, 0, 0xfe, 0xff, 3, 0, 5, 6, 0xfd, 0xff, 0x27, 0xfd, 0xfe]
   expect bytes_of(:note(:luggage(Luggage { home: 1, is_giving_way: true })))[0] == 0x70
   expect bytes_of(:note(:shut)) == [0x01]
 }
