@@ -32,6 +32,7 @@ None.
 - A traveler who's turned back by a full room waits in the doorway and tries again. Someone in there who hasn't arrived comes to change places with it.
 - Anyone who hasn't arrived may be made to give way to a traveler, unless it's locked in. That can take another traveler a room out of its way, or make it begin a way round again.
 - A queue isn't first come, first served. Of two travelers, the one who has been held up less goes first. One who has found no way comes after those, and the one who found that out last comes last.
+- A traveler whose destination is shut still goes and queues for it, but no other traveler gives way to it until that opens.
 - Sending a resident to where it's already sent does nothing, so a program can repeat an order on every tick.
 - Releasing a resident who's out of sight is refused, even if it has no errand.
 - A lock is refused until the cube has heard that a resident it's handing out was taken, even if that resident is already in the next room.

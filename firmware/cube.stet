@@ -250,11 +250,12 @@ fn Cube.guide_travelers(edit self) {
     ),
   )
   @guide.age_routes(@clock)
-  @guide.call_out(@room, @surroundings(), @clock)
+  around = @surroundings()
+  @guide.call_out(@room, around, @clock)
 
   // Those who are locked in stroll about, but their routes are kept up to date.
   if not @is_locked { @guide.direct(edit @room, @address().up) }
-  @guide.answer_knocks(edit @room, @address().up, @is_shut())
+  @guide.answer_knocks(edit @room, @address().up, around.is_shut)
 }
 
 // Whether nobody can come in until an order is given or a cube is brought back.
@@ -268,7 +269,7 @@ fn Cube.is_shut(self) -> Bool {
 fn Cube.surroundings(self) -> Surroundings {
   var is_open = [false; 4]
   for edge in Side.all { is_open[Int(edge)] = @neighbor(edge) is not none }
-  Surroundings { serial: @serial, parent: @election.parent, is_open }
+  Surroundings { serial: @serial, parent: @election.parent, is_open, is_shut: @is_shut() }
 }
 
 fn Cube.move_residents(edit self) {

@@ -31,8 +31,8 @@ const knocks_to_give_way = 8
 // How often standings change. At this rate they can tell waits apart for two million ticks.
 const ticks_per_rank = 64
 
-// A call for a cube, or with a known offset, that cube's answer.
-pub data Call { cube: Serial, luck: u16, offset: Offset }
+// A call for a cube, or with a known offset, that cube's answer, which also says whether it's shut.
+pub data Call { cube: Serial, luck: u16, offset: Offset, is_shut: Bool = false }
 
 // A cube doesn't know its children, so it sends a call `down` to every neighbor but its parent.
 // It says that it's `shut` to a traveler who would wait for it in vain.
@@ -134,6 +134,7 @@ internal fn Guide.answer_knocks(edit self, edit room: Room, up: Side, is_shut: B
 
 // Whether a traveler in here should change places with one of this standing who's waiting outside.
 fn Guide.makes_way_for(edit self, standing: Standing) -> Bool {
+  if standing.is_shut_out() { return false }
   last = @last_in_rank() else return false
 
   // One who isn't queuing is likely to be leaving soon, so it's slower to go out of its way.
@@ -216,12 +217,13 @@ fn Guide.hear_call(edit self, call: Call, edge: Side, room: Room, around: Surrou
     for edit place in @routes {
       edit route = place else continue
       if room.destination_of(route.home(), around.serial) == call.cube {
-        route.hear_answer(offset, edge, around)
+        route.hear_answer(offset, call.is_shut, edge, around)
       }
     }
   } else if call.cube == around.serial {
     // A call that was lucky enough to get here has an answer that's likely to get back.
-    for side in Side.all { @post(Call { ..call, offset: just_behind }, side, around) }
+    answer = Call { ..call, offset: just_behind, is_shut: around.is_shut }
+    for side in Side.all { @post(answer, side, around) }
     return
   }
 

@@ -15,7 +15,7 @@ import ./lap { Lap }
 import ./offset { Offset, unknown }
 import ./serial { Serial }
 import ./side { Side }
-import ./standing { Standing, fresh, thwarted }
+import ./standing { Standing, fresh }
 import ./surroundings { Surroundings }
 
 // The most lets it stray any distance.
@@ -80,8 +80,16 @@ internal fn Route.needs_answer(self) -> Bool {
   @stage is :waiting or (@is_astray() and not @follows_walls())
 }
 
-// The destination has said where it is, in an answer that came in at this edge.
-internal fn Route.hear_answer(edit self, offset: Offset, edge: Side, around: Surroundings) {
+// The destination has said where it is and whether it's shut, in an answer that came in at this
+// edge.
+internal fn Route.hear_answer(
+  edit self,
+  offset: Offset,
+  is_shut: Bool,
+  edge: Side,
+  around: Surroundings,
+) {
+  @luggage.standing.hear_of_destination(is_shut)
   if offset != @luggage.offset {
     @luggage.offset = offset
     @set_out(around)
@@ -98,7 +106,11 @@ internal fn Route.hear_shut(edit self, edge: Side, around: Surroundings) {
   if @luggage.offset == unknown { return @lose_way() }
 
   // There's no way round the destination itself.
-  if @luggage.offset.sent_through(edge) == unknown { return @give_up() }
+  if @luggage.offset.sent_through(edge) == unknown {
+    @luggage.standing.hear_of_destination(is_shut: true)
+    return @lose_way()
+  }
+
   if not @follows_walls() or @luggage.is_giving_way {
     @luggage.setbacks = max(@luggage.setbacks, 1)
     @set_out(around)
@@ -121,7 +133,7 @@ internal fn Route.has_knocked_at(self, edge: Side) -> Bool {
 // One who's walking will soon leave a place anyway. One who's waiting for an answer may never
 // leave, so it gives way whatever its standing.
 internal fn Route.gives_way_to(self, other: Standing) -> Bool {
-  @stage is :waiting or (@is_held_up() and other.may_pass(@standing()))
+  @stage is :waiting or (@is_held_up() and other.rank >= @standing().rank)
 }
 
 internal fn Route.age(edit self) { @luggage.standing.age(@is_held_up()) }
@@ -157,7 +169,7 @@ fn Route.lose_way(edit self) {
 // It has found no way, so it lets others go first before it tries again.
 fn Route.give_up(edit self) {
   @lose_way()
-  @luggage.standing = thwarted
+  @luggage.standing.thwart()
 }
 
 fn Route.follows_walls(self) -> Bool { @luggage.setbacks > 0 }

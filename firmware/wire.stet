@@ -3,7 +3,8 @@
 //
 //     idle      00000000
 //     shut      00000001
-//     call      0010000u  cube:2 luck:2 x:2 y:2      u is set if it's going up to a parent
+//     call      001000su  cube:2 luck:2 x:2 y:2      u is set if it's going up to a parent, and s if
+//                                                    it's the answer of a cube that's shut
 //     hello     01000000  serial:2
 //     luggage   011gssss  home:2 closest:2 x:2 y:2   g is set if it's giving way, and s is the setbacks
 //                         landmark:2 turns:2 00wwllll  w is the swerves, and l the landmarks
@@ -83,7 +84,7 @@ fn encode(message: Message) -> Frame {
       if resident.destination is some(destination) { frame.store_le16(3, destination) }
     }
     :note(:up(call) | :down(call)) => {
-      frame[0] = call_tag | u8(message is :note(:up(_)))
+      frame[0] = call_tag | (u8(call.is_shut) << 1) | u8(message is :note(:up(_)))
       frame.store_le16(1, call.cube)
       frame.store_le16(3, call.luck)
       store_offset(edit frame, call.offset)
@@ -134,7 +135,13 @@ fn decode(frame: Frame) -> Message? {
     }
     wire.call_tag => {
       cube = try Serial.of(frame.load_le16(1))
-      call = Call { cube, luck: frame.load_le16(3), offset: try load_offset(frame) }
+      call = Call {
+        cube,
+        luck: frame.load_le16(3),
+        offset: try load_offset(frame),
+        is_shut: (first & 2) != 0,
+      }
+
       :note(if (first & 1) == 1 { :up(call) } else { :down(call) })
     }
     wire.luggage_tag => :note(:luggage(Luggage {

@@ -18,6 +18,7 @@ test "messages are laid out as the table says" {
   call = Call { cube: 7, luck: 0x0908, offset: Offset { x: -2, y: 3 } }
   expect bytes_of(:note(:up(call))) == [0x21, 7, 0, 8, 9, 0xfe, 0xff, 3, 0]
   expect bytes_of(:note(:down(call)))[0] == 0x20
+  expect bytes_of(:note(:down(Call { ..call, is_shut: true })))[0] == 0x22
 
   lap = Lap { landmark: 0x0605, turns: -3, landmarks: 7, swerves: 2 }
   standing = Standing { rank: -0x0103 }
