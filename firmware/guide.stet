@@ -180,8 +180,9 @@ internal fn Guide.call_out(edit self, room: Room, around: Surroundings, clock: u
 
     // If a guest has walked in and had a rest, and still has no luggage, then that was lost.
     if @place_of(home) is none and walker.plan == :rest(0) { @start(home) }
-    route = @route(home) else continue
-    if clock % (if route.needs_answer() { ticks_per_call } else { ticks_per_check }) == 0 {
+    edit route = @routes[@place_of(home) else continue] else continue
+    is_due = clock % (if route.needs_answer() { ticks_per_call } else { ticks_per_check }) == 0
+    if is_due and not route.skips_call() {
       @pass_on(Call { cube: destination, luck: @dice.roll(), offset: unknown }, none, around)
     }
   }

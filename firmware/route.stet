@@ -37,7 +37,11 @@ pub data Luggage {
 // A traveler is `crossing` until its luggage is sent, and then `knocking` until it's let in.
 type Stage = waiting | walking(Side) | crossing(Side) | knocking(Side)
 
-internal type Route { luggage: Luggage, stage: Stage = :waiting }
+internal type Route {
+  luggage: Luggage,
+  stage: Stage = :waiting,
+  has_heard: Bool = false,  // Whether an answer has come since it was last due to call.
+}
 
 internal fn Route.new(home: Serial) -> Route { Route { luggage: Luggage { home } } }
 
@@ -80,6 +84,12 @@ internal fn Route.needs_answer(self) -> Bool {
   @stage is :waiting or (@is_astray() and not @follows_walls())
 }
 
+// Says whether to leave out a call that's due. One answer serves a whole queue, so those who have
+// been held up make do with each other's. Or else they would drown out the calls of all the rest.
+internal fn Route.skips_call(edit self) -> Bool {
+  replace(edit @has_heard, false) and @standing() != fresh
+}
+
 // The destination has said where it is and whether it's shut, in an answer that came in at this
 // edge.
 internal fn Route.hear_answer(
@@ -89,6 +99,7 @@ internal fn Route.hear_answer(
   edge: Side,
   around: Surroundings,
 ) {
+  @has_heard = true
   @luggage.standing.hear_of_destination(is_shut)
   if offset != @luggage.offset {
     @luggage.offset = offset
