@@ -90,3 +90,27 @@ test "a traveler gets through a crowd whose destination is walled in by locks" {
   board.send(0, middle + 15)
   _ = follow(edit board, 0, 15_000)
 }
+
+// It ranks below anyone who has yet to find that it has no way, so the whole queue has to find out.
+test "a traveler who was cut off gets through any queue when its way opens" {
+  set_time_limit(120s)
+  var board = block(42, 1)
+  (stair, attic) = (board.add(37, 1), board.add(37, 2))
+  board = at_rest(board)
+  board.lock(40)
+  board.send(0, 41)
+  run(edit board, 16_000)
+
+  for home in serials(board)[1..30] { board.send(home, attic) }
+  run(edit board, 1000)
+  match each<Hindrance?>(:full, :locked, :walled_in, none) {
+    some(:full) => {}
+    some(:locked) => board.lock(attic)
+    some(:walled_in) => board.lock(stair)
+    none => for cube in [stair, attic] { board.lift(cube) }
+  }
+
+  run(edit board, each(10_000, 30_000))
+  board.unlock(40)
+  _ = follow(edit board, 0, 20_000)
+}
