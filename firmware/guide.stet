@@ -134,7 +134,7 @@ internal fn Guide.answer_knocks(edit self, edit room: Room, up: Side, is_shut: B
 
 // Whether a traveler in here should change places with one of this standing who's waiting outside.
 fn Guide.makes_way_for(edit self, standing: Standing) -> Bool {
-  if standing.is_shut_out() { return false }
+  if standing.is_stalled() { return false }
   last = @last_in_rank() else return false
 
   // One who isn't queuing is likely to be leaving soon, so it's slower to go out of its way.

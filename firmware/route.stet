@@ -133,6 +133,7 @@ internal fn Route.hear_shut(edit self, edge: Side, around: Surroundings) {
 
 // The traveler has been offered to the neighbor at this edge.
 internal fn Route.cross(edit self, edge: Side) {
+  if @stage is :waiting { @luggage.standing.stall() }
   if edge != @exit() { @luggage.is_giving_way = true }
   @stage = :crossing(edge)
 }
