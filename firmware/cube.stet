@@ -241,14 +241,7 @@ fn Cube.guide_travelers(edit self) {
 
   claim @keeps_lock(old self)
 
-  // One who has been traded can't come back, and the guest needs the place of its route.
-  @guide.tidy(
-    @room,
-    @serial,
-    home => @links.any(
-      link => link.handshake.giving is :offering(resident) and resident.home == home
-    ),
-  )
+  @guide.tidy(@room, @serial, home => may_take_back(@links, home))
   @guide.age_routes(@clock)
   around = @surroundings()
   @guide.call_out(@room, around, @clock)
@@ -256,6 +249,11 @@ fn Cube.guide_travelers(edit self) {
   // Those who are locked in stroll about, but their routes are kept up to date.
   if not @is_locked { @guide.direct(edit @room, @address().up) }
   @guide.answer_knocks(edit @room, @address().up, around.is_shut)
+}
+
+// One who has been traded can't come back, and its guest needs the place of its route.
+fn may_take_back(links: [Link; 4], home: Serial) -> Bool {
+  links.any(link => link.handshake.giving is :offering(resident) and resident.home == home)
 }
 
 // Whether nobody can come in until an order is given or a cube is brought back.

@@ -6,9 +6,9 @@
 //     call      001000su  cube:2 luck:2 x:2 y:2      u is set if it's going up to a parent, and s if
 //                                                    it's the answer of a cube that's shut
 //     hello     01000000  serial:2
-//     luggage   011gssss  home:2 closest:2 x:2 y:2   g is set if it's giving way, and s is the setbacks
-//                         landmark:2 turns:2 00wwllll  w is the swerves, and l the landmarks
-//                         rank:2
+//     luggage   011gssss  home:2 closest:2 x:2 y:2   g is set if it's giving way, s is the setbacks,
+//                         landmark:2 turns:2         w the swerves, and l the landmarks
+//                         00wwllll rank:2
 //     ballot    100000hh  term:4 leader:2 x:2 y:2    h is the heading
 //     signal    110000aa                             a is the answer
 //     offer     111lllaa  home:2                     a signal with an offer, where l is the look
