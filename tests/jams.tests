@@ -130,3 +130,30 @@ test "a traveler who's cut off by a shut room carries on when it opens" {
   board.release(Serial(wall))
   expect follow(edit board, 0, 2000).has(Serial(wall))
 }
+
+// With their destinations gone, one who forgot the way in a trade could never learn it again.
+test "two crowds that trade places in full rooms all remember where they were heading" {
+  half = each(2, 3, 4)
+  var board = block(2 * half, 1)
+  pack(edit board)
+  rooms = serials(board)[..2 * half].map(cube => homes_in(board, cube))
+
+  // Each crowd has a corridor that's long enough to hold it, with its destination at the far end.
+  for x in 1..=half + 2 {
+    for cube in [board.add(-x, 0), board.add(2 * half - 1 + x, 0)] { board.send(cube, cube) }
+  }
+
+  (west, east) = (Serial(board.size() - 2), Serial(board.size() - 1))
+  for cube in 0..2 * half {
+    board.lock(Serial(cube))
+    for home in rooms[cube] {
+      board.send(home, if cube < half { east } else { west })
+    }
+  }
+
+  run(edit board, 2000)
+  for cube in [west, east] { board.lift(cube) }
+  for cube in 0..2 * half { board.unlock(Serial(cube)) }
+  run(edit board, 10_000)
+  for cube in 0..2 * half { expect homes_in(board, Serial(cube)).is_empty() }
+}
