@@ -286,11 +286,18 @@ fn Cube.move_residents(edit self) {
     edge = door.turned(Int(up))
     can_offer = resident.destination != @serial
       and @links[Int(edge)].handshake.giving is :ready
+      and not has_luggage_ahead(@links, @guide, edge)
       and can_remember(@links, @ledger, edge)
       and @guide.sees_off(resident.home, edge, @links[Int(edge)].receiver.is_receiving_offer())
     if can_offer { @links[Int(edge)].handshake.offer(resident) }
     can_offer
   })
+}
+
+// An offer waits for earlier luggage, so that its own can follow at once. In a trade, that has to
+// leave before the guest's comes and needs its place.
+fn has_luggage_ahead(links: [Link; 4], guide: Guide, edge: Side) -> Bool {
+  guide.has_luggage_for(edge) or links[Int(edge)].transmitter.is_sending_luggage()
 }
 
 // Which of the room's doors have a neighbor behind them.

@@ -76,6 +76,10 @@ fn Guide.place_of(self, home: Serial) -> Int? { @routes.find_where(route => rout
 
 fn Guide.route(self, home: Serial) -> Route? { @routes[try @place_of(home)] }
 
+internal fn Guide.has_luggage_for(self, edge: Side) -> Bool {
+  @routes.any(place => place is some(route) and route.is_crossing() and route.exit() == edge)
+}
+
 // Whether a resident in a doorway should be offered now. One who has been turned back there waits a
 // while, unless it `is_met` by an offer from the other side, which it can be traded for.
 internal fn Guide.sees_off(edit self, home: Serial, edge: Side, is_met: Bool) -> Bool {

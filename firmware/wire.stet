@@ -177,6 +177,10 @@ pub fn Transmitter.is_busy(self) -> Bool { @sent < @size }
 
 pub fn Transmitter.is_sending_ballot(self) -> Bool { @is_busy() and is_ballot(@frame) }
 
+pub fn Transmitter.is_sending_luggage(self) -> Bool {
+  @is_busy() and (@frame[0] & 0xe0) == luggage_tag
+}
+
 pub fn Transmitter.next_byte(edit self) -> u8 {
   if not @is_busy() { return idle }
   @sent += 1
