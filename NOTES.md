@@ -12,7 +12,7 @@ None.
 6. The same calls always give the same screens. Until the first errand, no change to the program may alter them, with or without locks.
 7. Only the caller changes where a resident is sent. No handover, break, turn or election drops its errand, alters it, or gives it to someone else.
 8. A resident who has arrived never leaves until it's released or sent elsewhere.
-9. In a group that's left alone, every traveler whose destination is in that group arrives, however many there are. A room is shut by a lock, by residents who have arrived or by unfinished handovers. A traveler goes round a shut room if there's a way. It's only excused while there's none, or while a lock or unfinished handovers shut it in, and it carries on when the room opens.
+9. In a group that's left alone, every traveler whose destination is in that group arrives, however many there are, and whoever is queuing along its way. A room is shut by a lock, by residents who have arrived or by unfinished handovers. A traveler goes round a shut room if there's a way. It's only excused while there's none, or while a lock or unfinished handovers shut it in, and it carries on when the room opens.
 10. In a settled, filled rectangle, the only traveler takes a shortest way, unless a room turns it back.
 11. A room has six places.
 12. While a room is locked, just the same residents are in it at every tick.
@@ -32,7 +32,7 @@ None.
 - A traveler who's turned back by a full room waits in the doorway and tries again. Someone in there who hasn't arrived comes to change places with it.
 - Anyone who hasn't arrived may be made to give way to a traveler, unless it's locked in. That can take another traveler a room out of its way, or make it begin a way round again.
 - A queue isn't first come, first served. Of two travelers, the one who has been held up less goes first. One who has found no way comes after those, and the one who found that out last comes last.
-- A traveler whose destination is shut still goes and queues for it, but no other traveler gives way to it until that opens.
+- A traveler whose destination is shut still goes and queues for it, but no other traveler gives way to it until that opens. The same goes for one who has had to give way while its destination didn't answer, until it does.
 - Sending a resident to where it's already sent does nothing, so a program can repeat an order on every tick.
 - Releasing a resident who's out of sight is refused, even if it has no errand.
 - A lock is refused until the cube has heard that a resident it's handing out was taken, even if that resident is already in the next room.

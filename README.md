@@ -67,8 +67,8 @@ On a screen, a crown marks the leader, and the other cubes show their offset fro
 ## How it works
 - **The election** (firmware/election.stet). A cube follows the best ballot that it has heard, and works out its place from the neighbor that brought it. If it loses that neighbor, it stands for leader in a newer term. News takes about 12 ticks to cross each cube.
 - **A handover** (firmware/handshake.stet) is an offer, an answer, and the withdrawal of each. The resident is usually out of sight for three ticks, or five if it has an errand. If the contact breaks, the cubes keep their halves of the handshake, and carry on when any two of their edges meet.
-- **An errand** (firmware/guide.stet, firmware/route.stet) is handed over as part of its resident. The traveler's cube calls out for the destination along the election's tree, and that answers with where it is. The traveler goes straight toward it, follows the answers out of a dead end, and follows the wall round a room that's shut.
-- **A jam** is cleared by a trade. Someone in the full room comes to the door, and the two change places in one handshake, which needs no free place.
+- **An errand** (firmware/guide.stet, firmware/route.stet) is handed over as part of its resident. The traveler's cube calls out for the destination along the election's tree, and that answers with where it is. The traveler goes straight toward it, follows the answers out of a dead end, and follows the wall round a room that's shut. After a whole lap of a wall, it sets out afresh (firmware/lap.stet).
+- **A jam** is cleared by a trade. Someone in the full room comes to the door, and the two change places in one handshake, which needs no free place. Each traveler carries a rank, which decides who gives way, and those who can't get anywhere rank lowest (firmware/standing.stet).
 - **A lock** is known only to its own cube, which offers nobody, and answers every offer as a shut room does. Elections and calls still pass through it.
 - **The bytes** are laid out in firmware/wire.stet, and wiring.stet carries them from edge to edge.
 
@@ -81,11 +81,21 @@ A traveler takes about 75 ticks to cross a room. Before it sets off, a call has 
 |-|-:|-:|
 | Corner to corner of a 3 by 3 block | 400 | 13 seconds |
 | Corner to corner of the largest board, as 256 by 128 | 36,000 | 20 minutes |
-| End to end of a row of 2,048 | 188,000 | 1¾ hours |
+| End to end of a row of 2,048 | 189,000 | 1¾ hours |
 | Everyone to a random cube at once, in a 6 by 6 block | 1,600 | 1 minute |
-| The same in a 32 by 32 block | 38,000 | 21 minutes |
+| The same in a 32 by 32 block | 39,000 | 22 minutes |
+| To the last but one of a row of 80, through a queue of 73 for the last | 9,500 | 5 minutes |
+| The long way round a ring of 44, when the short way is locked | 5,800 | 3 minutes |
+| The same in a ring of 396 | 70,000 | 39 minutes |
 
 slow/across_full_board.stet measures the second, which takes two minutes when it's run flat out. A row of all 32,768 cubes should take about 3 million ticks, but that hasn't been run.
+
+A queue for a shut room adds about 200 ticks for each crowded room that a traveler crosses in a row, and about 500 in a block. A way round shut rooms has to be searched for, which takes a few times as long as walking it.
+
+These can take longer:
+- **A traveler who was cut off** doesn't hear that a way has opened. It may first walk a lap or two of the wall that it's following, however long it has waited.
+- **It also takes its turn** among any others who are cut off, and behind those who have a way, so its wait grows with the whole crowd. Among 190 who were walled out, it took up to 130,000 ticks. One who was only waiting for its destination to open goes first.
+- **A room that's locked just as a traveler comes to it** is taken for part of the wall. That can cost the traveler a lap and its search so far, so a room that's locked much of the time can slow a long way round several times over.
 
 ## Limits
 - A board holds 32,768 cubes, since an offset is sent in 16 bits.
@@ -110,6 +120,7 @@ Proved for every board, after any sequence of calls (laws.stet, and the claims i
 Proved of the parts alone:
 - In a handover between two cubes, taken apart from all else that they do, the resident is active exactly once after they've rejoined and each has sent two signals. That holds whatever delays, breaks and trades came before (proved.stet).
 - A cube follows a ballot exactly when it has a newer term, or the same term and a lower leader. It begins a new term exactly when it loses its parent, and standing alone takes it back to term 0. Both keep its idea of up (firmware/election.stet).
+- Locking or unlocking a cube changes nothing in it but the lock, so a lock that's on for no tick delays nobody (firmware/cube.stet).
 - Turning a screen puts every pixel where a clockwise turn takes it (firmware/screen.stet).
 
 The compiler also checks that a cube uses no port, such as a clock or random numbers, and, in this package's own build, that a tick and a cube's drawing allocate nothing.
@@ -117,7 +128,7 @@ The compiler also checks that a cube uses no port, such as a clock or random num
 The proofs for a board say that nothing goes wrong, and not that anything happens. These are only tested:
 - **That a caught resident really reappears** when its two cubes rejoin, and how soon. The tests cut a handover at each tick and rejoin by each pair of edges, cut handovers in a block that's electing, drive a board to full rooms and full memories, and split a board of 32,768 cubes.
 - **That every group does settle,** on shaken blocks of up to 36 cubes and on that full board, and which cube then leads.
-- **That a traveler really arrives,** how soon, and that the only one in a rectangle takes a shortest way. The tests send everyone at once in random shapes, shake the cubes on the way, fill every place in rows and rings, and shut, lock and unlock rooms. Which call gets through, and who gives way, is left to each cube's own dice, so there's no fixed bound on the wait. REVIEWS.md has cases with locks where a traveler is very late, or never arrives.
+- **That a traveler really arrives,** how soon, and that the only one in a rectangle takes a shortest way. The tests send everyone at once in random shapes, shake the cubes on the way, fill every place in rows and rings, and shut, lock and unlock rooms. They also send a traveler through queues for full, locked, walled-in and lifted rooms, lock a room now and then on a long way round, and open a way by random changes after long waits. Which call gets through, and when someone gives way, is left to each cube's own dice, so there's no fixed bound on the wait.
 - That those who try a locked door come back, that those inside stroll about, and that the padlock hides no other sign.
 - That guests are let in up to the limits and no further, that a cube is at most 700 bytes, how residents walk, the pictures, and that the same calls give the same screens. Seven recordings of a shaken block, four of them with locks, check that the screens haven't changed for a board on which nobody has been sent.
 - What `whereabouts` says of the errand of a resident who's out of sight.

@@ -1,5 +1,7 @@
 # Reviews
 
+Bugs 1 to 4 below are fixed, and so is the circling after full rooms empty. tests/detours.tests, tests/openings.tests and tests/queues.tests have their cases.
+
 ## 2027-01-07, at 566d3e7, after locks
 Two bugs, both in how a traveler finds its way past locks. Nobody was lost or doubled, and nothing panicked.
 
