@@ -62,6 +62,8 @@ A lock is refused, with `:handing_out(cube)`, while that cube is handing a resid
 
 Those in a locked room stroll about, and can still be sent or released. Travelers go round it if there's a way. One who has none, or is locked in, keeps its errand and carries on once the room is unlocked.
 
+A room is shut by a lock, by residents who have arrived or by unfinished handovers. Two cubes that were parted in a handover rejoin by touching each other, at any edges. Being in one group isn't enough, and if they never touch again, the resident stays between them.
+
 On a screen, a crown marks the leader, and the other cubes show their offset from it. A question mark means that the cube is awaiting another, and a padlock that it's locked. A resident with a parcel is on its way somewhere. The pictures are plain text, in firmware/art/.
 
 ## How it works
