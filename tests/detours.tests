@@ -1,7 +1,7 @@
 // A traveler has to go the long way round a ring, since the short way is locked.
 import random
 import ../rooms { Board, Serial }
-import ./helpers { at_rest, follow, has_arrived, serials }
+import ./helpers { at_rest, follow, has_arrived, serials, ticks_to_arrive }
 
 // The border of a square. The middle of its bottom row is locked, and the resident on the left of
 // that is sent to the room on its right.
@@ -63,13 +63,14 @@ test "a traveler goes the long way round a ring of 396" {
 test "a lock that's seldom on doesn't make a long way much longer" (seed: u32) {
   var rng = random.new(seed)
   (board, home) = ring_with_errand(8 + rng.below(8))
-  var alone = copy board, ticks = 0
-  while not has_arrived(alone, home) {
-    alone.tick()
-    ticks += 1
-  }
-
+  ticks = ticks_to_arrive(board, home)
   cube = serials(board).filter(each => not board.is_locked(each))[rng.below(board.size() - 1)]
   period = 100 + rng.below(2000)
   expect_arrival_despite(board, home, cube, period, rng.below(period / 30), 4 * ticks)
+}
+
+test "the long way round a ring of 44 takes 5,772 ticks" {
+  (board, home) = ring_with_errand(12)
+  expect board.size() == 44 and board.is_locked(6) and home == 5
+  expect ticks_to_arrive(board, home) == 5772
 }

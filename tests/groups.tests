@@ -1,6 +1,6 @@
 import random
 import ../rooms { Address, Board, Cell, Serial }
-import ./helpers { block, expect_agreement, run, serials, settle, shake }
+import ./helpers { at_rest, block, expect_agreement, run, serials, settle, shake }
 
 test "a block elects its first cube, and numbers its rooms from there" {
   var board = block(3, 2)
@@ -27,6 +27,17 @@ test "turning any one cube leaves the block upright" {
   settle(edit board)
   expect_agreement(board, cube)
   expect board.address(cube).up.turned(Int(board.top(cube))) == :top
+}
+
+test "in a pair, the lower number says which way is up, whichever cube is turned" {
+  (turned, address) = each(
+    (0, Address { leader: 0, x: 0, y: 1, up: :right }),
+    (1, Address { leader: 0, x: 1, y: 0, up: :left }),
+  )
+  var board = at_rest(block(2, 1))
+  board.turn(Serial(turned))
+  run(edit board, 100)
+  expect board.address(1) == address
 }
 
 test "a ring that loses its leader doesn't go on naming it" {
@@ -103,6 +114,22 @@ test "a slide that's refused moves nothing" {
   expect board.slide([0, 3], 0, 1) fails :off_board(3)
   expect board.slide([0, 1], Int.max_value(), 0) fails :off_board(1)
   expect serials(board).map(cube => board.cell(cube)) == before
+}
+
+test "a refused move says which cube is the trouble" {
+  var board = block(2, 1), problems = List<Text>()
+  _ = board.add(1, 0) catch problem { problems.push("{problem}") }
+  board.lift(1)
+  board.slide([0, 1], 0, 1) catch problem { problems.push("{problem}") }
+  expect problems
+    == ["cube 1 is already in that cell", "cube 1 is lifted, or would slide off the board"]
+}
+
+test "sliding no cubes succeeds, and moves nothing" {
+  var board = block(2, 1)
+  board.lift(1)
+  board.slide([], 5, 5)
+  expect board.cell(0) == Cell { x: 0, y: 0 } and board.cell(1) is none
 }
 
 test "however cubes are shaken, a group that has settled agrees, and all groups settle" (

@@ -124,6 +124,16 @@ pub fn follow(edit board: Board, home: Serial, max_ticks: Int) -> List<Serial> {
   panic("resident {home} hasn't arrived, and went through {path}")
 }
 
+// How long a traveler would take if the board were left alone.
+pub fn ticks_to_arrive(take board: Board, home: Serial) -> Int {
+  for ticks in 0..100_000 {
+    if has_arrived(board, home) { return ticks }
+    board.tick()
+  }
+
+  panic("resident {home} hasn't arrived")
+}
+
 // Gives an order at the first tick when the resident is in sight.
 pub fn send_when_seen(edit board: Board, home: Serial, destination: Serial) {
   for _ in 0..100 {

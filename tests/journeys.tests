@@ -1,8 +1,8 @@
 import random
 import ../rooms { Board, Serial, Side, Whereabouts }
 import ./helpers {
-  block, census, expect_all_arrive, shape, sprawl, doors_between, follow, has_arrived, keep_home,
-  run, send_when_seen, serials, settle,
+  at_rest, ticks_to_arrive, block, census, expect_all_arrive, shape, sprawl, doors_between, follow,
+  has_arrived, keep_home, run, send_when_seen, serials, settle,
 }
 
 test "a traveler crosses a block by four doors, and stays until it's released" {
@@ -211,4 +211,22 @@ test "a traveler goes on, though the leader is taken away or its own cube is tur
   run(edit board, each(0..15))
   if each(false, true) { board.lift(0) } else { board.turn(6) }
   expect follow(edit board, 5, 600).size == 1 + 2
+}
+
+test "everyone in a 3 by 3 block crosses to the opposite room in 443 ticks" {
+  var board = at_rest(block(3, 3))
+  for home in serials(board) { board.send(home, 8 - home) }
+  expect ticks_to_arrive(board, 0) == 439
+  expect serials(board).map(home => ticks_to_arrive(board, home)).max() == 443
+}
+
+test "a traveler goes on toward a lifted destination, and turns round once it's put behind" {
+  var board = at_rest(block(5, 1))
+  board.send(0, 4)
+  while board.whereabouts(0).cube != 1 { board.tick() }
+  board.lift(4)
+  run(edit board, 2000)
+  expect board.whereabouts(0) == Whereabouts { cube: 3, errand: :on_its_way(4) }
+  board.place(4, -1, 0)
+  expect ticks_to_arrive(board, 0) == 308
 }

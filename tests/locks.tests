@@ -113,6 +113,20 @@ test "a cube that has let a guest in can be locked, and finishes that handover w
   expect census(board) == [0, 1] and board.awaited(0).is_empty() and board.awaited(1).is_empty()
 }
 
+test "a cube that never heard that its resident was taken can't be locked until they rejoin" {
+  var board = pair_in_handover()
+  run(edit board, 3)
+  board.lift(1)
+  run(edit board, 1000)
+  expect homes_in(board, 1).sorted() == [0, 1]
+  expect board.lock(0) fails :handing_out(0)
+
+  board.place(1, 0, 1)
+  run(edit board, 20)
+  board.lock(0)
+  expect board.is_locked(0)
+}
+
 test "a resident who's locked in at the very last moment turns back from the door" {
   var board = block(2, 1), before = copy board
   board.send(1, 1)

@@ -3,6 +3,7 @@ import random { Rng }
 import ../rooms { Board, Serial, Side }
 import ./helpers {
   at_rest, block, follow, has_arrived, has_way, homes_in, lodge, run, serials, shape, sprawl,
+  ticks_to_arrive,
 }
 
 // Tries the opening after each of several more waits, since the traveler may be anywhere by then.
@@ -166,4 +167,14 @@ test "a traveler gets to the middle of a spiral of locked rooms, before or after
   expect_soon_after(board, 0, 3, 4000, 30_000, (edit opened) => {
     for cube in serials(opened) { opened.unlock(cube) }
   })
+}
+
+test "a traveler arrives 1,019 ticks after a wall across a block of 8 by 3 is unlocked" {
+  var board = at_rest(block(8, 3))
+  wall: List<Serial> = [5, 13, 21]
+  for cube in wall { board.lock(cube) }
+  board.send(0, 6)
+  run(edit board, 20_000)
+  for cube in wall { board.unlock(cube) }
+  expect ticks_to_arrive(board, 0) == 1019
 }

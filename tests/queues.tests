@@ -1,7 +1,7 @@
 // Nearly everyone is queuing for a room that can't take them, and resident 0 has to get past.
 import random { Rng }
 import ../rooms { Board, Serial }
-import ./helpers { at_rest, block, doors_between, follow, run, serials }
+import ./helpers { at_rest, block, doors_between, follow, homes_in, run, serials, ticks_to_arrive }
 
 fn form_queue(edit board: Board, homes: [Serial], destination: Serial) {
   for home in homes { board.send(home, destination) }
@@ -113,4 +113,12 @@ test "a traveler who was cut off gets through any queue when its way opens" {
   run(edit board, each(10_000, 30_000))
   board.unlock(40)
   _ = follow(edit board, 0, 20_000)
+}
+
+test "a traveler gets through a queue in a row of 20 in 1,918 ticks" {
+  var board = at_rest(block(20, 1))
+  form_queue(edit board, serials(board)[1..], 19)
+  expect homes_in(board, 19).sorted() == [14, 15, 16, 17, 18, 19]
+  board.send(0, 18)
+  expect ticks_to_arrive(board, 0) == 1918
 }
