@@ -1,20 +1,14 @@
 // How a cube finds the way for its travelers, and helps other cubes to.
 //
-// A traveler's cube calls out for the destination, which answers with where it is. Calls and
-// answers spread through the whole group, but only between a cube and its parent in the election.
-// Those contacts form a tree, so a cube hears each call once, and needn't remember it.
-//
-// Any number of travelers may be calling, and a cube has no room for a queue. So each call draws a
-// lot, and of two that are waiting at an edge, the unlucky one is dropped. Its traveler just calls
-// again. That gives everyone the same chance, however far away, and nothing has to time out when a
-// destination isn't there.
+// A traveler's cube calls out for the destination, which replies with where it is (relay.stet).
 //
 // All of this is only advice. If it's lost or out of date, a traveler is late, and nothing worse.
 
 import ./dice { Dice }
-import ./offset { Offset, just_behind, unknown }
+import ./note { Note }
+import ./relay { Bulletin, Call, Relay }
 import ./room { Room, max_residents }
-import ./route { Luggage, Route }
+import ./route { Route }
 import ./serial { Serial }
 import ./side { Side }
 import ./standing { Standing }
@@ -31,20 +25,13 @@ const knocks_to_give_way = 8
 // How often standings change. At this rate they can tell waits apart for two million ticks.
 const ticks_per_rank = 64
 
-// A call for a cube, or with a known offset, that cube's answer, which also says whether it's shut.
-pub data Call { cube: Serial, luck: u16, offset: Offset, is_shut: Bool = false }
-
-// A cube doesn't know its children, so it sends a call `down` to every neighbor but its parent.
-// It says that it's `shut` to a traveler who would wait for it in vain.
-pub type Note = up(Call) | down(Call) | luggage(Luggage) | shut
-
 // What's still to be done about a traveler who was turned back at an edge. Its standing can't be
 // compared with that of those inside until its luggage comes.
 type Refusal = cleared | to_weigh | to_explain | to_compare | to_give_way
 
 pub type Guide {
   routes: [Route?; max_residents] = [none; max_residents],
-  calls: [Call?; 4] = [none; 4],  // The one that's waiting at each edge.
+  relay: Relay = Relay.new(),
   refusals: [Refusal; 4] = [:cleared; 4],
   dice: Dice,
 
@@ -159,7 +146,7 @@ internal fn Guide.age_routes(edit self, clock: u8) {
 
 // The cube may have been moved or turned, so all its offsets are in doubt.
 internal fn Guide.lose_contact(edit self, edge: Side) {
-  @calls[Int(edge)] = none
+  @relay.lose_contact(edge)
   @refusals[Int(edge)] = :cleared
   for edit place in @routes {
     if place is some(route) { place = Route.new(route.home()) }
@@ -185,9 +172,9 @@ internal fn Guide.call_out(edit self, room: Room, around: Surroundings, clock: u
     // If a guest has walked in and had a rest, and still has no luggage, then that was lost.
     if @place_of(home) is none and walker.plan == :rest(0) { @start(home) }
     edit route = @routes[@place_of(home) else continue] else continue
-    is_due = clock % (if route.needs_answer() { ticks_per_call } else { ticks_per_check }) == 0
+    is_due = clock % (if route.needs_reply() { ticks_per_call } else { ticks_per_check }) == 0
     if is_due and not route.skips_call() {
-      @pass_on(Call { cube: destination, luck: @dice.roll(), offset: unknown }, none, around)
+      @relay.call_out(Call { cube: destination, luck: @dice.roll() }, around)
     }
   }
 }
@@ -195,8 +182,8 @@ internal fn Guide.call_out(edit self, room: Room, around: Surroundings, clock: u
 internal fn Guide.hear(edit self, note: Note, edge: Side, room: Room, around: Surroundings) {
   @is_awake = true
   match note {
-    :up(call) => @hear_call(call, edge, room, around)
-    :down(call) => if edge == around.parent { @hear_call(call, edge, room, around) }
+    :up(bulletin) => @hear_bulletin(bulletin, edge, room, around)
+    :down(bulletin) => if edge == around.parent { @hear_bulletin(bulletin, edge, room, around) }
     :shut => for edit place in @routes {
       if edit place is some(route) { route.hear_shut(edge, around) }
     }
@@ -216,36 +203,18 @@ internal fn Guide.hear(edit self, note: Note, edge: Side, room: Room, around: Su
   }
 }
 
-fn Guide.hear_call(edit self, call: Call, edge: Side, room: Room, around: Surroundings) {
-  offset = call.offset.received_at(edge)
-  if offset != unknown {
+fn Guide.hear_bulletin(edit self, sent: Bulletin, edge: Side, room: Room, around: Surroundings) {
+  bulletin = sent.received_at(edge)
+  if bulletin is :reply(reply) {
     for edit place in @routes {
       edit route = place else continue
-      if room.destination_of(route.home(), around.serial) == call.cube {
-        route.hear_answer(offset, call.is_shut, edge, around)
+      if room.destination_of(route.home(), around.serial) == reply.call.cube {
+        route.hear_reply(reply, edge, around)
       }
     }
-  } else if call.cube == around.serial {
-    // A call that was lucky enough to get here has an answer that's likely to get back.
-    answer = Call { ..call, offset: just_behind, is_shut: around.is_shut }
-    for side in Side.all { @post(answer, side, around) }
-    return
   }
 
-  @pass_on(Call { ..call, offset }, edge, around)
-}
-
-fn Guide.pass_on(edit self, call: Call, source: Side?, around: Surroundings) {
-  for edge in Side.all {
-    if edge != source {
-      @post(Call { ..call, offset: call.offset.sent_through(edge) }, edge, around)
-    }
-  }
-}
-
-fn Guide.post(edit self, call: Call, edge: Side, around: Surroundings) {
-  is_beaten = @calls[Int(edge)] is some(waiting) and waiting.luck > call.luck
-  if around.is_open[Int(edge)] and not is_beaten { @calls[Int(edge)] = call }
+  @relay.hear(bulletin, edge, around)
 }
 
 // Returns what to send through an edge that has nothing more urgent.
@@ -260,6 +229,6 @@ internal fn Guide.next_note(edit self, edge: Side, parent: Side?) -> Note? {
     if edit place is some(route) and route.pack(edge) is some(luggage) { return :luggage(luggage) }
   }
 
-  call = try @calls[Int(edge)].take()
-  if edge == parent { :up(call) } else { :down(call) }
+  bulletin = try @relay.next_bulletin(edge)
+  if edge == parent { :up(bulletin) } else { :down(bulletin) }
 }

@@ -2,10 +2,10 @@
 //
 // It goes straight toward its destination while it can, which in a rectangle is a shortest way. At
 // a dead end it makes a detour, until it's closer than it has been before. On a detour it goes the
-// way that the destination's answers come from. Those are slow to come while many are calling, so
+// way that the destination's replies come from. Those are slow to come while many are calling, so
 // it doesn't wait for one in a corridor.
 //
-// Answers pass through rooms that are shut, so once it has met one of those, it follows the wall
+// Replies pass through rooms that are shut, so once it has met one of those, it follows the wall
 // instead, with the shut rooms as part of it. If the destination can be reached at all, a lap of
 // that wall has a closer room. The other way round may be far shorter, so if it strays too far, it
 // sets out again with its other hand, and allows twice the distance. It also sets out again after a
@@ -13,6 +13,7 @@
 
 import ./lap { Lap }
 import ./offset { Offset, unknown }
+import ./relay { Reply }
 import ./serial { Serial }
 import ./side { Side }
 import ./standing { Standing, fresh }
@@ -40,7 +41,7 @@ type Stage = waiting | walking(Side) | crossing(Side) | knocking(Side)
 internal type Route {
   luggage: Luggage,
   stage: Stage = :waiting,
-  has_heard: Bool = false,  // Whether an answer has come since it was last due to call.
+  has_heard: Bool = false,  // Whether a reply has come since it was last due to call.
 }
 
 internal fn Route.new(home: Serial) -> Route { Route { luggage: Luggage { home } } }
@@ -80,29 +81,22 @@ internal fn Route.exit(self) -> Side? {
 }
 
 // Whether it can't get much farther without hearing from its destination.
-internal fn Route.needs_answer(self) -> Bool {
+internal fn Route.needs_reply(self) -> Bool {
   @stage is :waiting or (@is_astray() and not @follows_walls())
 }
 
-// Says whether to leave out a call that's due. One answer serves a whole queue, so those who have
+// Says whether to leave out a call that's due. One reply serves a whole queue, so those who have
 // been held up make do with each other's. Or else they would drown out the calls of all the rest.
 internal fn Route.skips_call(edit self) -> Bool {
   replace(edit @has_heard, false) and @standing() != fresh
 }
 
-// The destination has said where it is and whether it's shut, in an answer that came in at this
-// edge.
-internal fn Route.hear_answer(
-  edit self,
-  offset: Offset,
-  is_shut: Bool,
-  edge: Side,
-  around: Surroundings,
-) {
+// The destination's reply has come in at this edge.
+internal fn Route.hear_reply(edit self, reply: Reply, edge: Side, around: Surroundings) {
   @has_heard = true
-  @luggage.standing.hear_of_destination(is_shut)
-  if offset != @luggage.offset {
-    @luggage.offset = offset
+  @luggage.standing.hear_of_destination(reply.is_shut)
+  if reply.offset != @luggage.offset {
+    @luggage.offset = reply.offset
     @set_out(around)
   }
 
@@ -113,7 +107,7 @@ internal fn Route.hear_answer(
 internal fn Route.hear_shut(edit self, edge: Side, around: Surroundings) {
   if @exit() != edge { return }
 
-  // It was only giving way, while it waited for an answer.
+  // It was only giving way, while it waited for a reply.
   if @luggage.offset == unknown { return @lose_way() }
 
   // There's no way round the destination itself.
@@ -142,7 +136,7 @@ internal fn Route.has_knocked_at(self, edge: Side) -> Bool {
   @stage == :crossing(edge) or @stage == :knocking(edge)
 }
 
-// One who's walking will soon leave a place anyway. One who's waiting for an answer may never
+// One who's walking will soon leave a place anyway. One who's waiting for a reply may never
 // leave, so it gives way whatever its standing.
 internal fn Route.gives_way_to(self, other: Standing) -> Bool {
   @stage is :waiting or (@is_held_up() and other.rank >= @standing().rank)
@@ -172,7 +166,7 @@ fn Route.set_out(edit self, around: Surroundings) {
   }
 }
 
-// It strolls until the next answer comes, and then sets out again.
+// It strolls until the next reply comes, and then sets out again.
 fn Route.lose_way(edit self) {
   @luggage.offset = unknown
   @stage = :waiting

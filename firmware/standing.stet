@@ -6,7 +6,7 @@
 // all who are cut off get their turn to try again, and they never outrank those who have yet to
 // try.
 //
-// One whose destination is shut or silent has nothing to try, since an answer will say when that
+// One whose destination is shut or silent has nothing to try, since a reply will say when that
 // changes. So it's stalled below all the rest and passes nobody, and then starts at the top again.
 
 pub data Standing { rank: i16 }
@@ -24,7 +24,7 @@ internal fn Standing.thwart(edit self) {
   if not @is_stalled() { self = thwarted }
 }
 
-// It has had to give way while it was waiting for an answer, which may never come.
+// It has had to give way while it was waiting for a reply, which may never come.
 internal fn Standing.stall(edit self) {
   if not @is_queuing() { self = stalled }
 }

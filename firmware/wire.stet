@@ -3,8 +3,8 @@
 //
 //     idle      00000000
 //     shut      00000001
-//     call      001000su  cube:2 luck:2 x:2 y:2      u is set if it's going up to a parent, and s if
-//                                                    it's the answer of a cube that's shut
+//     call      0010000u  cube:2 luck:2 zeros:4      u is set if it's going up to a parent
+//     reply     001000su  cube:2 luck:2 x:2 y:2      s is set if it's shut, and x or y isn't 0
 //     hello     01000000  serial:2
 //     luggage   011gssss  home:2 closest:2 x:2 y:2   g is set if it's giving way, s is the setbacks,
 //                         landmark:2 turns:2         w the swerves, and l the landmarks
@@ -20,10 +20,11 @@
 part rules/wire
 
 import ./election { Ballot }
-import ./guide { Call, Note }
 import ./handshake { Answer, Signal }
 import ./lap { Landmarks, Lap, Swerves, Turns }
-import ./offset { Offset, Span }
+import ./note { Note }
+import ./offset { Offset, Span, unknown }
+import ./relay { Bulletin, Call, Reply }
 import ./resident { Look, Resident }
 import ./route { Luggage, Setbacks }
 import ./serial { Serial }
@@ -34,7 +35,7 @@ pub type Message = hello(Serial) | ballot(Ballot) | signal(Signal) | note(Note)
 
 pub const idle: u8 = 0
 const shut_tag: u8 = 0x01
-const call_tag: u8 = 0x20
+const bulletin_tag: u8 = 0x20
 const hello_tag: u8 = 0x40
 const luggage_tag: u8 = 0x60
 const ballot_tag: u8 = 0x80
@@ -52,7 +53,7 @@ fn size_of(first_byte: u8) -> Count {
   match first_byte & 0xe0 {
     wire.hello_tag | wire.offer_tag => 3
     wire.errand_tag => 5
-    wire.call_tag => 9
+    wire.bulletin_tag => 9
     wire.ballot_tag => 11
     wire.luggage_tag => max_size
     else => 1
@@ -83,11 +84,14 @@ fn encode(message: Message) -> Frame {
       frame.store_le16(1, resident.home)
       if resident.destination is some(destination) { frame.store_le16(3, destination) }
     }
-    :note(:up(call) | :down(call)) => {
-      frame[0] = call_tag | (u8(call.is_shut) << 1) | u8(message is :note(:up(_)))
-      frame.store_le16(1, call.cube)
-      frame.store_le16(3, call.luck)
-      store_offset(edit frame, call.offset)
+    :note(:up(:call(call)) | :down(:call(call))) => {
+      frame[0] = bulletin_tag | u8(message is :note(:up(_)))
+      store_call(edit frame, call)
+    }
+    :note(:up(:reply(reply)) | :down(:reply(reply))) => {
+      frame[0] = bulletin_tag | (u8(reply.is_shut) << 1) | u8(message is :note(:up(_)))
+      store_call(edit frame, reply.call)
+      store_offset(edit frame, reply.offset)
     }
     :note(:luggage(luggage)) => {
       frame[0] = luggage_tag | (u8(luggage.is_giving_way) << 4) | luggage.setbacks
@@ -103,6 +107,18 @@ fn encode(message: Message) -> Frame {
   }
 
   frame
+}
+
+fn store_call(edit frame: Frame, call: Call) {
+  frame.store_le16(1, call.cube)
+  frame.store_le16(3, call.luck)
+}
+
+fn load_bulletin(frame: Frame) -> Bulletin? {
+  call = Call { cube: try Serial.of(frame.load_le16(1)), luck: frame.load_le16(3) }
+  offset = try load_offset(frame)
+  if offset == unknown { return :call(call) }
+  :reply(Reply { call, offset, is_shut: (frame[0] & 2) != 0 })
 }
 
 fn store_offset(edit frame: Frame, offset: Offset) {
@@ -133,16 +149,9 @@ fn decode(frame: Frame) -> Message? {
       if (first & 0xe0) == errand_tag { offer.destination = try Serial.of(frame.load_le16(3)) }
       :signal(Signal { offer, answer: try Answer.all.get(first & 3) })
     }
-    wire.call_tag => {
-      cube = try Serial.of(frame.load_le16(1))
-      call = Call {
-        cube,
-        luck: frame.load_le16(3),
-        offset: try load_offset(frame),
-        is_shut: (first & 2) != 0,
-      }
-
-      :note(if (first & 1) == 1 { :up(call) } else { :down(call) })
+    wire.bulletin_tag => {
+      bulletin = try load_bulletin(frame)
+      :note(if (first & 1) == 1 { :up(bulletin) } else { :down(bulletin) })
     }
     wire.luggage_tag => :note(:luggage(Luggage {
       home: try Serial.of(frame.load_le16(1)),

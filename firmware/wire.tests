@@ -15,14 +15,16 @@ test "messages are laid out as the table says" {
   expect bytes_of(:signal(Signal { offer: Resident { ..offer, destination: 0 }, answer: :took }))
     == [0xa9, 0xff, 0x7f, 0, 0]
 
-  call = Call { cube: 7, luck: 0x0908, offset: Offset { x: -2, y: 3 } }
-  expect bytes_of(:note(:up(call))) == [0x21, 7, 0, 8, 9, 0xfe, 0xff, 3, 0]
-  expect bytes_of(:note(:down(call)))[0] == 0x20
-  expect bytes_of(:note(:down(Call { ..call, is_shut: true })))[0] == 0x22
+  call = Call { cube: 7, luck: 0x0908 }
+  reply = Reply { call, offset: Offset { x: -2, y: 3 }, is_shut: false }
+  expect bytes_of(:note(:up(:call(call)))) == [0x21, 7, 0, 8, 9, 0, 0, 0, 0]
+  expect bytes_of(:note(:up(:reply(reply)))) == [0x21, 7, 0, 8, 9, 0xfe, 0xff, 3, 0]
+  expect bytes_of(:note(:down(:reply(reply))))[0] == 0x20
+  expect bytes_of(:note(:down(:reply(Reply { ..reply, is_shut: true }))))[0] == 0x22
 
   lap = Lap { landmark: 0x0605, turns: -3, landmarks: 7, swerves: 2 }
   standing = Standing { rank: -0x0103 }
-  luggage = Luggage { home: 1, offset: call.offset, closest: 4, lap, standing, setbacks: 14 }
+  luggage = Luggage { home: 1, offset: reply.offset, closest: 4, lap, standing, setbacks: 14 }
   expect bytes_of(:note(:luggage(luggage)))
     == [0x6e, 1, 0, 4, 0, 0xfe, 0xff, 3, 0, 5, 6, 0xfd, 0xff, 0x27, 0xfd, 0xfe]
   expect bytes_of(:note(:luggage(Luggage { home: 1, is_giving_way: true })))[0] == 0x70
