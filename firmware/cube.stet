@@ -241,7 +241,7 @@ fn Cube.guide_travelers(edit self) {
 
   claim @keeps_lock(old self)
 
-  @guide.tidy(@room, @serial, home => may_take_back(@links, home))
+  @guide.forget_departed(@room, @serial, home => may_take_back(@links, home))
   @guide.age_routes(@clock)
   around = @surroundings()
   @guide.call_out(@room, around, @clock)

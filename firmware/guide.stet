@@ -7,8 +7,9 @@
 import ./dice { Dice }
 import ./note { Note }
 import ./relay { Bulletin, Call, Relay }
-import ./room { Room, max_residents }
+import ./room { Room }
 import ./route { Route }
+import ./route_book { RouteBook }
 import ./serial { Serial }
 import ./side { Side }
 import ./standing { Standing }
@@ -30,7 +31,7 @@ const ticks_per_rank = 64
 type Refusal = cleared | to_weigh | to_explain | to_compare | to_give_way
 
 pub type Guide {
-  routes: [Route?; max_residents] = [none; max_residents],
+  routes: RouteBook = RouteBook.new(),
   relay: Relay = Relay.new(),
   refusals: [Refusal; 4] = [:cleared; 4],
   dice: Dice,
@@ -50,32 +51,19 @@ internal fn Guide.hear_knock(edit self, edge: Side, is_refused: Bool) {
 // Begins a resident's route afresh.
 internal fn Guide.start(edit self, home: Serial) {
   @is_awake = true
-  @keep(Route.new(home))
+  @routes.keep(Route.new(home))
 }
 
-// Routes of those who have just left may take up every place. Then this one is begun afresh later.
-fn Guide.keep(edit self, route: Route) {
-  place = @place_of(route.home()) else @routes.find_where(each => each is none) else return
-  @routes[place] = route
-}
-
-fn Guide.place_of(self, home: Serial) -> Int? { @routes.find_where(route => route?.home() == home) }
-
-fn Guide.route(self, home: Serial) -> Route? { @routes[try @place_of(home)] }
-
-internal fn Guide.has_luggage_for(self, edge: Side) -> Bool {
-  @routes.any(place => place is some(route) and route.is_crossing() and route.exit() == edge)
-}
+internal fn Guide.has_luggage_for(self, edge: Side) -> Bool { @routes.has_luggage_for(edge) }
 
 // Whether a resident in a doorway should be offered now. One who has been turned back there waits a
 // while, unless it `is_met` by an offer from the other side, which it can be traded for.
 internal fn Guide.sees_off(edit self, home: Serial, edge: Side, is_met: Bool) -> Bool {
-  place = @place_of(home) else return true
-  if @routes[place] is some(route) and route.has_knocked_at(edge) {
+  if @routes.find(home) is some(route) and route.has_knocked_at(edge) {
     if not @is_next_in_line(route.standing(), edge, is_met) { return false }
   }
 
-  if edit @routes[place] is some(route) { route.cross(edge) }
+  if edit @routes.find(home) is some(route) { route.cross(edge) }
   true
 }
 
@@ -83,7 +71,7 @@ internal fn Guide.sees_off(edit self, home: Serial, edge: Side, is_met: Bool) ->
 // are left to chance, or one who comes and goes could keep the others waiting for good.
 fn Guide.is_next_in_line(edit self, standing: Standing, edge: Side, is_met: Bool) -> Bool {
   var waiting = 0, equals = 0
-  for place in @routes {
+  for place in @routes.places {
     rival = place else continue
     if not rival.has_knocked_at(edge) { continue }
     if rival.standing().rank > standing.rank { return false }
@@ -98,7 +86,7 @@ fn Guide.is_next_in_line(edit self, standing: Standing, edge: Side, is_met: Bool
 internal fn Guide.direct(self, edit room: Room, up: Side) {
   claim room.has_same_residents(old room)
 
-  room.steer(resident => (try @route(resident.home)?.exit()).seen_with(up))
+  room.steer(resident => (try @routes.find(resident.home)?.exit()).seen_with(up))
 }
 
 // Makes room for any travelers who are waiting outside, or else tells them that it's shut.
@@ -114,7 +102,7 @@ internal fn Guide.answer_knocks(edit self, edit room: Room, up: Side, is_shut: B
         @refusals[Int(edge)] = :to_compare
       }
       :to_give_way => {
-        last = @last_in_rank()?.home()
+        last = @routes.last_in_rank()?.home()
         room.give_way(door, resident => resident.home == last)
         @refusals[Int(edge)] = :cleared
       }
@@ -126,40 +114,35 @@ internal fn Guide.answer_knocks(edit self, edit room: Room, up: Side, is_shut: B
 // Whether a traveler in here should change places with one of this standing who's waiting outside.
 fn Guide.makes_way_for(edit self, standing: Standing) -> Bool {
   if standing.is_stalled() { return false }
-  last = @last_in_rank() else return false
+  last = @routes.last_in_rank() else return false
 
   // One who isn't queuing is likely to be leaving soon, so it's slower to go out of its way.
   last.gives_way_to(standing)
     and (last.standing().is_queuing() or @dice.below(knocks_to_give_way) == 0)
 }
 
-fn Guide.last_in_rank(self) -> Route? {
-  try @routes.min_by(place => (place is none, place?.standing().rank else 0))
-}
-
 internal fn Guide.age_routes(edit self, clock: u8) {
-  if clock % ticks_per_rank != 0 { return }
-  for edit place in @routes {
-    if edit place is some(route) { route.age() }
-  }
+  if clock % ticks_per_rank == 0 { @routes.age() }
 }
 
 // The cube may have been moved or turned, so all its offsets are in doubt.
 internal fn Guide.lose_contact(edit self, edge: Side) {
   @relay.lose_contact(edge)
   @refusals[Int(edge)] = :cleared
-  for edit place in @routes {
-    if place is some(route) { place = Route.new(route.home()) }
-  }
+  @routes.restart_all()
 }
 
 // Forgets the routes of those who are neither traveling here, nor on offer and may come back.
-internal fn Guide.tidy(edit self, room: Room, serial: Serial, is_on_offer: fn(Serial) -> Bool) {
-  for edit place in @routes {
-    route = place else continue
+internal fn Guide.forget_departed(
+  edit self,
+  room: Room,
+  serial: Serial,
+  is_on_offer: fn(Serial) -> Bool,
+) {
+  @routes.retain(route => {
     is_here = room.destination_of(route.home(), serial) is not none
-    if not (is_here or route.is_crossing() or is_on_offer(route.home())) { place = none }
-  }
+    is_here or route.is_crossing() or is_on_offer(route.home())
+  })
 }
 
 // Calls for the destinations of the travelers in the room.
@@ -170,8 +153,8 @@ internal fn Guide.call_out(edit self, room: Room, around: Surroundings, clock: u
     home = walker.resident.home
 
     // If a guest has walked in and had a rest, and still has no luggage, then that was lost.
-    if @place_of(home) is none and walker.plan == :rest(0) { @start(home) }
-    edit route = @routes[@place_of(home) else continue] else continue
+    if @routes.find(home) is none and walker.plan == :rest(0) { @start(home) }
+    edit route = @routes.find(home) else continue
     is_due = clock % (if route.needs_reply() { ticks_per_call } else { ticks_per_check }) == 0
     if is_due and not route.skips_call() {
       @relay.call_out(Call { cube: destination, luck: @dice.roll() }, around)
@@ -184,14 +167,9 @@ internal fn Guide.hear(edit self, note: Note, edge: Side, room: Room, around: Su
   match note {
     :up(bulletin) => @hear_bulletin(bulletin, edge, room, around)
     :down(bulletin) => if edge == around.parent { @hear_bulletin(bulletin, edge, room, around) }
-    :shut => for edit place in @routes {
-      if edit place is some(route) { route.hear_shut(edge, around) }
-    }
-
-    // If the guest has a route already, it has been given a new order since it came in.
+    :shut => @routes.hear_shut(edge, around)
     :luggage(luggage) => {
-      is_here = room.destination_of(luggage.home, around.serial) is not none
-      if is_here and @place_of(luggage.home) is none { @keep(Route.unpack(luggage, edge, around)) }
+      @routes.unpack(luggage, edge, room, around)
       if @refusals[Int(edge)] is :to_compare {
         @refusals[Int(edge)] = if @makes_way_for(luggage.standing) {
           :to_give_way
@@ -205,15 +183,7 @@ internal fn Guide.hear(edit self, note: Note, edge: Side, room: Room, around: Su
 
 fn Guide.hear_bulletin(edit self, sent: Bulletin, edge: Side, room: Room, around: Surroundings) {
   bulletin = sent.received_at(edge)
-  if bulletin is :reply(reply) {
-    for edit place in @routes {
-      edit route = place else continue
-      if room.destination_of(route.home(), around.serial) == reply.call.cube {
-        route.hear_reply(reply, edge, around)
-      }
-    }
-  }
-
+  if bulletin is :reply(reply) { @routes.hear_reply(reply, edge, room, around) }
   @relay.hear(bulletin, edge, around)
 }
 
@@ -225,10 +195,7 @@ internal fn Guide.next_note(edit self, edge: Side, parent: Side?) -> Note? {
     return :shut
   }
 
-  for edit place in @routes {
-    if edit place is some(route) and route.pack(edge) is some(luggage) { return :luggage(luggage) }
-  }
-
+  if @routes.pack(edge) is some(luggage) { return :luggage(luggage) }
   bulletin = try @relay.next_bulletin(edge)
   if edge == parent { :up(bulletin) } else { :down(bulletin) }
 }
