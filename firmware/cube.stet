@@ -242,13 +242,7 @@ fn Cube.guide_travelers(edit self) {
   claim @keeps_lock(old self)
 
   @guide.forget_departed(@room, @serial, home => may_take_back(@links, home))
-  @guide.age_routes(@clock)
-  around = @surroundings()
-  @guide.call_out(@room, around, @clock)
-
-  // Those who are locked in stroll about, but their routes are kept up to date.
-  if not @is_locked { @guide.direct(edit @room, @address().up) }
-  @guide.answer_knocks(edit @room, @address().up, around.is_shut)
+  @guide.step(edit @room, @surroundings(), @clock)
 }
 
 // One who has been traded can't come back, and its guest needs the place of its route.
@@ -267,7 +261,14 @@ fn Cube.is_shut(self) -> Bool {
 fn Cube.surroundings(self) -> Surroundings {
   var is_open = [false; 4]
   for edge in Side.all { is_open[Int(edge)] = @neighbor(edge) is not none }
-  Surroundings { serial: @serial, parent: @election.parent, is_open, is_shut: @is_shut() }
+  Surroundings {
+    serial: @serial,
+    parent: @election.parent,
+    up: @address().up,
+    is_open,
+    is_locked: @is_locked,
+    is_shut: @is_shut(),
+  }
 }
 
 fn Cube.move_residents(edit self) {

@@ -1,10 +1,15 @@
 // How a cube finds the way for its travelers, and helps other cubes to.
 //
-// A traveler's cube calls out for the destination, which replies with where it is (relay.stet).
+// The guide is all that the cube sees of that. It has three parts, and passes the news among them:
+//
+//     relay.stet        carries calls for a destination, and its replies, through the group
+//     route_book.stet   keeps each traveler's route, which chooses its next door (route.stet)
+//     doorkeeper.stet   decides who goes first at a door, and who gives way
 //
 // All of this is only advice. If it's lost or out of date, a traveler is late, and nothing worse.
 
 import ./dice { Dice }
+import ./doorkeeper { Doorkeeper, roll_for_turn }
 import ./note { Note }
 import ./relay { Bulletin, Call, Relay }
 import ./room { Room }
@@ -12,28 +17,19 @@ import ./route { Route }
 import ./route_book { RouteBook }
 import ./serial { Serial }
 import ./side { Side }
-import ./standing { Standing }
 import ./surroundings { Surroundings }
 
 // A traveler who knows the way still calls now and then, in case its destination has been moved.
 const ticks_per_call = 32
 const ticks_per_check = 128
 
-// These are averages. Chance keeps two cubes from undoing each other's moves forever.
-const steps_per_knock = 16
-const knocks_to_give_way = 8
-
 // How often standings change. At this rate they can tell waits apart for two million ticks.
 const ticks_per_rank = 64
-
-// What's still to be done about a traveler who was turned back at an edge. Its standing can't be
-// compared with that of those inside until its luggage comes.
-type Refusal = cleared | to_weigh | to_explain | to_compare | to_give_way
 
 pub type Guide {
   routes: RouteBook = RouteBook.new(),
   relay: Relay = Relay.new(),
-  refusals: [Refusal; 4] = [:cleared; 4],
+  doorkeeper: Doorkeeper = Doorkeeper.new(),
   dice: Dice,
 
   // A cube that has never heard of an errand spends no time on them.
@@ -45,7 +41,7 @@ internal fn Guide.new(serial: Serial) -> Guide { Guide { dice: Dice.new(serial) 
 // A resident with an errand has been offered at this edge.
 internal fn Guide.hear_knock(edit self, edge: Side, is_refused: Bool) {
   @is_awake = true
-  @refusals[Int(edge)] = if is_refused { :to_weigh } else { :cleared }
+  @doorkeeper.hear_knock(edge, is_refused)
 }
 
 // Begins a resident's route afresh.
@@ -60,76 +56,36 @@ internal fn Guide.has_luggage_for(self, edge: Side) -> Bool { @routes.has_luggag
 // while, unless it `is_met` by an offer from the other side, which it can be traded for.
 internal fn Guide.sees_off(edit self, home: Serial, edge: Side, is_met: Bool) -> Bool {
   if @routes.find(home) is some(route) and route.has_knocked_at(edge) {
-    if not @is_next_in_line(route.standing(), edge, is_met) { return false }
+    if not roll_for_turn(route.standing(), edge, is_met, @routes, edit @dice) { return false }
   }
 
   if edit @routes.find(home) is some(route) { route.cross(edge) }
   true
 }
 
-// Of those who are waiting at a door, only the first in rank goes, and it knocks for them all. Ties
-// are left to chance, or one who comes and goes could keep the others waiting for good.
-fn Guide.is_next_in_line(edit self, standing: Standing, edge: Side, is_met: Bool) -> Bool {
-  var waiting = 0, equals = 0
-  for place in @routes.places {
-    rival = place else continue
-    if not rival.has_knocked_at(edge) { continue }
-    if rival.standing().rank > standing.rank { return false }
-    waiting += 1
-    if rival.standing() == standing { equals += 1 }
-  }
-
-  @dice.below(u8(if is_met { equals } else { steps_per_knock * equals / max(waiting, 1) })) == 0
-}
-
-// Points the travelers at their doors.
-internal fn Guide.direct(self, edit room: Room, up: Side) {
-  claim room.has_same_residents(old room)
-
-  room.steer(resident => (try @routes.find(resident.home)?.exit()).seen_with(up))
-}
-
-// Makes room for any travelers who are waiting outside, or else tells them that it's shut.
-internal fn Guide.answer_knocks(edit self, edit room: Room, up: Side, is_shut: Bool) {
-  claim room.has_same_residents(old room)
-
-  for edge in Side.all {
-    door = edge.seen_with(up)
-    match @refusals[Int(edge)] {
-      :to_weigh if is_shut => @refusals[Int(edge)] = :to_explain
-      :to_weigh => {
-        room.give_way(door, resident => resident.destination is none)
-        @refusals[Int(edge)] = :to_compare
-      }
-      :to_give_way => {
-        last = @routes.last_in_rank()?.home()
-        room.give_way(door, resident => resident.home == last)
-        @refusals[Int(edge)] = :cleared
-      }
-      :cleared | :to_explain | :to_compare => {}
-    }
-  }
-}
-
-// Whether a traveler in here should change places with one of this standing who's waiting outside.
-fn Guide.makes_way_for(edit self, standing: Standing) -> Bool {
-  if standing.is_stalled() { return false }
-  last = @routes.last_in_rank() else return false
-
-  // One who isn't queuing is likely to be leaving soon, so it's slower to go out of its way.
-  last.gives_way_to(standing)
-    and (last.standing().is_queuing() or @dice.below(knocks_to_give_way) == 0)
-}
-
-internal fn Guide.age_routes(edit self, clock: u8) {
-  if clock % ticks_per_rank == 0 { @routes.age() }
-}
-
 // The cube may have been moved or turned, so all its offsets are in doubt.
 internal fn Guide.lose_contact(edit self, edge: Side) {
   @relay.lose_contact(edge)
-  @refusals[Int(edge)] = :cleared
+  @doorkeeper.lose_contact(edge)
   @routes.restart_all()
+}
+
+// Brings the routes up to date, and sends people to the doors, before the room takes a step.
+internal fn Guide.step(edit self, edit room: Room, around: Surroundings, clock: u8) {
+  claim room.has_same_residents(old room)
+
+  if clock % ticks_per_rank == 0 { @routes.age() }
+  @call_out(room, around, clock)
+
+  // Those who are locked in stroll about, but their routes are kept up to date.
+  if not around.is_locked {
+    room.steer(resident => (try @routes.find(resident.home)?.exit()).seen_with(around.up))
+  }
+
+  for edge in Side.all {
+    @doorkeeper.weigh(edge, edit room, around)
+    @doorkeeper.give_way(edge, edit room, @routes, around)
+  }
 }
 
 // Forgets the routes of those who are neither traveling here, nor on offer and may come back.
@@ -146,7 +102,7 @@ internal fn Guide.forget_departed(
 }
 
 // Calls for the destinations of the travelers in the room.
-internal fn Guide.call_out(edit self, room: Room, around: Surroundings, clock: u8) {
+fn Guide.call_out(edit self, room: Room, around: Surroundings, clock: u8) {
   for place in room.walkers {
     walker = place else continue
     :on_its_way(destination) = walker.resident.errand(around.serial) else continue
@@ -170,13 +126,7 @@ internal fn Guide.hear(edit self, note: Note, edge: Side, room: Room, around: Su
     :shut => @routes.hear_shut(edge, around)
     :luggage(luggage) => {
       @routes.unpack(luggage, edge, room, around)
-      if @refusals[Int(edge)] is :to_compare {
-        @refusals[Int(edge)] = if @makes_way_for(luggage.standing) {
-          :to_give_way
-        } else {
-          :cleared
-        }
-      }
+      @doorkeeper.compare(edge, luggage.standing, @routes, edit @dice)
     }
   }
 }
@@ -190,11 +140,7 @@ fn Guide.hear_bulletin(edit self, sent: Bulletin, edge: Side, room: Room, around
 // Returns what to send through an edge that has nothing more urgent.
 internal fn Guide.next_note(edit self, edge: Side, parent: Side?) -> Note? {
   if not @is_awake { return none }
-  if @refusals[Int(edge)] is :to_explain {
-    @refusals[Int(edge)] = :cleared
-    return :shut
-  }
-
+  if @doorkeeper.explain(edge) is some(note) { return note }
   if @routes.pack(edge) is some(luggage) { return :luggage(luggage) }
   bulletin = try @relay.next_bulletin(edge)
   if edge == parent { :up(bulletin) } else { :down(bulletin) }

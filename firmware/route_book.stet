@@ -8,7 +8,7 @@ import ./serial { Serial }
 import ./side { Side }
 import ./surroundings { Surroundings }
 
-internal type RouteBook { pub places: [Route?; max_residents] = [none; max_residents] }
+internal type RouteBook { pub readonly places: [Route?; max_residents] = [none; max_residents] }
 
 internal fn RouteBook.new() -> RouteBook { RouteBook {} }
 

@@ -1,6 +1,12 @@
 import ./serial { Serial }
 import ./side { Side }
 
-// What the guide and its routes have to know of their cube. Sides are the cube's own, and `is_open`
-// says which of them have a neighbor. `is_shut` says that nobody can come in.
-internal data Surroundings { serial: Serial, parent: Side?, is_open: [Bool; 4], is_shut: Bool }
+// What the guide and its parts have to know of their cube. Sides are the cube's own.
+internal data Surroundings {
+  serial: Serial,
+  parent: Side?,
+  up: Side,
+  is_open: [Bool; 4],  // Which sides have a neighbor.
+  is_locked: Bool,
+  is_shut: Bool,  // Whether nobody can come in.
+}
