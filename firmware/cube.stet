@@ -146,7 +146,8 @@ fn Cube.speak(edit self) -> [u8; 4] {
 
   var sent = [u8(0); 4]
   for edge in Side.all {
-    sent[Int(edge)] = @links[Int(edge)].send(@election, edit @guide, edge)
+    sent[Int(edge)] =
+      @links[Int(edge)].send(@election, edge, () => @guide.next_note(edge, @election.parent))
   }
 
   sent
@@ -241,13 +242,7 @@ fn Cube.guide_travelers(edit self) {
 
   claim @keeps_lock(old self)
 
-  @guide.forget_departed(@room, @serial, home => may_take_back(@links, home))
-  @guide.step(edit @room, @surroundings(), @clock)
-}
-
-// One who has been traded can't come back, and its guest needs the place of its route.
-fn may_take_back(links: [Link; 4], home: Serial) -> Bool {
-  links.any(link => link.handshake.giving is :offering(resident) and resident.home == home)
+  @guide.step(edit @room, @links, @surroundings(), @clock)
 }
 
 // Whether nobody can come in until an order is given or a cube is brought back.
@@ -285,20 +280,15 @@ fn Cube.move_residents(edit self) {
   exits = if @is_locked { [false; 4] } else { @open_doors() }
   @room.step(exits, (resident, door) => {
     edge = door.turned(Int(up))
-    can_offer = resident.destination != @serial
-      and @links[Int(edge)].handshake.giving is :ready
-      and not has_luggage_ahead(@links, @guide, edge)
-      and can_remember(@links, @ledger, edge)
-      and @guide.sees_off(resident.home, edge, @links[Int(edge)].receiver.is_receiving_offer())
-    if can_offer { @links[Int(edge)].handshake.offer(resident) }
-    can_offer
+    if resident.destination == @serial or not can_offer(@links, @ledger, edge) { return false }
+    is_leaving = @guide.try_to_see_off(resident.home, edge, @links[Int(edge)])
+    if is_leaving { @links[Int(edge)].handshake.offer(resident) }
+    is_leaving
   })
 }
 
-// An offer waits for earlier luggage, so that its own can follow at once. In a trade, that has to
-// leave before the guest's comes and needs its place.
-fn has_luggage_ahead(links: [Link; 4], guide: Guide, edge: Side) -> Bool {
-  guide.has_luggage_for(edge) or links[Int(edge)].transmitter.is_sending_luggage()
+fn can_offer(links: [Link; 4], ledger: Ledger, edge: Side) -> Bool {
+  links[Int(edge)].handshake.giving is :ready and can_remember(links, ledger, edge)
 }
 
 // Which of the room's doors have a neighbor behind them.

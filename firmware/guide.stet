@@ -10,6 +10,7 @@
 
 import ./dice { Dice }
 import ./doorkeeper { Doorkeeper, roll_for_turn }
+import ./link { Link }
 import ./note { Note }
 import ./relay { Bulletin, Call, Relay }
 import ./room { Room }
@@ -50,17 +51,23 @@ internal fn Guide.start(edit self, home: Serial) {
   @routes.keep(Route.new(home))
 }
 
-internal fn Guide.has_luggage_for(self, edge: Side) -> Bool { @routes.has_luggage_for(edge) }
-
-// Whether a resident in a doorway should be offered now. One who has been turned back there waits a
-// while, unless it `is_met` by an offer from the other side, which it can be traded for.
-internal fn Guide.sees_off(edit self, home: Serial, edge: Side, is_met: Bool) -> Bool {
+// Has a resident in a doorway either wait, or begin to cross. Returns true if it has begun, and
+// then the cube has to offer it.
+internal fn Guide.try_to_see_off(edit self, home: Serial, edge: Side, link: Link) -> Bool {
+  if @has_luggage_ahead(edge, link) { return false }
   if @routes.find(home) is some(route) and route.has_knocked_at(edge) {
+    is_met = link.receiver.is_receiving_offer()
     if not roll_for_turn(route.standing(), edge, is_met, @routes, edit @dice) { return false }
   }
 
   if edit @routes.find(home) is some(route) { route.cross(edge) }
   true
+}
+
+// An offer waits for earlier luggage, so that its own can follow at once. In a trade, that has to
+// leave before the guest's comes and needs its place.
+fn Guide.has_luggage_ahead(self, edge: Side, link: Link) -> Bool {
+  @routes.has_luggage_for(edge) or link.transmitter.is_sending_luggage()
 }
 
 // The cube may have been moved or turned, so all its offsets are in doubt.
@@ -71,9 +78,16 @@ internal fn Guide.lose_contact(edit self, edge: Side) {
 }
 
 // Brings the routes up to date, and sends people to the doors, before the room takes a step.
-internal fn Guide.step(edit self, edit room: Room, around: Surroundings, clock: u8) {
+internal fn Guide.step(
+  edit self,
+  edit room: Room,
+  links: [Link; 4],
+  around: Surroundings,
+  clock: u8,
+) {
   claim room.has_same_residents(old room)
 
+  @forget_departed(room, links, around.serial)
   if clock % ticks_per_rank == 0 { @routes.age() }
   @call_out(room, around, clock)
 
@@ -89,16 +103,16 @@ internal fn Guide.step(edit self, edit room: Room, around: Surroundings, clock: 
 }
 
 // Forgets the routes of those who are neither traveling here, nor on offer and may come back.
-internal fn Guide.forget_departed(
-  edit self,
-  room: Room,
-  serial: Serial,
-  is_on_offer: fn(Serial) -> Bool,
-) {
+fn Guide.forget_departed(edit self, room: Room, links: [Link; 4], serial: Serial) {
   @routes.retain(route => {
     is_here = room.destination_of(route.home(), serial) is not none
-    is_here or route.is_crossing() or is_on_offer(route.home())
+    is_here or route.is_crossing() or may_take_back(links, route.home())
   })
+}
+
+// One who has been traded can't come back, and its guest needs the place of its route.
+fn may_take_back(links: [Link; 4], home: Serial) -> Bool {
+  links.any(link => link.handshake.giving is :offering(resident) and resident.home == home)
 }
 
 // Calls for the destinations of the travelers in the room.

@@ -3,8 +3,8 @@
 part rules/link
 
 import ./election { Ballot, Election }
-import ./guide { Guide }
 import ./handshake { Handshake, Signal }
+import ./note { Note }
 import ./resident { Resident }
 import ./serial { Serial }
 import ./side { Side }
@@ -27,11 +27,11 @@ pub fn Link.receive(edit self, byte: u8) -> Message? {
 }
 
 // A message is put together just as its turn comes, so there's no queue, and no stale news in one.
-pub fn Link.send(edit self, election: Election, edit guide: Guide, edge: Side) -> u8 {
+pub fn Link.send(edit self, election: Election, edge: Side, next_note: fn() -> Note?) -> u8 {
   claim @keeps_stand(old self) and @receiver == old @receiver
   claim @has_sent(old @transmitter, old @owes_ballot, election.ballot(edge), result)
 
-  if not @transmitter.is_busy() and @next_message(election, edit guide, edge) is some(message) {
+  if not @transmitter.is_busy() and @next_message(election, edge, next_note) is some(message) {
     @transmitter = Transmitter.new(message)
   }
 
@@ -40,10 +40,15 @@ pub fn Link.send(edit self, election: Election, edit guide: Guide, edge: Side) -
 
 // Signals go first, since a resident may be out of sight until one arrives. Notes go last, so
 // that no number of errands can hold up an election.
-fn Link.next_message(edit self, election: Election, edit guide: Guide, edge: Side) -> Message? {
+fn Link.next_message(
+  edit self,
+  election: Election,
+  edge: Side,
+  next_note: fn() -> Note?,
+) -> Message? {
   if @peer is none { return none }
   if @handshake.next_signal() is some(signal) { return :signal(signal) }
-  if not @owes_ballot { return :note(try guide.next_note(edge, election.parent)) }
+  if not @owes_ballot { return :note(try next_note()) }
   @owes_ballot = false
   :ballot(election.ballot(edge))
 }
