@@ -250,17 +250,15 @@ fn Cube.is_shut(self) -> Bool {
   arrivals = @room.walkers.count(walker => walker?.resident.destination == @serial)
   @is_locked
     or arrivals + @ledger.count(keeps_place) >= max_residents
-    or @ledger.count(_ => true) >= max_unfinished
+    or @ledger.size() >= max_unfinished
 }
 
 fn Cube.surroundings(self) -> Surroundings {
-  var is_open = [false; 4]
-  for edge in Side.all { is_open[Int(edge)] = @neighbor(edge) is not none }
   Surroundings {
     serial: @serial,
     parent: @election.parent,
     up: @address().up,
-    is_open,
+    has_neighbor: @sides_with_neighbors(up: :top),
     is_locked: @is_locked,
     is_shut: @is_shut(),
   }
@@ -291,14 +289,17 @@ fn can_offer(links: [Link; 4], ledger: Ledger, edge: Side) -> Bool {
   links[Int(edge)].handshake.giving is :ready and can_remember(links, ledger, edge)
 }
 
-// Which of the room's doors have a neighbor behind them.
-fn Cube.open_doors(self) -> [Bool; 4] {
-  var is_open = [false; 4]
+// A door of the room is open if it has a neighbor behind it.
+fn Cube.open_doors(self) -> [Bool; 4] { @sides_with_neighbors(@address().up) }
+
+// The sides are named by someone for whom `up` is the top.
+fn Cube.sides_with_neighbors(self, up: Side) -> [Bool; 4] {
+  var has_neighbor = [false; 4]
   for edge in Side.all {
-    is_open[Int(edge.seen_with(@address().up))] = @neighbor(edge) is not none
+    has_neighbor[Int(edge.seen_with(up))] = @neighbor(edge) is not none
   }
 
-  is_open
+  has_neighbor
 }
 
 // Whether a handover at this edge would fit in the ledger, even if every contact then broke.
@@ -375,7 +376,7 @@ pub fn Cube.screen(self) -> Screen uses nothing {
     decor: @decor,
     is_open: @open_doors(),
     address: @address(),
-    is_awaiting: @ledger.count(_ => true) > 0,
+    is_awaiting: @ledger.size() > 0,
     is_locked: @is_locked,
     clock: @clock,
   }

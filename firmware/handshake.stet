@@ -12,8 +12,7 @@
 // resident into the place that it was keeping for its own. That's how full rooms are unjammed. Both
 // cubes come to the same decision, so neither resident is turned back.
 
-import ./resident { Look, Resident }
-import ./serial { Serial }
+import ./resident { Resident }
 
 // A cube is `unsure` until it has heard that no answer to an earlier offer is still standing.
 // It's `trading` if it has given the place of the resident on offer to a guest.
@@ -31,6 +30,11 @@ pub type Handshake {
 }
 
 pub fn Handshake.new() -> Handshake { Handshake {} }
+
+// A handshake that was put away after a break, and so has its signal to repeat.
+internal fn Handshake.restored(giving: Giving, answer: Answer) -> Handshake {
+  Handshake { giving, answer }
+}
 
 // The resident must no longer be active in this cube.
 pub fn Handshake.offer(edit self, resident: Resident) {
@@ -109,46 +113,6 @@ pub fn Handshake.interrupt(edit self) {
 
 // Whether forgetting this handshake could lose a resident, or make two of one.
 pub fn Handshake.is_unfinished(self) -> Bool { @offered() is not none or @answer is :took }
-
-// An interrupted handshake in half the bytes, since a cube may have to keep a dozen. The other
-// fields describe the resident on offer, if the flags say that there is one.
-pub type Parked {
-  home: Serial = 0,
-  destination: Serial = 0,
-  look: Look = :gentleman,
-  flags: u8 = 0,
-}
-
-const took_flag: u8 = 1
-const offer_flag: u8 = 2
-const trade_flag: u8 = 4
-const errand_flag: u8 = 8
-
-pub fn Parked.new() -> Parked { Parked {} }
-
-pub fn Handshake.parked(self) -> Parked {
-  claim result.handshake() == @interrupted()
-
-  var flags = if @answer is :took { took_flag } else { 0 }
-  Resident { home, look, destination } = @offered() else return Parked { flags }
-  flags |= offer_flag
-  if @giving is :trading(_) { flags |= trade_flag }
-  if destination is not none { flags |= errand_flag }
-  Parked { home, destination: destination else 0, look, flags }
-}
-
-pub fn Parked.handshake(self) -> Handshake {
-  answer: Answer = if @has(took_flag) { :took } else { :silent }
-  if not @has(offer_flag) { return Handshake { answer } }
-  var resident = Resident { home: @home, look: @look }
-  if @has(errand_flag) { resident.destination = @destination }
-  Handshake {
-    giving: if @has(trade_flag) { :trading(resident) } else { :offering(resident) },
-    answer,
-  }
-}
-
-fn Parked.has(self, flag: u8) -> Bool { (@flags & flag) != 0 }
 
 // The handshake as a break leaves it.
 pub spec fn Handshake.interrupted(self) -> Handshake {

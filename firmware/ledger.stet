@@ -1,6 +1,7 @@
 // The handshakes that were cut off, each kept until its other cube touches any edge again.
 
-import ./handshake { Handshake, Parked }
+import ./handshake { Handshake }
+import ./parked { Parked }
 import ./serial { Serial }
 
 // The most unfinished handshakes that a cube can have, counting those at its edges.
@@ -18,7 +19,7 @@ pub type Ledger { pub readonly entries: [Entry; max_unfinished] = [Entry {}; max
 pub fn Ledger.new() -> Ledger { Ledger {} }
 
 internal fn Ledger.suspend(edit self, peer: Serial, handshake: Handshake) {
-  proved require not handshake.is_unfinished() or @count(_ => true) < max_unfinished
+  proved require not handshake.is_unfinished() or @size() < max_unfinished
 
   claim never panics
   claim @times_listed(peer) == (old self).times_listed(peer) + Int(handshake.is_unfinished())
@@ -27,7 +28,7 @@ internal fn Ledger.suspend(edit self, peer: Serial, handshake: Handshake) {
 
   if not handshake.is_unfinished() { return }
   place = @entries.find_where(entry => entry.awaited() is none) else panic("a place was kept")
-  @entries[place] = Entry { peer, parked: handshake.parked() }
+  @entries[place] = Entry { peer, parked: Parked.of(handshake) }
 }
 
 // Takes out the handshake with this peer, or starts a new one.
@@ -42,6 +43,8 @@ pub fn Ledger.resume(edit self, peer: Serial) -> Handshake {
 
   Handshake.new()
 }
+
+pub fn Ledger.size(self) -> Int { @entries.count(entry => entry.awaited() is not none) }
 
 pub fn Ledger.count(self, matches: fn(Handshake) -> Bool) -> Int {
   @entries.count(entry => entry.awaited() is not none and matches(entry.parked.handshake()))

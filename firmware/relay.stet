@@ -75,7 +75,7 @@ internal fn Relay.hear(edit self, bulletin: Bulletin, source: Side, around: Surr
 
 fn Relay.post(edit self, bulletin: Bulletin, edge: Side, around: Surroundings) {
   is_beaten = @slots[Int(edge)].bulletin() is some(rival) and rival.luck() > bulletin.luck()
-  if is_beaten or not around.is_open[Int(edge)] { return }
+  if is_beaten or not around.has_neighbor[Int(edge)] { return }
   @slots[Int(edge)] = match bulletin {
     :call(call) => :call(call)
     :reply(reply) => :reply(reply)

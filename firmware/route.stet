@@ -57,7 +57,7 @@ internal fn Route.unpack(luggage: Luggage, edge: Side, around: Surroundings) -> 
   if strayed < 0 or (luggage.is_giving_way and (strayed == 1 or route.follows_walls())) {
     route.set_out(around)
   } else if not route.follows_walls() {
-    goes_on = around.is_open.count(each => each) == 2 and not luggage.is_giving_way
+    goes_on = around.has_neighbor.count(each => each) == 2 and not luggage.is_giving_way
     if goes_on { route.follow_corridor(edge, around) }
   } else if strayed <= 2 << luggage.setbacks {
     route.follow_wall(edge, around, has_come_in: true)
@@ -184,7 +184,7 @@ fn Route.is_astray(self) -> Bool { @luggage.offset.distance() > @luggage.closest
 
 fn Route.follow_corridor(edit self, entrance: Side, around: Surroundings) {
   for edge in Side.all {
-    if edge != entrance and around.is_open[Int(edge)] { @head_for(edge) }
+    if edge != entrance and around.has_neighbor[Int(edge)] { @head_for(edge) }
   }
 }
 
@@ -194,7 +194,7 @@ fn Route.follow_wall(edit self, from: Side, around: Surroundings, has_come_in: B
   hand = if @luggage.setbacks % 2 == 0 { 1 } else { -1 }
   for sides in 1..=4 {
     edge = from.turned(sides * hand)
-    if not around.is_open[Int(edge)] { continue }
+    if not around.has_neighbor[Int(edge)] { continue }
     turns = i8(if has_come_in { sides - 2 } else { sides })
     if @luggage.lap.turn(turns, around.serial) { @give_up() } else { @head_for(edge) }
     return
@@ -209,5 +209,5 @@ fn Route.head_for(edit self, edge: Side) {
 // On a detour, a door that leads closer may only lead back into the dead end.
 fn Route.straight_on(self, around: Surroundings) -> Side? {
   if @is_astray() { return none }
-  @luggage.offset.sides().first_where(side => around.is_open[Int(side)])
+  @luggage.offset.sides().first_where(side => around.has_neighbor[Int(side)])
 }

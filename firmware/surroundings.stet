@@ -6,7 +6,7 @@ internal data Surroundings {
   serial: Serial,
   parent: Side?,
   up: Side,
-  is_open: [Bool; 4],  // Which sides have a neighbor.
+  has_neighbor: [Bool; 4],
   is_locked: Bool,
   is_shut: Bool,  // Whether nobody can come in.
 }
