@@ -74,7 +74,7 @@ fn makes_way_for(outsider: Standing, routes: RouteBook, edit dice: Dice) -> Bool
 
   // One who isn't queuing is likely to be leaving soon, so it's slower to go out of its way.
   last.gives_way_to(outsider)
-    and (last.standing().is_queuing() or dice.below(knocks_to_give_way) == 0)
+    and (last.standing.is_queuing() or dice.below(knocks_to_give_way) == 0)
 }
 
 internal fn Doorkeeper.give_way(
@@ -87,7 +87,7 @@ internal fn Doorkeeper.give_way(
   claim room.has_same_residents(old room)
 
   if @refusals[Int(edge)] is not :to_give_way { return }
-  last = routes.last_in_rank()?.home()
+  last = routes.last_in_rank()?.home
   room.give_way(edge.seen_with(around.up), resident => resident.home == last)
   @refusals[Int(edge)] = :cleared
 }
@@ -110,9 +110,9 @@ internal fn roll_for_turn(
   for place in routes.places {
     rival = place else continue
     if not rival.has_knocked_at(edge) { continue }
-    if rival.standing().rank > standing.rank { return false }
+    if rival.standing.rank > standing.rank { return false }
     waiting += 1
-    if rival.standing() == standing { equals += 1 }
+    if rival.standing == standing { equals += 1 }
   }
 
   dice.below(u8(if is_met { equals } else { steps_per_knock * equals / max(waiting, 1) })) == 0

@@ -57,7 +57,7 @@ internal fn Guide.try_to_see_off(edit self, home: Serial, edge: Side, link: Link
   if @has_luggage_ahead(edge, link) { return false }
   if @routes.find(home) is some(route) and route.has_knocked_at(edge) {
     is_met = link.receiver.is_receiving_offer()
-    if not roll_for_turn(route.standing(), edge, is_met, @routes, edit @dice) { return false }
+    if not roll_for_turn(route.standing, edge, is_met, @routes, edit @dice) { return false }
   }
 
   if edit @routes.find(home) is some(route) { route.cross(edge) }
@@ -105,8 +105,8 @@ internal fn Guide.step(
 // Forgets the routes of those who are neither traveling here, nor on offer and may come back.
 fn Guide.forget_departed(edit self, room: Room, links: [Link; 4], serial: Serial) {
   @routes.retain(route => {
-    is_here = room.destination_of(route.home(), serial) is not none
-    is_here or route.is_crossing() or may_take_back(links, route.home())
+    is_here = room.destination_of(route.home, serial) is not none
+    is_here or route.is_crossing() or may_take_back(links, route.home)
   })
 }
 

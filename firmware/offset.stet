@@ -24,6 +24,11 @@ pub fn Offset.sent_through(self, edge: Side) -> Offset {
   Offset { x: ahead.x, y: Span.of(Int(ahead.y) - 1) else return unknown }
 }
 
+// Whether the neighbor at this edge is the destination, or the end of an offset's range.
+pub fn Offset.ends_at(self, edge: Side) -> Bool {
+  self != unknown and @sent_through(edge) == unknown
+}
+
 pub fn Offset.received_at(self, edge: Side) -> Offset { @turned(edge.opposite()) }
 
 // Turns the offset so that what was its top points to this side.

@@ -15,12 +15,12 @@ internal fn RouteBook.new() -> RouteBook { RouteBook {} }
 internal fn RouteBook.find(self, home: Serial) -> edit Route? { try @places[try @place_of(home)] }
 
 fn RouteBook.place_of(self, home: Serial) -> Int? {
-  @places.find_where(route => route?.home() == home)
+  @places.find_where(route => route?.home == home)
 }
 
 // Routes of those who have just left may take up every place. Then this one is begun afresh later.
 internal fn RouteBook.keep(edit self, route: Route) {
-  place = @place_of(route.home()) else @places.find_where(each => each is none) else return
+  place = @place_of(route.home) else @places.find_where(each => each is none) else return
   @places[place] = route
 }
 
@@ -32,7 +32,7 @@ internal fn RouteBook.retain(edit self, is_needed: fn(Route) -> Bool) {
 
 internal fn RouteBook.restart_all(edit self) {
   for edit place in @places {
-    if place is some(route) { place = Route.new(route.home()) }
+    if place is some(route) { place = Route.new(route.home) }
   }
 }
 
@@ -43,7 +43,7 @@ internal fn RouteBook.age(edit self) {
 }
 
 internal fn RouteBook.last_in_rank(self) -> Route? {
-  try @places.min_by(place => (place is none, place?.standing().rank else 0))
+  try @places.min_by(place => (place is none, place?.standing.rank else 0))
 }
 
 internal fn RouteBook.hear_reply(
@@ -55,7 +55,7 @@ internal fn RouteBook.hear_reply(
 ) {
   for edit place in @places {
     edit route = place else continue
-    if room.destination_of(route.home(), around.serial) == reply.call.cube {
+    if room.destination_of(route.home, around.serial) == reply.call.cube {
       route.hear_reply(reply, edge, around)
     }
   }

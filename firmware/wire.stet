@@ -6,9 +6,9 @@
 //     call      0010000u  cube:2 luck:2 zeros:4      u is set if it's going up to a parent
 //     reply     001000su  cube:2 luck:2 x:2 y:2      s is set if it's shut, and x or y isn't 0
 //     hello     01000000  serial:2
-//     luggage   011gssss  home:2 closest:2 x:2 y:2   g is set if it's giving way, s is the setbacks,
-//                         landmark:2 turns:2         w the swerves, and l the landmarks
-//                         00wwllll rank:2
+//     luggage   011gssss  home:2 closest:2 x:2 y:2   g is set if it's giving way, s is its search's
+//                         landmark:2 turns:2         attempt or 0 for none, w the swerves, and l
+//                         00wwllll rank:2            the landmarks
 //     ballot    100000hh  term:4 leader:2 x:2 y:2    h is the heading
 //     signal    110000aa                             a is the answer
 //     offer     111lllaa  home:2                     a signal with an offer, where l is the look
@@ -26,7 +26,8 @@ import ./note { Note }
 import ./offset { Offset, Span, unknown }
 import ./relay { Bulletin, Call, Reply }
 import ./resident { Look, Resident }
-import ./route { Luggage, Setbacks }
+import ./route { Luggage }
+import ./search { Attempt, Search }
 import ./serial { Serial }
 import ./side { Side }
 import ./standing { Standing }
@@ -94,7 +95,8 @@ fn encode(message: Message) -> Frame {
       store_offset(edit frame, reply.offset)
     }
     :note(:luggage(luggage)) => {
-      frame[0] = luggage_tag | (u8(luggage.is_giving_way) << 4) | luggage.setbacks
+      attempt: u8 = luggage.search?.attempt else 0
+      frame[0] = luggage_tag | (u8(luggage.is_giving_way) << 4) | attempt
       frame.store_le16(1, luggage.home)
       frame.store_le16(3, luggage.closest)
       store_offset(edit frame, luggage.offset)
@@ -164,7 +166,7 @@ fn decode(frame: Frame) -> Message? {
         swerves: try Swerves.of(frame[13] >> 4),
       },
       standing: Standing { rank: i16.wrap(frame.load_le16(14)) },
-      setbacks: try Setbacks.of(first & 15),
+      search: Attempt.of(first & 15).map(attempt => Search { attempt }),
       is_giving_way: (first & 16) != 0,
     }))
     _ if first == shut_tag => :note(:shut)

@@ -24,7 +24,8 @@ test "messages are laid out as the table says" {
 
   lap = Lap { landmark: 0x0605, turns: -3, landmarks: 7, swerves: 2 }
   standing = Standing { rank: -0x0103 }
-  luggage = Luggage { home: 1, offset: reply.offset, closest: 4, lap, standing, setbacks: 14 }
+  search = Search { attempt: 14 }
+  luggage = Luggage { home: 1, offset: reply.offset, closest: 4, search, lap, standing }
   expect bytes_of(:note(:luggage(luggage)))
     == [0x6e, 1, 0, 4, 0, 0xfe, 0xff, 3, 0, 5, 6, 0xfd, 0xff, 0x27, 0xfd, 0xfe]
   expect bytes_of(:note(:luggage(Luggage { home: 1, is_giving_way: true })))[0] == 0x70
