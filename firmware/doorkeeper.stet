@@ -69,12 +69,12 @@ internal fn Doorkeeper.compare(
 
 // Whether a traveler in here should change places with one of this standing who's waiting outside.
 fn makes_way_for(outsider: Standing, routes: RouteBook, edit dice: Dice) -> Bool {
-  if outsider.is_stalled() { return false }
+  if outsider.prospect() is :stalled { return false }
   last = routes.last_in_rank() else return false
 
-  // One who isn't queuing is likely to be leaving soon, so it's slower to go out of its way.
+  // One who's still hopeful is likely to be leaving soon, so it's slower to go out of its way.
   last.gives_way_to(outsider)
-    and (last.standing.is_queuing() or dice.below(knocks_to_give_way) == 0)
+    and (last.standing.prospect() is not :hopeful or dice.below(knocks_to_give_way) == 0)
 }
 
 internal fn Doorkeeper.give_way(
@@ -110,7 +110,7 @@ internal fn roll_for_turn(
   for place in routes.places {
     rival = place else continue
     if not rival.has_knocked_at(edge) { continue }
-    if rival.standing.rank > standing.rank { return false }
+    if rival.standing.outranks(standing) { return false }
     waiting += 1
     if rival.standing == standing { equals += 1 }
   }

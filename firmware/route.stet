@@ -169,7 +169,7 @@ internal fn Route.has_knocked_at(self, edge: Side) -> Bool {
 // One who's walking will soon leave a place anyway. One who's waiting for a reply may never leave,
 // so it gives way whatever its standing.
 internal fn Route.gives_way_to(self, other: Standing) -> Bool {
-  @stage is :waiting or (@is_held_up() and other.rank >= @standing.rank)
+  @stage is :waiting or (@is_held_up() and not @standing.outranks(other))
 }
 
 internal fn Route.age(edit self) { @standing.age(@is_held_up()) }
@@ -200,7 +200,7 @@ fn Route.lose_way(edit self) {
 // It has found no way, so it lets others go first before it tries again.
 fn Route.give_up(edit self) {
   @lose_way()
-  @standing.thwart()
+  @standing.cut_off()
 }
 
 fn Route.is_astray(self) -> Bool { @offset.distance() > @closest }
