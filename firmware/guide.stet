@@ -151,8 +151,9 @@ fn Guide.hear_bulletin(edit self, sent: Bulletin, edge: Side, room: Room, around
   @relay.hear(bulletin, edge, around)
 }
 
-// Returns what to send through an edge that has nothing more urgent.
-internal fn Guide.next_note(edit self, edge: Side, parent: Side?) -> Note? {
+// Returns what to send through an edge that has nothing more urgent. It's inline because every idle
+// edge asks on every tick.
+internal inline fn Guide.next_note(edit self, edge: Side, parent: Side?) -> Note? {
   if not @is_awake { return none }
   if @doorkeeper.explain(edge) is some(note) { return note }
   if @routes.pack(edge) is some(luggage) { return :luggage(luggage) }

@@ -11,7 +11,7 @@ pub const max_unfinished = 12
 pub data Entry { peer: Serial = 0, parked: Parked = Parked.new() }
 
 pub fn Entry.awaited(self) -> Serial? {
-  if @parked.handshake().is_unfinished() { @peer } else { none }
+  if @parked.is_unfinished() { @peer } else { none }
 }
 
 pub type Ledger { pub readonly entries: [Entry; max_unfinished] = [Entry {}; max_unfinished] }

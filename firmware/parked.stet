@@ -39,4 +39,10 @@ pub fn Parked.handshake(self) -> Handshake {
   Handshake.restored(giving, answer)
 }
 
+pub fn Parked.is_unfinished(self) -> Bool {
+  claim result == @handshake().is_unfinished()
+
+  @has(took_flag | offer_flag)
+}
+
 fn Parked.has(self, flag: u8) -> Bool { (@flags & flag) != 0 }

@@ -22,10 +22,11 @@ pub data Reply { call: Call, offset: Offset, is_shut: Bool } where offset != unk
 
 pub type Bulletin = call(Call) | reply(Reply)
 
-fn Bulletin.luck(self) -> u16 {
+// The call that it makes, or that it replies to.
+internal fn Bulletin.original_call(self) -> Call {
   match self {
-    :call(call) => call.luck
-    :reply(reply) => reply.call.luck
+    :call(call) => call
+    :reply(reply) => reply.call
   }
 }
 
@@ -74,7 +75,8 @@ internal fn Relay.hear(edit self, bulletin: Bulletin, source: Side, around: Surr
 }
 
 fn Relay.post(edit self, bulletin: Bulletin, edge: Side, around: Surroundings) {
-  is_beaten = @slots[Int(edge)].bulletin() is some(rival) and rival.luck() > bulletin.luck()
+  is_beaten = @slots[Int(edge)].bulletin() is some(rival)
+    and rival.original_call().luck > bulletin.original_call().luck
   if is_beaten or not around.has_neighbor[Int(edge)] { return }
   @slots[Int(edge)] = match bulletin {
     :call(call) => :call(call)

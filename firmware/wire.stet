@@ -85,14 +85,14 @@ fn encode(message: Message) -> Frame {
       frame.store_le16(1, resident.home)
       if resident.destination is some(destination) { frame.store_le16(3, destination) }
     }
-    :note(:up(:call(call)) | :down(:call(call))) => {
+    :note(:up(bulletin) | :down(bulletin)) => {
       frame[0] = bulletin_tag | u8(message is :note(:up(_)))
-      store_call(edit frame, call)
-    }
-    :note(:up(:reply(reply)) | :down(:reply(reply))) => {
-      frame[0] = bulletin_tag | (u8(reply.is_shut) << 1) | u8(message is :note(:up(_)))
-      store_call(edit frame, reply.call)
-      store_offset(edit frame, reply.offset)
+      frame.store_le16(1, bulletin.original_call().cube)
+      frame.store_le16(3, bulletin.original_call().luck)
+      if bulletin is :reply(reply) {
+        frame[0] |= u8(reply.is_shut) << 1
+        store_offset(edit frame, reply.offset)
+      }
     }
     :note(:luggage(luggage)) => {
       attempt: u8 = luggage.search?.attempt else 0
@@ -109,11 +109,6 @@ fn encode(message: Message) -> Frame {
   }
 
   frame
-}
-
-fn store_call(edit frame: Frame, call: Call) {
-  frame.store_le16(1, call.cube)
-  frame.store_le16(3, call.luck)
 }
 
 fn load_bulletin(frame: Frame) -> Bulletin? {
