@@ -1,23 +1,89 @@
-// A traveler has to go the long way round a ring, since the short way is locked.
+// A traveler has to go round rooms that are full or locked.
 import random
 import ../rooms { Board, Serial }
-import ./helpers { at_rest, follow, has_arrived, serials, ticks_to_arrive }
+import ./helpers {
+  at_rest, block, fill_rooms, follow, has_arrived, keep_home, run, run_holding, serials, settle,
+  ticks_to_arrive,
+}
 
-// The border of a square. The middle of its bottom row is locked, and the resident on the left of
-// that is sent to the room on its right.
-fn ring_with_errand(side: Int) -> (Board, Serial) {
+// The border of a rectangle, numbered from the bottom left, row by row.
+fn ring(width: Int, height: Int) -> Board {
   var board = Board.new()
-  for y in 0..side {
-    for x in 0..side {
-      if x == 0 or y == 0 or x == side - 1 or y == side - 1 { _ = board.add(x, y) }
+  for y in 0..height {
+    for x in 0..width {
+      if x == 0 or y == 0 or x == width - 1 or y == height - 1 { _ = board.add(x, y) }
     }
   }
 
-  board = at_rest(board)
+  board
+}
+
+test "a traveler goes round a room that's shut, from any side" {
+  var board = block(3, 3)
+  fill_rooms(edit board, [(1, 1)])
+  home = Serial(each(1, 3, 5, 7))
+  board.send(home, 8 - home)
+  expect follow(edit board, home, 1000).size == 1 + 4
+}
+
+test "a traveler goes round a locked room, and the block stays as it has settled" {
+  var board = block(3, 3)
+  keep_home(edit board)
+  settle(edit board)
+  addresses = serials(board).map(cube => board.address(cube))
+  home = Serial(each(3, 1, 5, 7))
+  board.lock(4)
+  board.send(home, 8 - home)
+  for _ in 0..3000 {
+    expect board.is_settled(0) and serials(board).map(cube => board.address(cube)) == addresses
+    run_holding(edit board, 4, [4], 1)
+  }
+
+  expect has_arrived(board, home)
+  board.unlock(4)
+  expect board.is_settled(0) and serials(board).map(cube => board.address(cube)) == addresses
+}
+
+test "a traveler finds the one gap in a wall of shut rooms" {
+  var board = block(5, 3)
+  gap = each(0, 4)
+  fill_rooms(edit board, [0, 1, 2, 3, 4].filter(x => x != gap).map(x => (x, 1)))
+  home = Serial(4 - gap)
+  board.send(home, home + 10)
+  expect follow(edit board, home, 10_000).has(Serial(5 + gap))
+}
+
+test "a traveler goes the long way round a ring, if the short way is shut" {
+  var board = ring(8, 4)
+  fill_rooms(edit board, [(3, 0)])
+  board.send(2, 4)
+  expect Set.of(follow(edit board, 2, 20_000)).size == 19
+}
+
+test "a traveler goes the long way round a locked room, through rooms that were locked too" {
+  var board = ring(8, 4)
+  keep_home(edit board)
+  for cube in serials(board) { board.lock(cube) }
+  board.send(2, 4)
+  run(edit board, 500)
+  for cube in serials(board).filter(cube => cube != 3) { board.unlock(cube) }
+  expect Set.of(follow(edit board, 2, 20_000)).size == 19
+}
+
+// A square ring. The middle of its bottom row is locked, and the resident on the left of that is
+// sent to the room on its right.
+fn ring_with_errand(side: Int) -> (Board, Serial) {
+  var board = at_rest(ring(side, side))
   locked = Serial(side / 2)
   board.lock(locked)
   board.send(locked - 1, locked + 1)
   (board, locked - 1)
+}
+
+test "the long way round a ring of 44 takes 5,772 ticks" {
+  (board, home) = ring_with_errand(12)
+  expect board.size() == 44 and board.is_locked(6) and home == 5
+  expect ticks_to_arrive(board, home) == 5772
 }
 
 // Locks a cube once in each period. If that's refused, it tries again at the next tick.
@@ -67,10 +133,4 @@ test "a lock that's seldom on doesn't make a long way much longer" (seed: u32) {
   cube = serials(board).filter(each => not board.is_locked(each))[rng.below(board.size() - 1)]
   period = 100 + rng.below(2000)
   expect_arrival_despite(board, home, cube, period, rng.below(period / 30), 4 * ticks)
-}
-
-test "the long way round a ring of 44 takes 5,772 ticks" {
-  (board, home) = ring_with_errand(12)
-  expect board.size() == 44 and board.is_locked(6) and home == 5
-  expect ticks_to_arrive(board, home) == 5772
 }

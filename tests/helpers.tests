@@ -220,8 +220,24 @@ pub fn pack(edit board: Board) {
   _ = lodge(edit board, serials(board).reversed().flat_map(cube => List.filled(5, cube)))
 }
 
+// Keeps everyone home, and shuts the rooms in these cells by having five more arrive in each.
+pub fn fill_rooms(edit board: Board, cells: [(Int, Int)]) {
+  keep_home(edit board)
+  for (x, y) in cells {
+    _ = lodge(edit board, List.filled(5, board.cube_at(x, y) else panic("no cube is there")))
+  }
+}
+
 pub fn homes_in(board: Board, cube: Serial) -> List<Serial> {
   board.residents(cube).map(resident => resident.home)
+}
+
+// Runs while expecting that just these residents are in a cube.
+pub fn run_holding(edit board: Board, cube: Serial, homes: [Serial], ticks: Int) {
+  for _ in 0..ticks {
+    board.tick()
+    expect homes_in(board, cube) == homes
+  }
 }
 
 fn screens(board: Board) -> List<Screen> { serials(board).map(cube => board.screen(cube)) }

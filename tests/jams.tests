@@ -1,8 +1,8 @@
-import random
+// Travelers get past each other in rooms that are crowded or full.
 import ../rooms { Board, Serial }
 import ./helpers {
   block, expect_all_arrive, follow, has_arrived, homes_in, keep_home, lodge, pack, run,
-  send_when_seen, serials, shape,
+  send_when_seen, serials,
 }
 
 test "two crowds pass each other in a row" {
@@ -81,54 +81,6 @@ test "a traveler gets through rooms that are full of wanderers" {
   run(edit board, 300)
   send_when_seen(edit board, 0, 3)
   expect follow(edit board, 0, 3000) == [0, 1, 2, 3]
-}
-
-// Keeps everyone home, and shuts the rooms in these cells by having five more arrive in each.
-fn shut(edit board: Board, cells: [(Int, Int)]) {
-  keep_home(edit board)
-  for (x, y) in cells {
-    _ = lodge(edit board, List.filled(5, board.cube_at(x, y) else panic("no cube is there")))
-  }
-}
-
-test "a traveler goes round a room that's shut, from any side" {
-  var board = block(3, 3)
-  shut(edit board, [(1, 1)])
-  home = Serial(each(1, 3, 5, 7))
-  board.send(home, 8 - home)
-  expect follow(edit board, home, 1000).size == 1 + 4
-}
-
-test "a traveler finds the one gap in a wall of shut rooms" {
-  var board = block(5, 3)
-  gap = each(0, 4)
-  shut(edit board, [0, 1, 2, 3, 4].filter(x => x != gap).map(x => (x, 1)))
-  home = Serial(4 - gap)
-  board.send(home, home + 10)
-  expect follow(edit board, home, 10_000).has(Serial(5 + gap))
-}
-
-test "a traveler goes the long way round a ring, if the short way is shut" {
-  var board = shape("""
-    ########
-    #......#
-    #......#
-    ########
-    """)
-  shut(edit board, [(3, 0)])
-  board.send(2, 4)
-  expect Set.of(follow(edit board, 2, 20_000)).size == 19
-}
-
-test "a traveler who's cut off by a shut room carries on when it opens" {
-  var board = block(5, 1)
-  wall = each(1, 3)
-  shut(edit board, [(wall, 0)])
-  board.send(0, 4)
-  run(edit board, each(500, 20_000))
-  expect board.whereabouts(0).errand == :on_its_way(4)
-  board.release(Serial(wall))
-  expect follow(edit board, 0, 2000).has(Serial(wall))
 }
 
 // With their destinations gone, one who forgot the way in a trade could never learn it again.

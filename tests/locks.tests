@@ -1,15 +1,8 @@
+// What a lock does to its own room, and when it's refused. detours.tests and openings.tests have
+// what it does to those who travel past.
 import ../rooms { Address, Board, Problem, Serial, Whereabouts }
 import ./helpers {
-  block, census, expect_alike, expect_all_arrive, follow, has_arrived, homes_in, keep_home, run,
-  serials, settle, shape,
-}
-
-// Runs while expecting that just these residents are in a cube.
-fn run_holding(edit board: Board, cube: Serial, homes: [Serial], ticks: Int) {
-  for _ in 0..ticks {
-    board.tick()
-    expect homes_in(board, cube) == homes
-  }
+  block, census, expect_alike, follow, has_arrived, homes_in, keep_home, run, run_holding, settle,
 }
 
 test "a locked room holds the same resident while its pair settles, until it's unlocked" {
@@ -139,36 +132,6 @@ test "a resident who's locked in at the very last moment turns back from the doo
   run_holding(edit before, 0, [0], 500)
 }
 
-test "a traveler goes round a locked room, and the block stays as it has settled" {
-  var board = block(3, 3)
-  keep_home(edit board)
-  settle(edit board)
-  addresses = serials(board).map(cube => board.address(cube))
-  home = Serial(each(3, 1, 5, 7))
-  board.lock(4)
-  board.send(home, 8 - home)
-  for _ in 0..3000 {
-    expect board.is_settled(0) and serials(board).map(cube => board.address(cube)) == addresses
-    run_holding(edit board, 4, [4], 1)
-  }
-
-  expect has_arrived(board, home)
-  board.unlock(4)
-  expect board.is_settled(0) and serials(board).map(cube => board.address(cube)) == addresses
-}
-
-test "a traveler who's locked out of the way or of its destination carries on once it's unlocked" {
-  var board = block(3, 1)
-  keep_home(edit board)
-  locked = Serial(each(1, 2))
-  board.lock(locked)
-  board.send(0, 2)
-  run_holding(edit board, locked, [locked], 5000)
-  expect board.whereabouts(0).errand == :on_its_way(2)
-  board.unlock(locked)
-  _ = follow(edit board, 0, 2000)
-}
-
 test "a traveler who's locked in keeps its errand, and carries on once it's unlocked" {
   var board = block(2, 1)
   keep_home(edit board)
@@ -206,38 +169,4 @@ test "a traveler who's locked in on its way still takes a shortest way" {
   run_holding(edit board, cube, [cube, 0], 500)
   board.unlock(cube)
   expect follow(edit board, 0, 900).size == 1 + 3
-}
-
-// They once went on following a wall that was gone, in circles, for as long as they had waited.
-test "travelers who have long been pacing along locked rooms soon arrive when all are unlocked" {
-  var board = block(3, 3)
-  keep_home(edit board)
-  wall: List<Serial> = [1, 4, 7]
-  for cube in wall { board.lock(cube) }
-  for (home, destination) in [(0, 8), (3, 2), (6, 8)] {
-    board.send(Serial(home), Serial(destination))
-  }
-
-  run(edit board, 20_000)
-  for _ in 0..30 {
-    run(edit board, 50)
-    var opened = copy board
-    for cube in wall { opened.unlock(cube) }
-    expect_all_arrive(edit opened, 1000)
-  }
-}
-
-test "a traveler goes the long way round a locked room, through rooms that were locked too" {
-  var board = shape("""
-    ########
-    #......#
-    #......#
-    ########
-    """)
-  keep_home(edit board)
-  for cube in serials(board) { board.lock(cube) }
-  board.send(2, 4)
-  run(edit board, 500)
-  for cube in serials(board).filter(cube => cube != 3) { board.unlock(cube) }
-  expect Set.of(follow(edit board, 2, 20_000)).size == 19
 }

@@ -1,9 +1,9 @@
-// A traveler has long been cut off, and then a way opens.
+// A traveler has been cut off, and then a way opens.
 import random { Rng }
 import ../rooms { Board, Serial, Side }
 import ./helpers {
-  at_rest, block, follow, has_arrived, has_way, homes_in, lodge, run, serials, shape, sprawl,
-  ticks_to_arrive,
+  at_rest, block, expect_all_arrive, fill_rooms, follow, has_arrived, has_way, homes_in, keep_home,
+  lodge, run, run_holding, serials, shape, sprawl, ticks_to_arrive,
 }
 
 // Tries the opening after each of several more waits, since the traveler may be anywhere by then.
@@ -29,6 +29,58 @@ fn add_floor(edit board: Board, width: Int, y: Int) {
     cube = board.add(x, y)
     board.send(cube, cube)
   }
+}
+
+test "a traveler who's cut off by a shut room carries on when it opens" {
+  var board = block(5, 1)
+  wall = each(1, 3)
+  fill_rooms(edit board, [(wall, 0)])
+  board.send(0, 4)
+  run(edit board, each(500, 20_000))
+  expect board.whereabouts(0).errand == :on_its_way(4)
+  board.release(Serial(wall))
+  expect follow(edit board, 0, 2000).has(Serial(wall))
+}
+
+test "a traveler who's locked out of the way or of its destination carries on once it's unlocked" {
+  var board = block(3, 1)
+  keep_home(edit board)
+  locked = Serial(each(1, 2))
+  board.lock(locked)
+  board.send(0, 2)
+  run_holding(edit board, locked, [locked], 5000)
+  expect board.whereabouts(0).errand == :on_its_way(2)
+  board.unlock(locked)
+  _ = follow(edit board, 0, 2000)
+}
+
+// This guards against going on in circles, along a wall that's gone.
+test "travelers who have long been pacing along locked rooms soon arrive when all are unlocked" {
+  var board = block(3, 3)
+  keep_home(edit board)
+  wall: List<Serial> = [1, 4, 7]
+  for cube in wall { board.lock(cube) }
+  for (home, destination) in [(0, 8), (3, 2), (6, 8)] {
+    board.send(Serial(home), Serial(destination))
+  }
+
+  run(edit board, 20_000)
+  for _ in 0..30 {
+    run(edit board, 50)
+    var opened = copy board
+    for cube in wall { opened.unlock(cube) }
+    expect_all_arrive(edit opened, 1000)
+  }
+}
+
+test "a traveler arrives 1,019 ticks after a wall across a block of 8 by 3 is unlocked" {
+  var board = at_rest(block(8, 3))
+  wall: List<Serial> = [5, 13, 21]
+  for cube in wall { board.lock(cube) }
+  board.send(0, 6)
+  run(edit board, 20_000)
+  for cube in wall { board.unlock(cube) }
+  expect ticks_to_arrive(board, 0) == 1019
 }
 
 test "a traveler arrives within a lap or two after a wall of locked rooms is unlocked" {
@@ -167,14 +219,4 @@ test "a traveler gets to the middle of a spiral of locked rooms, before or after
   expect_soon_after(board, 0, 3, 4000, 30_000, (edit opened) => {
     for cube in serials(opened) { opened.unlock(cube) }
   })
-}
-
-test "a traveler arrives 1,019 ticks after a wall across a block of 8 by 3 is unlocked" {
-  var board = at_rest(block(8, 3))
-  wall: List<Serial> = [5, 13, 21]
-  for cube in wall { board.lock(cube) }
-  board.send(0, 6)
-  run(edit board, 20_000)
-  for cube in wall { board.unlock(cube) }
-  expect ticks_to_arrive(board, 0) == 1019
 }

@@ -19,6 +19,14 @@ test "a traveler gets through a queue for the last room, to the last but one" {
   _ = follow(edit board, 0, 50_000)
 }
 
+test "a traveler gets through a queue in a row of 20 in 1,918 ticks" {
+  var board = at_rest(block(20, 1))
+  form_queue(edit board, serials(board)[1..], 19)
+  expect homes_in(board, 19).sorted() == [14, 15, 16, 17, 18, 19]
+  board.send(0, 18)
+  expect ticks_to_arrive(board, 0) == 1918
+}
+
 test "a traveler gets past a queue for a room that's off its way" {
   set_time_limit(120s)
   var board = block(80, 1)
@@ -113,12 +121,4 @@ test "a traveler who was cut off gets through any queue when its way opens" {
   run(edit board, each(10_000, 30_000))
   board.unlock(40)
   _ = follow(edit board, 0, 20_000)
-}
-
-test "a traveler gets through a queue in a row of 20 in 1,918 ticks" {
-  var board = at_rest(block(20, 1))
-  form_queue(edit board, serials(board)[1..], 19)
-  expect homes_in(board, 19).sorted() == [14, 15, 16, 17, 18, 19]
-  board.send(0, 18)
-  expect ticks_to_arrive(board, 0) == 1918
 }

@@ -123,7 +123,8 @@ test "in full rooms, trades that are cut short lose nobody and jam nothing" (see
   shake_full_rooms(seed)
 }
 
-// Two who were shut out of their destination once took a room's last place by turns, for good.
+// With this seed, two who are shut out of their destination could take a room's last place by
+// turns.
 test "travelers who can't arrive don't keep a place from one who can" { shake_full_rooms(8220) }
 
 // Runs until someone goes out of sight, if that's soon, and then for a few ticks more.
