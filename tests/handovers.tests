@@ -1,15 +1,8 @@
 import random
 import ../rooms { Board, Resident, Serial, Side }
-import ./helpers { block, census, reunite, run, run_checking, serials, shake }
-
-// Stops just as someone has left a room and hasn't come out in the next.
-fn run_to_handover(edit board: Board) {
-  for _ in 0..2000 {
-    board.tick()
-    if census(board).size < board.size() { return }
-  }
-
-  panic("nobody went visiting")
+import ./helpers {
+  block, census, headcount, reunite, run, run_checking, run_to_handover, serials, shake,
+  wait_for_handover,
 }
 
 test "a resident visits next door, looking the same, after three ticks out of sight" {
@@ -85,13 +78,14 @@ test "a resident who's caught between two cubes isn't given to a third" {
 test "however cubes are shaken, nobody is doubled, and all reappear on rejoining" (seed: u32) {
   var rng = random.new(seed), board = block(3, 3)
   for _ in 0..30 {
-    // Random moves seldom hit a handover, so wait a while for one, and then aim at it.
-    before = census(board).size
-    for _ in 0..60 {
-      run_checking(edit board, 1)
-      if census(board).size < before { break }
-    }
-
+    in_sight = census(board).size
+    wait_for_handover(
+      edit board,
+      serials(board),
+      in_sight,
+      60,
+      (edit now) => run_checking(edit now, 1),
+    )
     for _ in 0..6 {
       shake(edit board, edit rng)
       run_checking(edit board, rng.below(3))
@@ -133,12 +127,8 @@ test "a cube that's parted from stranger after stranger forgets none of them" (s
   var rng = random.new(seed), board = block(2, 1)
   for _ in 0..25 {
     stranger = board.add(-1, 0)
-    before = board.residents(0).size + board.residents(stranger).size
-    for _ in 0..300 {
-      board.tick()
-      if board.residents(0).size + board.residents(stranger).size < before { break }
-    }
-
+    pair: List<Serial> = [0, stranger]
+    wait_for_handover(edit board, pair, headcount(board, pair), 300, (edit now) => now.tick())
     run_checking(edit board, rng.below(7))
     board.lift(stranger)
   }

@@ -21,6 +21,64 @@ pub fn run(edit board: Board, ticks: Int) {
   for _ in 0..ticks { board.tick() }
 }
 
+fn run_until(edit board: Board, max_ticks: Int, is_done: fn(Board) -> Bool) {
+  for _ in 0..max_ticks {
+    if is_done(board) { return }
+    board.tick()
+  }
+
+  expect is_done(board)
+}
+
+pub fn run_until_in(edit board: Board, home: Serial, cube: Serial) {
+  run_until(edit board, 2000, now => now.whereabouts(home).cube == cube)
+}
+
+pub fn run_until_seen(edit board: Board, home: Serial) {
+  run_until(edit board, 100, now => now.whereabouts(home).cube is not none)
+}
+
+pub fn run_until_out_of_sight(edit board: Board, home: Serial) {
+  run_until(edit board, 2000, now => now.whereabouts(home).cube is none)
+}
+
+// Runs for a tick, and then until someone has left a room and hasn't come out in the next.
+pub fn run_to_handover(edit board: Board) {
+  board.tick()
+  run_until(edit board, 1999, now => census(now).size < now.size())
+}
+
+// Returns the board as it is one tick before this resident goes out of sight.
+pub fn just_before_handover(take board: Board, home: Serial) -> Board {
+  var ahead = copy board
+  for _ in 0..2000 {
+    ahead.tick()
+    if ahead.whereabouts(home).cube is none { return board }
+    board.tick()
+  }
+
+  panic("resident {home} never went visiting")
+}
+
+// Random moves seldom hit a handover, so a test waits a while for one, and then aims at it. This
+// stops early if these cubes have fewer than `in_sight` residents in them.
+pub fn wait_for_handover(
+  edit board: Board,
+  cubes: [Serial],
+  in_sight: Int,
+  max_ticks: Int,
+  tick: fn(edit Board),
+) {
+  for _ in 0..max_ticks {
+    if headcount(board, cubes) < in_sight { return }
+    tick(edit board)
+  }
+}
+
+pub fn headcount(board: Board, cubes: [Serial]) -> Int {
+  cubes.sum(cube => board.residents(cube).size)
+}
+
 // Waits until every group has settled, which may take 30 ticks for each cube.
 pub fn settle(edit board: Board) {
   var ticks = 0
@@ -136,11 +194,7 @@ pub fn ticks_to_arrive(take board: Board, home: Serial) -> Int {
 
 // Gives an order at the first tick when the resident is in sight.
 pub fn send_when_seen(edit board: Board, home: Serial, destination: Serial) {
-  for _ in 0..100 {
-    if board.whereabouts(home).cube is not none { break }
-    board.tick()
-  }
-
+  run_until_seen(edit board, home)
   board.send(home, destination)
 }
 

@@ -1,8 +1,9 @@
 import random
 import ../rooms { Board, Serial, Side, Whereabouts }
 import ./helpers {
-  at_rest, ticks_to_arrive, block, census, expect_all_arrive, shape, sprawl, doors_between, follow,
-  has_arrived, keep_home, run, send_when_seen, serials, settle,
+  at_rest, block, census, doors_between, expect_all_arrive, follow, has_arrived, keep_home, run,
+  run_until_in, run_until_out_of_sight, send_when_seen, serials, settle, shape, sprawl,
+  ticks_to_arrive,
 }
 
 test "a traveler crosses a block by four doors, and stays until it's released" {
@@ -85,7 +86,7 @@ test "an errand outlasts a handover that's cut at any tick" {
   var board = block(2, 1)
   board.send(1, 1)
   board.send(0, 1)
-  while board.whereabouts(0).cube is not none { board.tick() }
+  run_until_out_of_sight(edit board, 0)
   ticks_in = each(0..20)
   run(edit board, ticks_in)
   board.lift(1)
@@ -114,7 +115,7 @@ test "a traveler gets round a U, even if its destination is moved and turned on 
   var undisturbed = copy board
   expect follow(edit undisturbed, 0, 3000) == [0, 1, 2, 3, 4, 5, 6]
 
-  while board.whereabouts(0).cube != 3 { board.tick() }
+  run_until_in(edit board, 0, 3)
   board.place(6, -1, 2)
   board.turn(6)
   _ = follow(edit board, 0, 3000)
@@ -187,7 +188,7 @@ test "a traveler who's sent back just as it comes into a room doesn't go on by i
   keep_home(edit board)
   settle(edit board)
   board.send(0, 3)
-  while board.whereabouts(0).cube != 1 { board.tick() }
+  run_until_in(edit board, 0, 1)
   run(edit board, each(0..15))
   board.send(0, 0)
   expect follow(edit board, 0, 150) == [1, 0]
@@ -197,7 +198,7 @@ test "a traveler soon turns round if its destination is moved behind it" {
   var board = block(12, 1)
   keep_home(edit board)
   board.send(0, 11)
-  while board.whereabouts(0).cube != 2 { board.tick() }
+  run_until_in(edit board, 0, 2)
   board.place(11, -1, 0)
   expect not follow(edit board, 0, 1000).has(6)
 }
@@ -207,7 +208,7 @@ test "a traveler goes on, though the leader is taken away or its own cube is tur
   keep_home(edit board)
   settle(edit board)
   board.send(5, 3)
-  while board.whereabouts(5).cube != 6 { board.tick() }
+  run_until_in(edit board, 5, 6)
   run(edit board, each(0..15))
   if each(false, true) { board.lift(0) } else { board.turn(6) }
   expect follow(edit board, 5, 600).size == 1 + 2
@@ -223,7 +224,7 @@ test "everyone in a 3 by 3 block crosses to the opposite room in 443 ticks" {
 test "a traveler goes on toward a lifted destination, and turns round once it's put behind" {
   var board = at_rest(block(5, 1))
   board.send(0, 4)
-  while board.whereabouts(0).cube != 1 { board.tick() }
+  run_until_in(edit board, 0, 1)
   board.lift(4)
   run(edit board, 2000)
   expect board.whereabouts(0) == Whereabouts { cube: 3, errand: :on_its_way(4) }

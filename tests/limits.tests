@@ -15,7 +15,7 @@ fn add_beside(edit board: Board, host: Serial) -> Serial {
 }
 
 // Runs until a tick changes the number of residents in a cube in the way that's wanted.
-fn run_until(edit board: Board, cube: Serial, is_wanted: fn(Int, Int) -> Bool) {
+fn run_until_change(edit board: Board, cube: Serial, is_wanted: fn(Int, Int) -> Bool) {
   for _ in 0..50_000 {
     before = board.residents(cube).size
     board.tick()
@@ -35,7 +35,7 @@ fn part_from(edit board: Board, host: Serial, stranger: Serial) {
 // its answer.
 fn strand_answer(edit board: Board, host: Serial) -> Serial {
   stranger = add_beside(edit board, host)
-  run_until(edit board, host, (before, after) => after > before)
+  run_until_change(edit board, host, (before, after) => after > before)
   part_from(edit board, host, stranger)
   stranger
 }
@@ -44,7 +44,7 @@ fn strand_answer(edit board: Board, host: Serial) -> Serial {
 // place.
 fn strand_offer(edit board: Board, host: Serial) -> Serial {
   stranger = add_beside(edit board, host)
-  run_until(edit board, host, (before, after) => after < before)
+  run_until_change(edit board, host, (before, after) => after < before)
   part_from(edit board, host, stranger)
   stranger
 }
@@ -76,7 +76,7 @@ test "a cube that awaits twelve others shuts its doors, until it meets any one o
   board.place(met, -1, 0)
   run_checking(edit board, 30)
   board.lift(met)
-  run_until(edit board, newcomer, (_, after) => after > 1)
+  run_until_change(edit board, newcomer, (_, after) => after > 1)
   reunite(edit board)
   expect census(board) == serials(board)
 }
@@ -101,7 +101,7 @@ test "a resident who's turned back after a break finds its place kept in a room 
   while board.residents(0).size < 5 {
     guests = board.residents(0).size
     stranger = add_beside(edit board, 0)
-    run_until(edit board, 0, (_, after) => after > guests)
+    run_until_change(edit board, 0, (_, after) => after > guests)
     board.lift(stranger)
   }
 
@@ -111,7 +111,7 @@ test "a resident who's turned back after a break finds its place kept in a room 
     expect board.residents(0).size <= 5
   }
 
-  run_until(edit board, 0, (_, after) => after == 5)
+  run_until_change(edit board, 0, (_, after) => after == 5)
   board.lift(last)
   expect not census(board).has(0)
   bring_beside(edit board, 0, far)

@@ -2,7 +2,8 @@
 // what it does to those who travel past.
 import ../rooms { Address, Board, Problem, Serial, Whereabouts }
 import ./helpers {
-  block, census, expect_alike, follow, has_arrived, homes_in, keep_home, run, run_holding, settle,
+  block, census, expect_alike, follow, has_arrived, homes_in, just_before_handover, keep_home, run,
+  run_holding, run_until_out_of_sight, run_until_seen, settle,
 }
 
 test "a locked room holds the same resident while its pair settles, until it's unlocked" {
@@ -51,7 +52,7 @@ test "a lock outlasts a lift, a turn and a move, and one unlocking undoes two lo
 fn pair_in_handover() -> Board {
   var board = block(2, 1)
   board.send(1, 1)
-  while board.whereabouts(0).cube is not none { board.tick() }
+  run_until_out_of_sight(edit board, 0)
   board
 }
 
@@ -121,15 +122,11 @@ test "a cube that never heard that its resident was taken can't be locked until 
 }
 
 test "a resident who's locked in at the very last moment turns back from the door" {
-  var board = block(2, 1), before = copy board
+  var board = block(2, 1)
   board.send(1, 1)
-  while board.whereabouts(0).cube == 0 {
-    before = copy board
-    board.tick()
-  }
-
-  before.lock(0)
-  run_holding(edit before, 0, [0], 500)
+  board = just_before_handover(board, 0)
+  board.lock(0)
+  run_holding(edit board, 0, [0], 500)
 }
 
 test "a traveler who's locked in keeps its errand, and carries on once it's unlocked" {
@@ -162,7 +159,8 @@ test "a traveler who's locked in on its way still takes a shortest way" {
   keep_home(edit board)
   settle(edit board)
   board.send(0, 8)
-  while board.whereabouts(0).cube is 0 | none { board.tick() }
+  run_until_out_of_sight(edit board, 0)
+  run_until_seen(edit board, 0)
   cube = board.whereabouts(0).cube else panic("it has just come into sight")
   run(edit board, each(0, 1, 5, 40))
   board.lock(cube)

@@ -3,7 +3,7 @@ import random { Rng }
 import ../rooms { Board, Serial, Side }
 import ./helpers {
   at_rest, block, expect_all_arrive, fill_rooms, follow, has_arrived, has_way, homes_in, keep_home,
-  lodge, run, run_holding, serials, shape, sprawl, ticks_to_arrive,
+  lodge, run, run_holding, run_until_seen, serials, shape, sprawl, ticks_to_arrive,
 }
 
 // Tries the opening after each of several more waits, since the traveler may be anywhere by then.
@@ -157,7 +157,7 @@ fn expect_prompt_arrivals(take board: Board, home: Serial, shut: [Serial], edit 
     run(edit board, rng.below(500))
 
     // Taking a room away while the traveler is at its door would leave it between the two cubes.
-    while board.whereabouts(home).cube is none { board.tick() }
+    run_until_seen(edit board, home)
     var opened = copy board
     while not has_way(opened, home) { change_at_random(edit opened, shut, edit rng) }
     _ = follow(edit opened, home, 400 * opened.group(home).size)

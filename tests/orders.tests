@@ -1,5 +1,8 @@
 import ../rooms { Board, Problem, Resident, Screen, Serial, Whereabouts }
-import ./helpers { block, expect_alike, has_arrived, keep_home, run, serials }
+import ./helpers {
+  block, expect_alike, has_arrived, just_before_handover, keep_home, run, run_until_out_of_sight,
+  serials,
+}
 
 test "an order replaces the last one, and a resident who's sent to where it is has arrived" {
   var board = block(2, 1)
@@ -33,21 +36,17 @@ test "a resident who has arrived strolls about and stays, until it's released" {
 }
 
 test "a resident who's kept in at the very last moment turns back from the door" {
-  var board = block(2, 1), before = copy board
+  var board = block(2, 1)
   board.send(1, 1)
-  while board.whereabouts(0).cube == 0 {
-    before = copy board
-    board.tick()
-  }
-
-  before.send(0, 0)
-  run(edit before, 500)
-  expect before.whereabouts(0) == Whereabouts { cube: 0, errand: :arrived(0) }
+  board = just_before_handover(board, 0)
+  board.send(0, 0)
+  run(edit board, 500)
+  expect board.whereabouts(0) == Whereabouts { cube: 0, errand: :arrived(0) }
 }
 
 test "an order for a resident who's out of sight is refused, and changes nothing" {
   var board = block(2, 1)
-  while board.whereabouts(0).cube is not none { board.tick() }
+  run_until_out_of_sight(edit board, 0)
   before = board
   expect board.whereabouts(0) == Whereabouts { cube: none, errand: :wandering }
   expect board.send(0, 1) fails :out_of_sight(0)

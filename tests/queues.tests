@@ -1,7 +1,9 @@
 // Nearly everyone is queuing for a room that can't take them, and resident 0 has to get past.
 import random { Rng }
 import ../rooms { Board, Serial }
-import ./helpers { at_rest, block, doors_between, follow, homes_in, run, serials, ticks_to_arrive }
+import ./helpers {
+  at_rest, block, doors_between, follow, homes_in, run, run_until_seen, serials, ticks_to_arrive,
+}
 
 fn form_queue(edit board: Board, homes: [Serial], destination: Serial) {
   for home in homes { board.send(home, destination) }
@@ -63,7 +65,7 @@ fn queue_in_block(edit board: Board, hindrance: Hindrance, edit rng: Rng) -> Ser
 
 // A room takes about 75 ticks to cross, and no more than ten here are crowded.
 fn expect_steady_progress(edit board: Board, destination: Serial) {
-  while board.whereabouts(0).cube is none { board.tick() }
+  run_until_seen(edit board, 0)
   doors = doors_between(board, board.whereabouts(0).cube else 0, destination)
   _ = follow(edit board, 0, 150 * doors + 10 * 500)
 }

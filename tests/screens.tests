@@ -1,5 +1,5 @@
 import ../rooms { Board, Decor, Look, Screen, Serial, Side }
-import ./helpers { block, follow, keep_home, lodge, run, serials, settle }
+import ./helpers { block, follow, keep_home, lodge, run, run_to_handover, serials, settle }
 
 fn picture(screen: Screen, columns: Int = 32, rows: Int = 32) -> Text {
   lines = List.filled_by(rows, row => {
@@ -203,7 +203,7 @@ test "a ladder leads all the way up to a neighbor above" {
 
 test "a cube shows a question mark while it awaits another" {
   var board = block(2, 1)
-  while board.residents(0).size + board.residents(1).size == 2 { board.tick() }
+  run_to_handover(edit board)
   board.lift(1)
   board.tick()
   expect board.awaited(0).size + board.awaited(1).size == 1

@@ -3,7 +3,7 @@
 import random { Rng }
 import ../rooms { Board, Serial }
 import ./helpers {
-  block, census, has_arrived, has_way, homes_in, pack, reunite, run, serials, shake, sprawl,
+  block, census, has_way, homes_in, pack, reunite, serials, shake, sprawl, wait_for_handover,
 }
 
 type Orders {
@@ -73,6 +73,24 @@ fn Orders.watch(edit self, edit board: Board, ticks: Int) {
   }
 }
 
+// Runs until fewer than this many are in sight, if that's soon, and then for a few ticks more.
+fn Orders.watch_into_handover(
+  edit self,
+  edit board: Board,
+  edit rng: Rng,
+  in_sight: Int,
+  max_ticks: Int,
+) {
+  wait_for_handover(
+    edit board,
+    serials(board),
+    in_sight,
+    max_ticks,
+    (edit now) => @watch(edit now, 1),
+  )
+  @watch(edit board, rng.below(8))
+}
+
 fn expect_errands_end(edit board: Board, edit orders: Orders) {
   for _ in 0..200 {
     if not serials(board).any(home => has_way(board, home)) { return }
@@ -101,15 +119,10 @@ fn shake_full_rooms(seed: u32) {
   pack(edit board)
   var orders = Orders.of(board)
   for _ in 0..40 {
-    orders.give(edit board, edit rng, 5)  // Cube 4 is lifted.
+    orders.give(edit board, edit rng, 5)                                    // Cube 4 is lifted.
+    orders.watch_into_handover(edit board, edit rng, board.size() - 1, 30)  // A trade hides two.
 
     // Turning a cube cuts its handovers, and at once rejoins the same cubes by other edges.
-    for _ in 0..30 {
-      if census(board).size < board.size() - 1 { break }
-      orders.watch(edit board, 1)
-    }
-
-    orders.watch(edit board, rng.below(8))
     board.turn(Serial(rng.below(4)), 1 + rng.below(3))
     orders.watch(edit board, rng.below(40))
   }
@@ -127,24 +140,13 @@ test "in full rooms, trades that are cut short lose nobody and jam nothing" (see
 // turns.
 test "travelers who can't arrive don't keep a place from one who can" { shake_full_rooms(8220) }
 
-// Runs until someone goes out of sight, if that's soon, and then for a few ticks more.
-fn Orders.watch_into_handover(edit self, edit board: Board, edit rng: Rng) {
-  in_sight = census(board).size
-  for _ in 0..40 {
-    if census(board).size < in_sight { break }
-    @watch(edit board, 1)
-  }
-
-  @watch(edit board, rng.below(8))
-}
-
 test "no move opens a locked room, and no lock keeps a caught resident from reappearing" (
   seed: u32,
 ) {
   var rng = random.new(seed), board = block(3, 2), orders = Orders.of(board)
   for _ in 0..40 {
     orders.give(edit board, edit rng, 6)
-    orders.watch_into_handover(edit board, edit rng)
+    orders.watch_into_handover(edit board, edit rng, census(board).size, 40)
     if rng.chance(0.5) { shake(edit board, edit rng, 3, 2) }
     orders.watch(edit board, rng.below(3))
     for _ in 0..2 { orders.toggle_lock(edit board, Serial(rng.below(6))) }
@@ -164,7 +166,7 @@ test "full rooms that are locked in the midst of their trades lose nobody and ja
   var orders = Orders.of(board)
   for _ in 0..40 {
     orders.give(edit board, edit rng, 4)
-    orders.watch_into_handover(edit board, edit rng)
+    orders.watch_into_handover(edit board, edit rng, census(board).size, 40)
     if rng.chance(0.3) { board.turn(Serial(rng.below(4)), 1 + rng.below(3)) }
 
     // Every cube that can be is locked, but only for a moment, so that the trading goes on.
