@@ -2,8 +2,8 @@
 import random
 import ../rooms { Board, Serial }
 import ./helpers {
-  at_rest, block, fill_rooms, follow, has_arrived, keep_home, run, run_holding, serials, settle,
-  ticks_to_arrive,
+  at_rest, block, fill_rooms, follow, has_arrived, keep_home, run, run_holding, serials,
+  ticks_to_arrive, try_lock,
 }
 
 // The border of a rectangle, numbered from the bottom left, row by row.
@@ -27,9 +27,7 @@ test "a traveler goes round a room that's shut, from any side" {
 }
 
 test "a traveler goes round a locked room, and the block stays as it has settled" {
-  var board = block(3, 3)
-  keep_home(edit board)
-  settle(edit board)
+  var board = at_rest(block(3, 3))
   addresses = serials(board).map(cube => board.address(cube))
   home = Serial(each(3, 1, 5, 7))
   board.lock(4)
@@ -108,11 +106,6 @@ fn expect_arrival_despite(
   }
 
   panic("resident {home} hasn't arrived")
-}
-
-fn try_lock(edit board: Board, cube: Serial) -> Bool {
-  board.lock(cube) catch _ { return false }
-  true
 }
 
 test "a traveler goes the long way round a ring, though a room on it is locked now and then" {

@@ -198,6 +198,16 @@ pub fn send_when_seen(edit board: Board, home: Serial, destination: Serial) {
   board.send(home, destination)
 }
 
+// Returns false if the cube is handing a resident out, which is the only reason to refuse a lock.
+pub fn try_lock(edit board: Board, cube: Serial) -> Bool {
+  board.lock(cube) catch problem {
+    expect problem == :handing_out(cube)
+    return false
+  }
+
+  true
+}
+
 // The fewest doors between two cubes of a filled rectangle.
 pub fn doors_between(board: Board, a: Serial, b: Serial) -> Int {
   here = board.cell(a) else panic("cube {a} is lifted")

@@ -109,8 +109,7 @@ test "an errand outlasts a handover that's cut at any tick" {
 test "a traveler gets round a U, even if its destination is moved and turned on the way" {
   var board = Board.new()
   for (x, y) in [(0, 2), (0, 1), (0, 0), (1, 0), (2, 0), (2, 1), (2, 2)] { _ = board.add(x, y) }
-  keep_home(edit board)
-  settle(edit board)
+  board = at_rest(board)
   board.send(0, 6)
   var undisturbed = copy board
   expect follow(edit undisturbed, 0, 3000) == [0, 1, 2, 3, 4, 5, 6]
@@ -144,8 +143,7 @@ test "a traveler goes straight again once it's round a hole" {
     #.######
     ########
     """)
-  keep_home(edit board)
-  settle(edit board)
+  board = at_rest(board)
   home = board.cube_at(0, 1) else panic("it's left of the hole")
   board.send(home, board.cube_at(7, 1) else panic("it's on the far side"))
   expect follow(edit board, home, 1500).size == 1 + 7 + 2
@@ -184,9 +182,7 @@ test "a crowd gets round a long U without waiting for the way in every room" {
 }
 
 test "a traveler who's sent back just as it comes into a room doesn't go on by its old route" {
-  var board = block(4, 1)
-  keep_home(edit board)
-  settle(edit board)
+  var board = at_rest(block(4, 1))
   board.send(0, 3)
   run_until_in(edit board, 0, 1)
   run(edit board, each(0..15))
@@ -204,9 +200,7 @@ test "a traveler soon turns round if its destination is moved behind it" {
 }
 
 test "a traveler goes on, though the leader is taken away or its own cube is turned at any tick" {
-  var board = block(4, 2)
-  keep_home(edit board)
-  settle(edit board)
+  var board = at_rest(block(4, 2))
   board.send(5, 3)
   run_until_in(edit board, 5, 6)
   run(edit board, each(0..15))

@@ -2,8 +2,8 @@
 // what it does to those who travel past.
 import ../rooms { Address, Board, Problem, Serial, Whereabouts }
 import ./helpers {
-  block, census, expect_alike, follow, has_arrived, homes_in, just_before_handover, keep_home, run,
-  run_holding, run_until_out_of_sight, run_until_seen, settle,
+  at_rest, block, census, expect_alike, follow, has_arrived, homes_in, just_before_handover,
+  keep_home, run, run_holding, run_until_out_of_sight, run_until_seen,
 }
 
 test "a locked room holds the same resident while its pair settles, until it's unlocked" {
@@ -24,9 +24,7 @@ test "a locked room holds the same resident while its pair settles, until it's u
 }
 
 test "a lock outlasts a lift, a turn and a move, and one unlocking undoes two lockings" {
-  var board = block(2, 1)
-  keep_home(edit board)
-  settle(edit board)
+  var board = at_rest(block(2, 1))
   board.lock(1)
   once = board
   board.lock(1)
@@ -155,9 +153,7 @@ test "one who's locked in can be released, or sent to where it is" {
 }
 
 test "a traveler who's locked in on its way still takes a shortest way" {
-  var board = block(3, 3)
-  keep_home(edit board)
-  settle(edit board)
+  var board = at_rest(block(3, 3))
   board.send(0, 8)
   run_until_out_of_sight(edit board, 0)
   run_until_seen(edit board, 0)

@@ -40,7 +40,17 @@ test "a traveler gets past a queue for a room that's off its way" {
 }
 
 // Why the queue's destination can't take them.
-type Hindrance = full | locked | walled_in
+type Hindrance = full | locked | walled_in | lifted
+
+// The destination is an attic, which can only be reached by its stair. It fills up by itself.
+fn hinder(edit board: Board, hindrance: Hindrance, stair: Serial, attic: Serial) {
+  match hindrance {
+    :full => {}
+    :locked => board.lock(attic)
+    :walled_in => board.lock(stair)
+    :lifted => for cube in [stair, attic] { board.lift(cube) }
+  }
+}
 
 // A row, a block or something between, with a queue for an attic that's on a stair of its own, near
 // the top right corner. Returns that corner.
@@ -53,12 +63,7 @@ fn queue_in_block(edit board: Board, hindrance: Hindrance, edit rng: Rng) -> Ser
   (stair, attic) = (board.add(x, height), board.add(x, height + 1))
   for cube in serials(board) { board.turn(cube, rng.below(4)) }
   board = at_rest(board)
-  match hindrance {
-    :full => {}
-    :locked => board.lock(attic)
-    :walled_in => board.lock(stair)
-  }
-
+  hinder(edit board, hindrance, stair, attic)
   for home in serials(board)[1..corner] { board.send(home, attic) }
   corner
 }
@@ -113,13 +118,7 @@ test "a traveler who was cut off gets through any queue when its way opens" {
 
   for home in serials(board)[1..30] { board.send(home, attic) }
   run(edit board, 1000)
-  match each<Hindrance?>(:full, :locked, :walled_in, none) {
-    some(:full) => {}
-    some(:locked) => board.lock(attic)
-    some(:walled_in) => board.lock(stair)
-    none => for cube in [stair, attic] { board.lift(cube) }
-  }
-
+  hinder(edit board, each(Hindrance.all), stair, attic)
   run(edit board, each(10_000, 30_000))
   board.unlock(40)
   _ = follow(edit board, 0, 20_000)

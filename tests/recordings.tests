@@ -1,7 +1,7 @@
 // The same calls give the same screens, from one run to the next and from one version to the next.
 import random { Rng }
 import ../rooms { Board, Screen, Serial }
-import ./helpers { block, run, serials, shake }
+import ./helpers { block, run, serials, shake, try_lock }
 
 fn film(seed: u32) -> List<Screen> {
   var rng = random.new(seed), board = block(3, 2), frames = List<Screen>()
@@ -25,7 +25,11 @@ fn digest_of_shaken_block(
   var rng = random.new(ticks_per_move), board = block(3, 3), digest: u64 = 0
   for _ in 0..10_000 {
     if rng.below(ticks_per_move) == 0 { shake(edit board, edit rng) }
-    if ticks_per_lock is some(odds) and rng.below(odds) == 0 { toggle_lock(edit board, edit rng) }
+    if ticks_per_lock is some(odds) and rng.below(odds) == 0 {
+      cube = Serial(rng.below(9))
+      if board.is_locked(cube) { board.unlock(cube) } else { _ = try_lock(edit board, cube) }
+    }
+
     if ticks_per_order is some(odds) and rng.below(odds) == 0 { give_order(edit board, edit rng) }
     board.tick()
     for cube in serials(board) {
@@ -34,16 +38,6 @@ fn digest_of_shaken_block(
   }
 
   digest
-}
-
-// A lock may be refused.
-fn toggle_lock(edit board: Board, edit rng: Rng) {
-  cube = Serial(rng.below(9))
-  if board.is_locked(cube) {
-    board.unlock(cube)
-  } else {
-    board.lock(cube) catch _ {}
-  }
 }
 
 // Most are sent to cube 4, so that it fills up and shuts. An order may be refused.

@@ -1,5 +1,5 @@
 import ../rooms { Board, Decor, Look, Screen, Serial, Side }
-import ./helpers { block, follow, keep_home, lodge, run, run_to_handover, serials, settle }
+import ./helpers { at_rest, block, follow, lodge, run, run_to_handover, serials, settle }
 
 fn picture(screen: Screen, columns: Int = 32, rows: Int = 32) -> Text {
   lines = List.filled_by(rows, row => {
@@ -274,9 +274,7 @@ test "only a locked cube shows a padlock, for as long as it's locked" {
 }
 
 test "a padlock is still shown after its cube is lifted, turned and moved" {
-  var board = block(2, 1)
-  keep_home(edit board)
-  settle(edit board)
+  var board = at_rest(block(2, 1))
   board.lock(1)
   board.lock(1)
   board.lift(1)

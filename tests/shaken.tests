@@ -3,7 +3,8 @@
 import random { Rng }
 import ../rooms { Board, Serial }
 import ./helpers {
-  block, census, has_way, homes_in, pack, reunite, serials, shake, sprawl, wait_for_handover,
+  block, census, has_way, homes_in, pack, reunite, serials, shake, sprawl, try_lock,
+  wait_for_handover,
 }
 
 type Orders {
@@ -40,12 +41,7 @@ fn Orders.give(edit self, edit board: Board, edit rng: Rng, cubes: Int) {
 fn Orders.toggle_lock(edit self, edit board: Board, cube: Serial) {
   if @locked_in.swap_remove(cube) is not none { return board.unlock(cube) }
   homes = homes_in(board, cube)
-  board.lock(cube) catch e {
-    expect e == :handing_out(cube)
-    return
-  }
-
-  @locked_in[cube] = homes
+  if try_lock(edit board, cube) { @locked_in[cube] = homes }
 }
 
 // Runs while expecting that everyone has the errand that it was given, and stays once it's there,
