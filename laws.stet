@@ -107,12 +107,19 @@ spec fn Board.has_redirected(self, before: Board, home: Serial, destination: Ser
 
   before.whereabouts(home).cube is some(cube)
     and @network().is_order_of(before.network(), cube, before.everyone[home], destination)
-    and every each: Serial {
-      if each < before.size() {
-        @address(each) == before.address(each)
-          and @network().is_calm(each) == before.network().is_calm(each)
-      }
+    and @disturbs_no_group(before)
+}
+
+// Every address is as it was, and every group is as settled as it was.
+spec fn Board.disturbs_no_group(self, before: Board) -> Bool {
+  require @size() == before.size()
+
+  every each: Serial {
+    if each < before.size() {
+      @address(each) == before.address(each)
+        and @network().is_calm(each) == before.network().is_calm(each)
     }
+  }
 }
 
 // Every cube is locked just if it was before, and a locked one has the same residents in it.
@@ -121,20 +128,14 @@ spec fn Board.keeps_locks(self, before: Board) -> Bool {
     and every cube in 0..before.size() { @cubes[cube].keeps_lock(before.cubes[cube]) }
 }
 
-// Locking or unlocking changes no other cube. It moves nobody, and leaves every address as it was,
-// and every group as settled.
+// Locking or unlocking moves nobody, and changes no other cube.
 spec fn Board.has_set_lock(self, before: Board, cube: Serial, is_locked: Bool) -> Bool {
   require cube < before.size()
 
   @network().is_locking_of(before.network())
     and @is_locked(cube) == is_locked
-    and every each: Serial {
-      if each < before.size() {
-        (each == cube or @cubes[each] == before.cubes[each])
-          and @address(each) == before.address(each)
-          and @network().is_calm(each) == before.network().is_calm(each)
-      }
-    }
+    and (every each in 0..before.size() { each == cube or @cubes[each] == before.cubes[each] })
+    and @disturbs_no_group(before)
 }
 
 proof fn arrivals_stay(before: Board, after: Board, cube: Serial) {

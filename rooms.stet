@@ -362,7 +362,7 @@ pub fn Board.tick(edit self) {
       @cubes[cube].has_stepped(start.cubes[cube], start.wiring.arrived[cube], start.stepped(cube).1)
     }
 
-    proof network.cube_hears_in_order(start, Serial(index))
+    proof network.cube_is_ready_to_hear(start, Serial(index))
     sent = @cubes[index].step(@wiring.arrived[index])
     @wiring.send(index, sent)
   }

@@ -68,7 +68,7 @@ pub fn Cube.step(edit self, heard: [u8?; 4]) -> [u8; 4] uses nothing {
 
   claim @keeps_arrivals(old self) and @keeps_lock(old self)
 
-  claim if (old self).is_orderly(heard) {
+  claim if (old self).is_ready_for(heard) {
     @is_tidy() and @keeps_handshakes(old self, heard) and @keeps_residents(old self, heard, 4)
   }
 
@@ -82,7 +82,7 @@ pub fn Cube.step(edit self, heard: [u8?; 4]) -> [u8; 4] uses nothing {
 
   spec moved = self
   sent = @speak()
-  proof if (old self).is_orderly(heard) {
+  proof if (old self).is_ready_for(heard) {
     offers_add_up(old self, listened, moved, self, heard)
     offers_follow_signals(old self, listened, moved, self, heard)
   }
@@ -93,7 +93,7 @@ pub fn Cube.step(edit self, heard: [u8?; 4]) -> [u8; 4] uses nothing {
 fn Cube.listen(edit self, heard: [u8?; 4]) {
   claim @keeps_election(old self, heard) and @has_received(old self, heard, 4)
   claim @keeps_arrivals(old self) and @keeps_lock(old self)
-  claim if (old self).is_orderly(heard) { @has_listened(old self, heard, 4) }
+  claim if (old self).is_ready_for(heard) { @has_listened(old self, heard, 4) }
   claim if old @election.term < u32.max_value() { election.out_of_terms never called }
 
   for done, edge in Side.all {
@@ -102,13 +102,13 @@ fn Cube.listen(edit self, heard: [u8?; 4]) {
       @election.address.up == old @election.address.up
     }
 
-    invariant if (old self).is_orderly(heard) { @has_listened(old self, heard, done) }
+    invariant if (old self).is_ready_for(heard) { @has_listened(old self, heard, done) }
 
     spec earlier = self
     prove Int(edge) == done
-    prove if (old self).is_orderly(heard) { @expects(@links[done].message(heard[done]), done) }
+    prove if (old self).is_ready_for(heard) { @expects(@links[done].message(heard[done]), done) }
     @listen_at(edge, heard[Int(edge)])
-    proof if (old self).is_orderly(heard) { one_more_edge(old self, earlier, self, heard, edge) }
+    proof if (old self).is_ready_for(heard) { one_more_edge(old self, earlier, self, heard, edge) }
   }
 
   if heard.all(byte => byte is none) { @election.stand_alone(@serial) }

@@ -108,7 +108,7 @@ proof fn cube_passes_on(
   cube: Serial,
   source: Serial?,
 ) {
-  require before.is_in_order(), after.is_tick_of(before)
+  require before.is_in_sync(), after.is_tick_of(before)
   require every peer: Serial {
     (after.gain(before, resident, cube, peer) > 0) == (peer == source)
       and after.gain(before, resident, cube, peer) <= 1
@@ -206,7 +206,7 @@ proof fn gain_is_at_edge(
   cube: Serial,
   peer: Serial,
 ) {
-  require before.is_in_order(), after.is_tick_of(before)
+  require before.is_in_sync(), after.is_tick_of(before)
 
   claim after.gain(before, resident, cube, peer) == after.gain_at_edge(before, resident, cube, peer)
   claim after.gain(before, resident, cube, peer) == 0 or before.is_pair(cube, peer)
@@ -218,7 +218,7 @@ proof fn gain_is_at_edge(
 }
 
 proof fn resident_moves_on(before: Network, after: Network, resident: Resident, place: Place) {
-  require before.is_in_order(), after.is_tick_of(before)
+  require before.is_in_sync(), after.is_tick_of(before)
   require every a: Serial {
     every b: Serial { after.balances_pair(before, resident, a, b) }
   }
@@ -272,8 +272,8 @@ spec fn Network.passes_on(
 }
 
 proof fn pair_balances(before: Network, after: Network, a: Serial, b: Serial) {
-  require before.is_in_order(),
-    after.is_in_order(),
+  require before.is_in_sync(),
+    after.is_in_sync(),
     after.is_tick_of(before),
     before.has_sound_handshakes()
 
@@ -296,8 +296,8 @@ proof fn pair_balances(before: Network, after: Network, a: Serial, b: Serial) {
 }
 
 proof fn tick_counts_everyone(before: Network, after: Network) {
-  require before.is_in_order(),
-    after.is_in_order(),
+  require before.is_in_sync(),
+    after.is_in_sync(),
     after.is_tick_of(before),
     before.counts_everyone()
 
@@ -322,7 +322,7 @@ proof fn tick_counts_everyone(before: Network, after: Network) {
 }
 
 proof fn move_counts_everyone(before: Network, after: Network) {
-  require before.is_in_order(), after.is_move_of(before), before.counts_everyone()
+  require before.is_in_sync(), after.is_move_of(before), before.counts_everyone()
 
   claim after.counts_everyone()
 
@@ -356,12 +356,12 @@ proof fn order_counts_everyone(
   resident: Resident,
   destination: Serial?,
 ) {
-  require before.is_in_order(), before.counts_everyone(), after.stands_as(before)
+  require before.is_in_sync(), before.counts_everyone(), after.stands_as(before)
   require after.is_order_of(before, cube, resident, destination)
 
   claim after.counts_everyone()
 
-  order_keeps_contacts(before, after)
+  indoor_change_keeps_sync(before, after)
   prove every a: Serial {
     every b: Serial { after.end(a, b) == before.end(a, b) }
   }
@@ -384,11 +384,11 @@ proof fn order_counts_everyone(
 
 // Everyone is just where it was.
 proof fn locking_counts_everyone(before: Network, after: Network) {
-  require before.is_in_order(), before.counts_everyone(), after.is_locking_of(before)
+  require before.is_in_sync(), before.counts_everyone(), after.is_locking_of(before)
 
   claim after.counts_everyone()
 
-  order_keeps_contacts(before, after)
+  indoor_change_keeps_sync(before, after)
   prove every a: Serial {
     every b: Serial { after.end(a, b) == before.end(a, b) }
   }

@@ -1,5 +1,5 @@
-// The two cubes at a contact begin together, greet each other first, and keep in step. So a cube
-// only ever hears what the facing cube really sent, in the order that its own claims need.
+// The two cubes at a contact begin together, greet each other first, and stay in sync. So a cube
+// only ever hears what the facing cube really sent, in the sequence that its own claims need.
 
 part of network
 
@@ -16,16 +16,16 @@ spec fn Network.heard(self, near: Contact) -> Message? {
   if @has(near) { @link(near).message(@wiring.byte_at(near)) } else { none }
 }
 
-pub spec fn Network.is_in_order(self) -> Bool {
+pub spec fn Network.is_in_sync(self) -> Bool {
   opaque
 
   @wiring.is_simple()
     and (every serial, cube in @cubes { cube.serial == serial and cube.is_tidy() })
-    and every near: Contact { @is_in_order_at(near) }
+    and every near: Contact { @is_in_sync_at(near) }
 }
 
 // An edge with no byte on its way will begin afresh, so nothing is asked of it.
-spec fn Network.is_in_order_at(self, near: Contact) -> Bool {
+spec fn Network.is_in_sync_at(self, near: Contact) -> Bool {
   opaque
 
   byte = @wiring.byte_at(near) else return true
@@ -61,13 +61,13 @@ spec fn Network.carries(self, before: Network, far: Contact, near: Contact) -> B
 }
 
 proof fn tick_carries(before: Network, after: Network, far: Contact, near: Contact) {
-  require before.is_in_order(), after.is_tick_of(before), before.wiring.far_end(near) == far
+  require before.is_in_sync(), after.is_tick_of(before), before.wiring.far_end(near) == far
 
   claim after.carries(before, far, near)
   claim after.wiring.byte_at(near) is some(byte)
     and wire.is_in_step(after.link(far).transmitter, byte, after.link(near).receiver)
 
-  prove before.is_in_order_at(near) and before.is_in_order_at(far)
+  prove before.is_in_sync_at(near) and before.is_in_sync_at(far)
   prove after.has_ticked_at(before, near) and after.has_ticked_at(before, far)
 
   sent = after.wiring.byte_at(near) else never
@@ -88,7 +88,7 @@ proof fn tick_carries(before: Network, after: Network, far: Contact, near: Conta
 
 // An edge hears nothing but the message that's on its way, and then knows only the facing cube.
 proof fn hears_what_was_sent(network: Network, near: Contact) {
-  require network.is_in_order(), network.has(near)
+  require network.is_in_sync(), network.has(near)
 
   spec link = network.link(near)
   spec byte = network.wiring.byte_at(near)
@@ -102,11 +102,11 @@ proof fn hears_what_was_sent(network: Network, near: Contact) {
   }
 }
 
-pub proof fn cube_hears_in_order(network: Network, cube: Serial) {
-  require network.is_in_order(), cube < network.cubes.size
+pub proof fn cube_is_ready_to_hear(network: Network, cube: Serial) {
+  require network.is_in_sync(), cube < network.cubes.size
 
   claim network.cubes[cube].accepts(network.wiring.arrived[cube])
-  claim network.cubes[cube].is_orderly(network.wiring.arrived[cube])
+  claim network.cubes[cube].is_ready_for(network.wiring.arrived[cube])
 
   hears_what_was_sent(network, Contact { cube, edge: :top })
   hears_what_was_sent(network, Contact { cube, edge: :right })
@@ -114,23 +114,23 @@ pub proof fn cube_hears_in_order(network: Network, cube: Serial) {
   hears_what_was_sent(network, Contact { cube, edge: :left })
 }
 
-pub proof fn tick_keeps_order(before: Network, after: Network) {
-  require before.is_in_order(), after.is_tick_of(before)
+pub proof fn tick_keeps_sync(before: Network, after: Network) {
+  require before.is_in_sync(), after.is_tick_of(before)
 
-  claim after.is_in_order()
+  claim after.is_in_sync()
 
-  prove every near: Contact { after.is_in_order_at(near) } by {
-    tick_keeps_order_at(before, after, near)
+  prove every near: Contact { after.is_in_sync_at(near) } by {
+    tick_keeps_sync_at(before, after, near)
   }
 }
 
-proof fn tick_keeps_order_at(before: Network, after: Network, near: Contact) {
-  require before.is_in_order(), after.is_tick_of(before)
+proof fn tick_keeps_sync_at(before: Network, after: Network, near: Contact) {
+  require before.is_in_sync(), after.is_tick_of(before)
 
-  claim after.is_in_order_at(near)
+  claim after.is_in_sync_at(near)
 
   if before.wiring.far_end(near) is some(far) {
-    prove before.is_in_order_at(near)
+    prove before.is_in_sync_at(near)
     prove after.has_ticked_at(before, near) and after.has_ticked_at(before, far)
     tick_carries(before, after, far, near)
     hears_what_was_sent(before, near)
@@ -149,31 +149,31 @@ proof fn tick_keeps_order_at(before: Network, after: Network, near: Contact) {
 
 // A move can lose a message, along with its contact, but can't change one.
 proof fn move_keeps_messages(before: Network, after: Network, near: Contact) {
-  require before.is_in_order(), after.is_move_of(before)
+  require before.is_in_sync(), after.is_move_of(before)
 
-  claim after.is_in_order_at(near)
+  claim after.is_in_sync_at(near)
   claim after.in_flight(near)
     == if after.wiring.byte_at(near) is none { none } else { before.in_flight(near) }
 
-  prove before.is_in_order_at(near)
+  prove before.is_in_sync_at(near)
 }
 
-pub proof fn move_keeps_order(before: Network, after: Network) {
-  require before.is_in_order(), after.is_move_of(before)
+pub proof fn move_keeps_sync(before: Network, after: Network) {
+  require before.is_in_sync(), after.is_move_of(before)
 
-  claim after.is_in_order()
+  claim after.is_in_sync()
 
   // The cells are why no two cubes share more than one contact.
   wiring.grid_is_simple(after.wiring)
-  prove every near: Contact { after.is_in_order_at(near) } by {
+  prove every near: Contact { after.is_in_sync_at(near) } by {
     move_keeps_messages(before, after, near)
   }
 }
 
-proof fn order_keeps_contacts(before: Network, after: Network) {
-  require before.is_in_order(), after.stands_as(before)
+proof fn indoor_change_keeps_sync(before: Network, after: Network) {
+  require before.is_in_sync(), after.stands_as(before)
 
-  claim after.is_in_order()
+  claim after.is_in_sync()
   claim every near: Contact { after.in_flight(near) == before.in_flight(near) }
 
   prove every near: Contact { after.in_flight(near) == before.in_flight(near) }

@@ -1,7 +1,7 @@
 // A board as its proofs see it, and what a tick, a move, an order and a lock do to it. Each part
 // proves one thing, and builds on those above it:
 //
-//     contacts   a cube hears just what the facing cube sent
+//     contacts   the two ends stay in sync, so a cube hears just what the facing cube sent
 //     pairs      the handshake between any two cubes is sound
 //     census     every resident is in exactly one place
 //     votes      a cube's address is true of its parent, or about to be replaced
@@ -119,7 +119,8 @@ pub spec fn Network.is_locking_of(self, before: Network) -> Bool {
     and every index, cube in @cubes { cube.room == before.cubes[index].room }
 }
 
-// The same in all but the locks, who is in the rooms, and what they're doing.
+// The same in all but the locks, who is in the rooms, and what they're doing. A change to just
+// those is an indoor change, and both an order and a lock make one.
 spec fn Network.stands_as(self, other: Network) -> Bool {
   @cubes.size == other.cubes.size
     and identical(@wiring, other.wiring)
@@ -128,7 +129,7 @@ spec fn Network.stands_as(self, other: Network) -> Bool {
 
 // What every board keeps true, whatever is done to it.
 pub spec fn Network.is_sound(self) -> Bool {
-  @is_in_order() and @counts_everyone() and @votes_truly()
+  @is_in_sync() and @counts_everyone() and @votes_truly()
 }
 
 pub proof fn empty_is_sound(network: Network) {
@@ -144,7 +145,7 @@ pub proof fn move_is_sound(before: Network, after: Network) {
 
   claim after.is_sound()
 
-  move_keeps_order(before, after)
+  move_keeps_sync(before, after)
   move_counts_everyone(before, after)
   move_votes_truly(before, after)
 }
@@ -160,9 +161,9 @@ pub proof fn order_is_sound(
 
   claim after.is_sound()
 
-  order_keeps_contacts(before, after)
+  indoor_change_keeps_sync(before, after)
   order_counts_everyone(before, after, cube, resident, destination)
-  order_votes_truly(before, after)
+  indoor_change_votes_truly(before, after)
 }
 
 pub proof fn locking_is_sound(before: Network, after: Network) {
@@ -170,9 +171,9 @@ pub proof fn locking_is_sound(before: Network, after: Network) {
 
   claim after.is_sound()
 
-  order_keeps_contacts(before, after)
+  indoor_change_keeps_sync(before, after)
   locking_counts_everyone(before, after)
-  order_votes_truly(before, after)
+  indoor_change_votes_truly(before, after)
 }
 
 pub proof fn tick_is_sound(before: Network, after: Network) {
@@ -189,7 +190,7 @@ pub proof fn tick_is_sound(before: Network, after: Network) {
   // The other proofs only see a tick through this.
   prove after.is_tick_of(before)
 
-  tick_keeps_order(before, after)
+  tick_keeps_sync(before, after)
   tick_counts_everyone(before, after)
   tick_votes_truly(before, after)
 }

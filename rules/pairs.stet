@@ -33,7 +33,7 @@ spec fn Network.has_sound_handshakes(self) -> Bool {
 
 // Without a contact that has bytes on their way, there's no signal.
 proof fn signal_needs_contact(network: Network, cube: Serial, peer: Serial) {
-  require network.is_in_order(), network.signal_sent(cube, peer) is not none
+  require network.is_in_sync(), network.signal_sent(cube, peer) is not none
 
   claim network.edge_to(peer, cube) is some(near)
     and network.wiring.far_end(near)?.cube == cube
@@ -41,7 +41,7 @@ proof fn signal_needs_contact(network: Network, cube: Serial, peer: Serial) {
 }
 
 proof fn end_hears(before: Network, after: Network, cube: Serial, peer: Serial) {
-  require before.is_in_order(), after.is_tick_of(before)
+  require before.is_in_sync(), after.is_tick_of(before)
 
   claim after.end(cube, peer)
     .hears(before.end(cube, peer), before.end(peer, cube), before.signal_heard(cube, peer))
@@ -53,13 +53,13 @@ proof fn end_hears(before: Network, after: Network, cube: Serial, peer: Serial) 
   if before.signal_sent(cube, peer) is not none {
     signal_needs_contact(before, cube, peer)
     if before.edge_to(peer, cube) is some(near) and before.wiring.far_end(near) is some(far) {
-      prove before.is_in_order_at(near) and before.is_in_order_at(far)
+      prove before.is_in_sync_at(near) and before.is_in_sync_at(far)
     }
   }
 }
 
 proof fn end_sends(before: Network, after: Network, cube: Serial, peer: Serial) {
-  require before.is_in_order(), after.is_in_order(), after.is_tick_of(before)
+  require before.is_in_sync(), after.is_in_sync(), after.is_tick_of(before)
 
   claim after.end(cube, peer).sends(before.end(cube, peer), before.signal_heard(peer, cube))
 
@@ -68,14 +68,14 @@ proof fn end_sends(before: Network, after: Network, cube: Serial, peer: Serial) 
     signal_needs_contact(after, cube, peer)
     if after.edge_to(peer, cube) is some(near) and after.wiring.far_end(near) is some(far) {
       tick_carries(before, after, far, near)
-      prove before.is_in_order_at(near) and after.is_in_order_at(far) and after.is_in_order_at(near)
+      prove before.is_in_sync_at(near) and after.is_in_sync_at(far) and after.is_in_sync_at(near)
     }
   }
 }
 
 // A move changes no handshake, and a contact that it breaks loses the signals both ways.
 proof fn end_survives_move(before: Network, after: Network, cube: Serial, peer: Serial) {
-  require before.is_in_order(), after.is_move_of(before)
+  require before.is_in_sync(), after.is_move_of(before)
 
   claim after.end(cube, peer).handshake == before.end(cube, peer).handshake
   claim after.end(cube, peer).in_flight is none

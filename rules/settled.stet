@@ -50,16 +50,16 @@ pub spec fn Network.up(self, cube: Serial) -> Side {
 }
 
 proof fn calm_contact_has_no_ballot(network: Network, far: Contact, near: Contact) {
-  require network.is_in_order(), network.wiring.far_end(near) == far
+  require network.is_in_sync(), network.wiring.far_end(near) == far
   require network.is_calm(near.cube), network.is_calm(far.cube)
 
   claim network.in_flight(near) is not some(:ballot(_)) and not network.link(far).owes_ballot
 
-  prove network.is_calm_at(near) and network.is_calm_at(far) and network.is_in_order_at(near)
+  prove network.is_calm_at(near) and network.is_calm_at(far) and network.is_in_sync_at(near)
 }
 
 proof fn calm_neighbors_tie(network: Network, depths: Depths, far: Contact, near: Contact) {
-  require network.is_in_order(), network.votes_by(depths), network.wiring.far_end(near) == far
+  require network.is_in_sync(), network.votes_by(depths), network.wiring.far_end(near) == far
   require network.is_calm(near.cube), network.is_calm(far.cube)
 
   claim network.election(near.cube).rank() == network.election(far.cube).rank()
@@ -70,7 +70,7 @@ proof fn calm_neighbors_tie(network: Network, depths: Depths, far: Contact, near
 }
 
 proof fn members_tie(network: Network, depths: Depths, members: [Serial], at: Int) {
-  require network.is_in_order(),
+  require network.is_in_sync(),
     network.votes_by(depths),
     network.is_settled(members),
     0 <= at < members.size
@@ -120,7 +120,7 @@ proof fn counts_grow(depths: Depths, parent: Serial, cube: Serial, size: Int) {
 }
 
 proof fn member_is_placed(network: Network, depths: Depths, members: [Serial], cube: Serial) {
-  require network.is_in_order(), network.votes_by(depths), network.wiring.matches_poses()
+  require network.is_in_sync(), network.votes_by(depths), network.wiring.matches_poses()
   require network.is_settled(members), members.has(cube)
   decreases depths.of(cube)
 

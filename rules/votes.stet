@@ -91,7 +91,7 @@ proof fn tick_votes_at(
   depths: Depths,
   next: Depths,
 ) {
-  require before.is_in_order(), after.is_tick_of(before), before.votes_by(depths)
+  require before.is_in_sync(), after.is_tick_of(before), before.votes_by(depths)
   require every cube: Serial {
     cube >= after.cubes.size or next.of(cube) == after.next_depth(before, depths, cube)
   }
@@ -99,9 +99,7 @@ proof fn tick_votes_at(
   claim after.votes_at(near, next)
 
   if before.wiring.far_end(near) is some(far) {
-    prove before.votes_at(near, depths)
-      and before.is_in_order_at(near)
-      and before.is_in_order_at(far)
+    prove before.votes_at(near, depths) and before.is_in_sync_at(near) and before.is_in_sync_at(far)
     tick_carries(before, after, far, near)
     hears_what_was_sent(before, near)
     edge_votes(before, after, near)
@@ -110,7 +108,7 @@ proof fn tick_votes_at(
 }
 
 proof fn tick_keeps_parent(before: Network, after: Network, cube: Serial) {
-  require before.is_in_order(), after.is_tick_of(before), before.knows_its_parent(cube)
+  require before.is_in_sync(), after.is_tick_of(before), before.knows_its_parent(cube)
 
   claim after.knows_its_parent(cube)
 
@@ -124,7 +122,7 @@ proof fn tick_keeps_parent(before: Network, after: Network, cube: Serial) {
 }
 
 proof fn tick_votes_by(before: Network, after: Network, depths: Depths) {
-  require before.is_in_order(), after.is_tick_of(before), before.votes_by(depths)
+  require before.is_in_sync(), after.is_tick_of(before), before.votes_by(depths)
 
   claim after.votes_truly()
 
@@ -142,7 +140,7 @@ proof fn tick_votes_by(before: Network, after: Network, depths: Depths) {
 }
 
 proof fn tick_votes_truly(before: Network, after: Network) {
-  require before.is_in_order(), after.is_tick_of(before), before.votes_truly()
+  require before.is_in_sync(), after.is_tick_of(before), before.votes_truly()
 
   claim after.votes_truly()
 
@@ -154,15 +152,15 @@ proof fn tick_votes_truly(before: Network, after: Network) {
 }
 
 proof fn move_votes_truly(before: Network, after: Network) {
-  require before.is_in_order(), after.is_move_of(before), before.votes_truly()
+  require before.is_in_sync(), after.is_move_of(before), before.votes_truly()
 
   claim after.votes_truly()
 }
 
-proof fn order_votes_truly(before: Network, after: Network) {
-  require before.is_in_order(), after.stands_as(before), before.votes_truly()
+proof fn indoor_change_votes_truly(before: Network, after: Network) {
+  require before.is_in_sync(), after.stands_as(before), before.votes_truly()
 
   claim after.votes_truly()
 
-  order_keeps_contacts(before, after)
+  indoor_change_keeps_sync(before, after)
 }

@@ -75,7 +75,7 @@ pub spec fn Cube.expects(self, message: Message?, at: Int) -> Bool {
 }
 
 // The cube is tidy and expects all that it hears, and no two edges hear from the same cube.
-pub spec fn Cube.is_orderly(self, heard: [u8?; 4]) -> Bool {
+pub spec fn Cube.is_ready_for(self, heard: [u8?; 4]) -> Bool {
   @is_tidy() and every at in 0..4 {
     peer = @links[at].next_peer(heard[at])
     @expects(@links[at].message(heard[at]), at) and every other in 0..at {
@@ -118,7 +118,7 @@ pub spec fn Cube.keeps_residents(self, before: Cube, heard: [u8?; 4], edges: Int
   }
 }
 
-// All that a step does to a cube that has heard nothing out of order, apart from what it sends.
+// All that a step does to a cube that was ready for what it heard, apart from what it sends.
 pub spec fn Cube.keeps_rules(self, before: Cube, heard: [u8?; 4]) -> Bool {
   @serial == before.serial
     and @is_tidy()
@@ -351,7 +351,7 @@ proof fn offers_follow_signals(
   after: Cube,
   heard: [u8?; 4],
 ) {
-  require before.is_orderly(heard),
+  require before.is_ready_for(heard),
     listened.has_listened(before, heard, 4),
     after.ledger == listened.ledger
   require every at in 0..4 { moved.links[at].may_have_offered(listened.links[at]) }
