@@ -120,7 +120,7 @@ Proved for every board, after any sequence of calls (laws.stet, and the claims i
 - **A tick always ends,** and can only panic when a cube has used all 32 bits of its term. So no message is garbled, and neither a room nor a cube's memory of handovers ever overflows.
 
 Proved of the parts alone:
-- In a handover between two cubes, taken apart from all else that they do, the resident is active exactly once after they've rejoined and each has sent two signals. That holds whatever delays, breaks and trades came before (proved.stet).
+- In a handover between two cubes, taken apart from all else that they do, the resident is active exactly once after they've rejoined and each has sent two signals. That holds whatever delays, breaks and trades came before (rules/rejoining.stet).
 - A cube follows a ballot exactly when it has a newer term, or the same term and a lower leader. It begins a new term exactly when it loses its parent, and standing alone takes it back to term 0. Both keep its idea of up (firmware/election.stet).
 - Locking or unlocking a cube changes nothing in it but the lock, so a lock that's on for no tick delays nobody (firmware/cube.stet).
 - Turning a screen puts every pixel where a clockwise turn takes it (firmware/screen.stet).

@@ -6,7 +6,7 @@
 //     4. The taker withdraws its answer, and the giver may offer again.
 //
 // A signal says how things stand and not what just happened, so hearing it twice does no harm.
-// After a break, each cube just repeats its signal. proved.stet has the proof.
+// After a break, each cube just repeats its signal. rules/rejoining.stet has the proof.
 //
 // If two offers cross, and either resident has an errand, the cubes trade: each takes the other's
 // resident into the place that it was keeping for its own. That's how full rooms are unjammed. Both

@@ -1,9 +1,12 @@
-// Laws about two cubes, stated over the functions that the cubes really run. This file is only here
-// for its proofs, and the package's users can't import it.
+// A resident who's caught between two cubes reappears when they rejoin. Nothing else proves that.
+//
+// The law is about two handshakes, taken apart from all else that their cubes do, and it calls the
+// functions that the cubes really run. No module imports this file, which is only here for its
+// proof.
 
-import ./firmware/handshake { Handshake, Signal }
-import ./firmware/resident { Resident }
-import ./rules/handover { End, is_sound, times_between }
+import ../firmware/handshake { Handshake, Signal }
+import ../firmware/resident { Resident }
+import ./handover { End, is_sound, times_between }
 
 // What can happen at one of the two cubes. A signal can be delayed for any time.
 pub type Event = offer(Resident) | send | hear_with_room | hear_when_full | separate
