@@ -50,16 +50,20 @@ const max_size = 16
 type Frame = [u8; max_size]
 type Count = u8 where it <= max_size
 
-fn size_of(first_byte: u8) -> Count {
-  match first_byte & 0xe0 {
-    wire.hello_tag | wire.offer_tag => 3
-    wire.errand_tag => 5
-    wire.bulletin_tag => 9
-    wire.ballot_tag => 11
-    wire.luggage_tag => max_size
-    else => 1
-  }
-}
+// A message's size, by the top three bits of its tag. It's looked up for every byte that's
+// received, and a `match` is slower.
+const sizes: [Count; 8] = [
+  1,         // idle or shut
+  9,         // call or reply
+  3,         // hello
+  max_size,  // luggage
+  11,        // ballot
+  5,         // errand
+  1,         // signal
+  3,         // offer
+]
+
+fn size_of(first_byte: u8) -> Count { sizes[first_byte >> 5] }
 
 fn encode(message: Message) -> Frame {
   claim decode(result) == message
